@@ -1,0 +1,71 @@
+// The shape of a lens. All lengths are in millimeters, and light travels toward +z.
+import ./glass { Glass }
+
+// A spherical surface, along with the glass or air that follows it.
+pub data Surface {
+  radius: F64,     // This is positive if the center is toward the image, and infinite for a flat.
+  thickness: F64,  // along the axis, to the next surface or the image
+  glass: Glass,
+  aperture: F64,  // A ray that's farther than this from the axis is blocked.
+  minimum: F64,   // the least thickness, anywhere from the center to the rim
+}
+
+// A train of surfaces, and the light that it's meant to take in from a distant scene.
+pub data Lens {
+  surfaces: List<Surface>,
+  stop: Size,         // the surface whose center every beam is aimed at
+  pupil: F64,         // the diameter of each beam as it enters
+  fields: List<F64>,  // each beam's angle from the axis, in degrees
+}
+
+pub fn Surface.curvature(self) -> F64 { 1.0 / @radius }
+
+// Returns how far the surface is behind its vertex at this distance from the axis. Outside the
+// aperture it's ground flat.
+pub fn Surface.sag(self, height: F64) -> F64 {
+  reach = min(height, @aperture)
+  sine = reach / @radius
+  reach * sine / (1.0 + (1.0 - sine * sine).sqrt())
+}
+
+// Returns the thickness after a surface at the center, and at each of its two faces' apertures.
+// Between those it only rises or only falls, so the thinnest place is one of them.
+pub fn Lens.thicknesses(self, at: Int) -> [F64; 3] {
+  front = @surfaces[at]
+  back = @surfaces.get(at + 1) else Surface { ..front, radius: F64.infinity() }
+  [
+    front.thickness,
+    front.thickness + back.sag(front.aperture) - front.sag(front.aperture),
+    front.thickness + back.sag(back.aperture) - front.sag(back.aperture),
+  ]
+}
+
+// A reason why a lens can't be made, with the position of the surface at fault.
+pub type Flaw = too_curved(Int) | too_thin(Int)
+
+pub fn Lens.flaw(self) -> Flaw? {
+  claim (result is none) == @is_makeable()
+
+  if @surfaces.find_where(surface => not surface.spans_aperture()) is some(at) {
+    return :too_curved(at)
+  }
+
+  for at in 0..@surfaces.size {
+    if not @is_thick_enough(at) { return :too_thin(at) }
+  }
+
+  none
+}
+
+pub spec fn Lens.is_makeable(self) -> Bool {
+  every at in 0..@surfaces.size { @surfaces[at].spans_aperture() and @is_thick_enough(at) }
+}
+
+// These two are worded so that a NaN fails them.
+fn Surface.spans_aperture(self) -> Bool { @radius.abs() > @aperture }
+
+fn Lens.is_thick_enough(self, at: Int) -> Bool {
+  [center, front_rim, back_rim] = @thicknesses(at)
+  minimum = @surfaces[at].minimum
+  center >= minimum and front_rim >= minimum and back_rim >= minimum
+}
