@@ -1,0 +1,34 @@
+// First-order optics in green light: what a lens would do if it had no aberrations.
+import ./lens { Lens }
+
+// The slope is multiplied by the index of the glass that the ray is in.
+data Ray { height: F64, slope: F64 }
+
+// Carries a ray from the first surface through this many surfaces and the gaps after them.
+fn carry(lens: Lens, ray: Ray, count: Int) -> Ray {
+  var height = ray.height, slope = ray.slope, index = 1.0
+  for surface in lens.surfaces[..count] {
+    slope -= height * surface.curvature() * (surface.glass.green - index)
+    index = surface.glass.green
+    height += surface.thickness * slope / index
+  }
+
+  Ray { height, slope }
+}
+
+// Returns 1 over the focal length.
+pub fn power(lens: Lens) -> F64 {
+  -carry(lens, Ray { height: 1.0, slope: 0.0 }, lens.surfaces.size).slope
+}
+
+// Returns how far behind the first surface the stop appears to be, as seen from the scene.
+pub fn pupil_depth(lens: Lens) -> F64 {
+  carry(lens, Ray { height: 0.0, slope: 1.0 }, lens.stop).height
+    / carry(lens, Ray { height: 1.0, slope: 0.0 }, lens.stop).height
+}
+
+// Returns where the middle of a beam at this angle would land if there were no distortion.
+pub fn image_height(lens: Lens, degrees: F64) -> F64 {
+  slope = degrees.to_radians().tan()
+  carry(lens, Ray { height: -slope * pupil_depth(lens), slope }, lens.surfaces.size).height
+}
