@@ -12,3 +12,23 @@ pub fn surface(radius: F64, thickness: F64, glass: Glass = air, aperture: F64 = 
 pub fn lens_of(surfaces: List<Surface>, pupil: F64 = 10.0, fields: List<F64> = [0.0]) -> Lens {
   Lens { surfaces, stop: 0, pupil, fields }
 }
+
+pub const sk16 = Glass { name: "N-SK16", blue: 1.62756, green: 1.62041, red: 1.61727 }
+pub const f2 = Glass { name: "F2", blue: 1.63208, green: 1.62004, red: 1.61503 }
+
+// The textbook 50 mm f/5 Cooke triplet.
+pub fn cooke_triplet() -> Lens {
+  Lens {
+    surfaces: [
+      surface(22.01359, 3.25896, sk16, 9.0),
+      surface(-435.76044, 6.00755, air, 9.0),
+      surface(-22.21328, 1.0, f2, 5.0),
+      surface(20.29192, 4.75041, air, 5.0),
+      surface(79.6836, 2.95208, sk16, 7.5),
+      surface(-18.39533, 42.20778, air, 7.5),
+    ],
+    stop: 3,
+    pupil: 10.0,
+    fields: [0.0, 14.0, 20.0],
+  }
+}

@@ -1,0 +1,94 @@
+// Chooses the rays to launch: a beam from each field, in each color, that fills the pupil.
+import math { tau }
+import vectors { Vec2, vec2, vec3 }
+import ./glass { Color }
+import ./lens { Lens }
+import ./paraxial
+import ./rays { Bench, Ray }
+
+const ring_count = 6
+pub const rays_per_color = 1 + 3 * ring_count * (ring_count + 1)
+pub const rays_per_field = 3 * rays_per_color
+
+// Points on the unit disc: its center, and rings of 6, 12, 18 and so on. The last ring is a hair
+// inside the rim, so that rounding can't block it at an aperture that's just as wide as the beam.
+const pattern: List<Vec2<F64>> = ring_pattern()
+
+fn ring_pattern() -> List<Vec2<F64>> {
+  var points: List<Vec2<F64>> = [vec2(0.0, 0.0)]
+  for ring in 1..=ring_count {
+    radius = F64(ring) / F64(ring_count) * (1.0 - 1e-9)
+    for spoke in 0..6 * ring {
+      angle = tau * F64(spoke) / F64(6 * ring)
+      points.push(vec2(angle.sin(), angle.cos()).scale(radius))
+    }
+  }
+
+  points
+}
+
+pub data Launch { field: Int, color: Color, pupil_point: Vec2<F64>, ray: Ray }
+
+// The order depends only on the fields, so a position names the same ray in any version of a lens.
+pub fn launch(lens: Lens) -> List<Launch> {
+  claim result.size == lens.fields.size * rays_per_field
+
+  chiefs = lens.fields.map(degrees => chief_ray(lens, degrees))
+  List.filled_by(lens.fields.size * rays_per_field, at => {
+    field = at / rays_per_field
+    pupil_point = pattern[at % rays_per_color]
+    offset = vec3(pupil_point.x, pupil_point.y, 0.0).scale(lens.pupil / 2.0)
+    Launch {
+      field,
+      color: Color.all[at / rays_per_color % 3],
+      pupil_point,
+      ray: Ray { ..chiefs[field], position: chiefs[field].position + offset },
+    }
+  })
+}
+
+// Returns the green ray at this angle that goes through the center of the stop. In a wide lens
+// that's far from where first-order optics puts it, so the aim is carried outward in stages. If no
+// ray is found, the last good aim is used.
+pub fn chief_ray(lens: Lens, degrees: F64) -> Ray {
+  stages = 4
+  bench = Bench(lens, :green)
+  var depth = paraxial.pupil_depth(lens)
+  if degrees != 0.0 {
+    for stage in 1..=stages {
+      depth = aim(bench, lens, degrees * F64(stage) / F64(stages), depth) else break
+    }
+  }
+
+  ray_toward(degrees, depth)
+}
+
+// Returns the ray that heads for the point on the axis at this depth behind the first surface.
+fn ray_toward(degrees: F64, depth: F64) -> Ray {
+  angle = degrees.to_radians()
+  Ray { position: vec3(0.0, 0.0, depth), direction: vec3(0.0, angle.sin(), angle.cos()) }
+}
+
+// Finds the depth to head for by Newton's method.
+fn aim(bench: Bench, lens: Lens, degrees: F64, guess: F64) -> F64? {
+  nudge = 1e-6 * lens.pupil
+  var depth = guess
+  for _ in 0..20 {
+    miss = try height_at(bench, lens.stop, ray_toward(degrees, depth))
+    if miss.abs() <= 1e-13 * lens.pupil { return depth }
+    nudged_miss = try height_at(bench, lens.stop, ray_toward(degrees, depth + nudge))
+    depth -= miss * nudge / (nudged_miss - miss)
+  }
+
+  none
+}
+
+fn height_at(bench: Bench, surface: Int, ray: Ray) -> F64? {
+  var height: F64? = none
+  _ = bench.trace_with(ray, (at, point) => {
+    if at == surface { height = point.y }
+    at < surface
+  })
+
+  height
+}
