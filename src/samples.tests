@@ -32,3 +32,12 @@ pub fn cooke_triplet() -> Lens {
     fields: [0.0, 14.0, 20.0],
   }
 }
+
+pub const catalog: List<Glass> = [crown, sk16, f2]
+
+pub const singlet_text = """
+  pupil 10
+  fields 0 2
+  surface flat*  4.00  crown  10
+  surface -50*   100*  air    10
+  """

@@ -1,0 +1,162 @@
+// The text in which a designer gives a lens, and marks what may change. README.md has the format.
+import ./glass { Glass, air }
+import ./lens { Lens, Surface }
+import ./paraxial
+
+// Which of a surface's values may change.
+pub data Marks { radius: Bool, thickness: Bool, glass: Bool }
+
+pub type Prescription {
+  pub readonly lens: Lens,
+  pub readonly marks: List<Marks>,  // one for each surface
+  pub readonly focal_length: F64,   // the one to hold
+}
+
+pub data BadPrescription { message: Text }
+
+const default_min_glass = 1.0
+
+// A `surface` line. Its minimum may come from a setting further down.
+data Row { surface: Surface, marks: Marks, minimum: F64?, is_stop: Bool }
+
+// What the lines have said so far.
+data Draft {
+  rows: List<Row> = [],
+  pupil: F64? = none,
+  fields: List<F64>? = none,
+  focal_length: F64? = none,
+  min_glass: F64? = none,
+  min_air: F64? = none,
+}
+
+pub fn parse(text: Str, catalog: [Glass]) -> Prescription {
+  var draft = Draft {}
+  for index, line in text.trim_prefix("\u{feff}").lines() {
+    draft.read_line(line.cut('#').0.words().list(), catalog) catch e {
+      fail bad("line {index + 1}: {e.message}")
+    }
+  }
+
+  lens = draft.lens()
+  Prescription {
+    lens,
+    marks: draft.rows.map(row => row.marks),
+    focal_length: draft.focal_length else own_focal_length(lens),
+  }
+}
+
+fn bad(message: Str) -> BadPrescription { BadPrescription { message } }
+
+fn Draft.read_line(edit self, words: [Str], catalog: [Glass]) {
+  keyword = words.first() else return
+  values = words[1..]
+  match keyword {
+    "surface" => {
+      row = read_row(values, catalog)
+      if row.is_stop and @rows.any(each => each.is_stop) { fail bad("there's already a stop") }
+      @rows.push(row)
+    }
+    "pupil" => set_once(edit @pupil, keyword, positive(only(values), keyword))
+    "fields" => set_once(edit @fields, keyword, read_fields(values))
+    "focal-length" => set_once(edit @focal_length, keyword, positive(only(values), keyword))
+    "min-glass" => set_once(edit @min_glass, keyword, not_negative(only(values), keyword))
+    "min-air" => set_once(edit @min_air, keyword, not_negative(only(values), keyword))
+    else => fail bad("expected surface, pupil, fields, focal-length, min-glass or min-air")
+  }
+}
+
+fn set_once<T>(edit setting: T?, keyword: Str, take value: T) {
+  if setting is not none { fail bad("{keyword} is given twice") }
+  setting = value
+}
+
+fn only(values: [Str]) -> Str {
+  [value] = values else fail bad("expected one number")
+  value
+}
+
+fn read_fields(values: [Str]) -> List<F64> {
+  angles = values.map(word => not_negative(word, "a field"))
+  if angles.is_empty() or angles.any(angle => angle >= 90.0) {
+    fail bad("expected one or more angles, each under 90 degrees")
+  }
+
+  angles
+}
+
+fn read_row(values: [Str], catalog: [Glass]) -> Row {
+  [radius, thickness, glass, aperture, ..] =
+    values else fail bad("expected surface RADIUS THICKNESS GLASS APERTURE")
+  var row = Row {
+    surface: Surface {
+      radius: read_radius(radius.trim_suffix("*")),
+      thickness: not_negative(thickness.trim_suffix("*"), "the thickness"),
+      glass: find_glass(glass.trim_suffix("*"), catalog),
+      aperture: positive(aperture, "the aperture"),
+      minimum: 0.0,
+    },
+    marks: Marks {
+      radius: radius.ends_with("*"),
+      thickness: thickness.ends_with("*"),
+      glass: glass.ends_with("*"),
+    },
+    minimum: none,
+    is_stop: false,
+  }
+
+  if row.marks.glass and row.surface.glass.is_air() { fail bad("air can't be swapped for a glass") }
+
+  for option in values[4..] {
+    if option.strip_prefix("min=") is some(minimum) {
+      set_once(edit row.minimum, "min", not_negative(minimum, "min"))
+    } else if option == "stop" {
+      row.is_stop = true
+    } else {
+      fail bad("expected stop or min=THICKNESS, and not \"{option}\"")
+    }
+  }
+
+  row
+}
+
+fn read_radius(word: Str) -> F64 {
+  if word == "flat" { return F64.infinity() }
+  if word.to_float() is some(radius) and radius != 0.0 { return radius }
+  fail bad("the radius has to be flat or a number other than 0, and not \"{word}\"")
+}
+
+fn find_glass(name: Str, catalog: [Glass]) -> Glass {
+  if name == air.name { return air }
+  catalog.first_where(glass => glass.name == name) else fail bad("\"{name}\" isn't in the catalog")
+}
+
+fn positive(word: Str, what: Str) -> F64 {
+  if word.to_float() is some(number) and number > 0.0 { return number }
+  fail bad("{what} has to be a number over 0, and not \"{word}\"")
+}
+
+fn not_negative(word: Str, what: Str) -> F64 {
+  if word.to_float() is some(number) and number >= 0.0 { return number }
+  fail bad("{what} has to be a number that's 0 or more, and not \"{word}\"")
+}
+
+fn Draft.lens(self) -> Lens {
+  if @rows.is_empty() { fail bad("there are no surface lines") }
+  Lens {
+    surfaces: @rows.map(row => Surface { ..row.surface, minimum: @minimum_of(row) }),
+    stop: @rows.find_where(row => row.is_stop) else 0,
+    pupil: @pupil else fail bad("there's no pupil line"),
+    fields: @fields else fail bad("there's no fields line"),
+  }
+}
+
+fn Draft.minimum_of(self, row: Row) -> F64 {
+  if row.minimum is some(minimum) { return minimum }
+  if row.surface.glass.is_air() { @min_air else 0.0 } else { @min_glass else default_min_glass }
+}
+
+fn own_focal_length(lens: Lens) -> F64 {
+  focal_length = 1.0 / paraxial.power(lens)
+  if focal_length.is_finite() and focal_length > 0.0 { return focal_length }
+  fail bad("this lens doesn't bring light to a focus, so it needs a focal-length line to aim for")
+}

@@ -1,0 +1,64 @@
+import ./samples { catalog, crown, flat, singlet_text, surface }
+
+fn problem_in(text: Str) -> Text {
+  _ = parse(text, catalog) catch e { return e.message }
+  "none"
+}
+
+test "values, marks and defaults are read" {
+  prescription = parse(singlet_text, catalog)
+  surfaces: List<Surface> = [surface(flat, 4.0, crown), surface(-50.0, 100.0)]
+  expect prescription.lens == Lens { surfaces, stop: 0, pupil: 10.0, fields: [0.0, 2.0] }
+  expect prescription.marks == [
+    Marks { radius: true, thickness: false, glass: false },
+    Marks { radius: true, thickness: true, glass: false },
+  ]
+  expect prescription.focal_length == 100.0
+}
+
+test "a surface's own minimum wins over the settings, wherever they are" {
+  text = """
+    \u{feff}pupil 10 # a comment\r
+    surface 50 4 crown* 10 min=2.5
+    surface 90 4 F2 10 stop
+    \tsurface flat 90 air 10
+
+    fields 0
+    min-glass 3
+    min-air 0.5
+    focal-length 75
+    """
+  prescription = parse(text, catalog)
+  expect prescription.lens.surfaces.map(each => each.minimum) == [2.5, 3.0, 0.5]
+  expect prescription.lens.stop == 1 and prescription.marks[0].glass
+  expect prescription.focal_length == 75.0
+}
+
+table Mistake | line: Str                            | message: Str {
+  keyword     | "lens 5"                             | "expected surface, pupil"
+  repeat      | "pupil 4"                            | "pupil is given twice"
+  two_values  | "min-air 1 2"                        | "expected one number"
+  no_focus    | "focal-length 0"                     | "focal-length has to be a number over 0"
+  sideways    | "fields 0 90"                        | "expected one or more angles"
+  short_row   | "surface 5 1 air"                    | "expected surface RADIUS"
+  zero_radius | "surface 0 1 air 5"                  | "the radius has to be flat"
+  two_marks   | "surface 9** 1 air 5"                | "the radius has to be flat"
+  backward    | "surface flat -1 air 5"              | "the thickness has to be"
+  huge        | "surface flat 1e999 air 5"           | "the thickness has to be"
+  unknown     | "surface flat 1 BK8 5"               | `"BK8" isn't in the catalog`
+  free_air    | "surface flat 1 air* 5"              | "air can't be swapped"
+  free_rim    | "surface flat 1 air 5*"              | "the aperture has to be"
+  option      | "surface flat 1 air 5 top"           | "expected stop or min="
+  minimums    | "surface flat 1 air 5 min=1 min=0.5" | "min is given twice"
+}
+
+test "a mistake is reported with its line" {
+  mistake = each(Mistake.all)
+  expect problem_in("{singlet_text}\n{mistake.line}").starts_with("line 5: {mistake.message}")
+}
+
+expect problem_in("") == "there are no surface lines"
+expect problem_in("surface 9 1 air 5\nfields 0") == "there's no pupil line"
+expect problem_in("surface 9 1 air 5\npupil 1") == "there's no fields line"
+expect problem_in("surface 9 1 air 5 stop\n".repeat(2)) == "line 2: there's already a stop"
+expect problem_in(singlet_text.replace("-50", each("50", "flat"))).contains("focal-length line")
