@@ -1,6 +1,8 @@
 // Lenses for the tests to share.
+import ./design { Design }
 import ./glass { Glass, air }
 import ./lens { Lens, Surface }
+import ./prescription
 
 pub const flat = F64.infinity()
 pub const crown = Glass { name: "crown", blue: 1.52, green: 1.5, red: 1.49 }
@@ -41,3 +43,8 @@ pub const singlet_text = """
   surface flat*  4.00  crown  10
   surface -50*   100*  air    10
   """
+
+pub fn design_of(text: Str, glasses: [Glass] = catalog) -> Design {
+  entered = prescription.parse(text, glasses)
+  Design(entered, entered.lens)
+}

@@ -1,0 +1,98 @@
+// The judge. The searches elsewhere only propose lenses, and this module alone decides whether one
+// is allowed and whether it's better, so the rules don't depend on any of their arithmetic.
+import ./lens { Flaw, Lens, Surface }
+import ./paraxial
+import ./picture { Picture, photograph }
+import ./prescription { Marks, Prescription }
+
+// The focal length is held to 0.01%.
+const focal_tolerance = 1e-4
+
+// A lens that the prescription allows, with its picture.
+pub type Design {
+  pub readonly prescription: Prescription,
+  pub readonly lens: Lens,
+  pub readonly picture: Picture,
+  pub readonly blur: F64,
+  pub readonly focal_error: F64,  // as a fraction of the power that's wanted
+}
+  claim keeps_locked_values(@prescription, @lens)
+  claim @lens.is_makeable()
+  claim identical(@picture, photograph(@lens))
+  claim identical(@picture.blur(), some(@blur)) and @blur >= 0.0
+  claim identical(@focal_error, focal_error(@prescription, @lens))
+
+pub type Refusal = changes_locked_value | flawed(Flaw) | no_picture
+
+pub fn Design.new(prescription: Prescription, take lens: Lens) -> Design {
+  claim if succeeds { identical(result.prescription, prescription) }
+  claim if succeeds { identical(result.lens, old lens) }
+
+  if not keeps_locked_values(prescription, lens) { fail Refusal.changes_locked_value }
+  if lens.flaw() is some(flaw) { fail Refusal.flawed(flaw) }
+  picture = photograph(lens)
+  blur = picture.blur() else fail Refusal.no_picture
+  if not (blur >= 0.0 and blur.is_finite()) { fail Refusal.no_picture }
+  Design { prescription, focal_error: focal_error(prescription, lens), lens, picture, blur }
+}
+
+// Takes the lens if it's allowed and is an improvement, and says whether it did.
+pub fn Design.offer(edit self, take lens: Lens) -> Bool {
+  claim is_no_worse(old self, self)
+  claim if result { identical(@lens, old lens) } else { identical(self, old self) }
+
+  candidate = Design(@prescription, lens) catch _ { return false }
+  if not candidate.improves_on(self) { return false }
+  self = candidate
+  true
+}
+
+pub fn Design.has_focal_length(self) -> Bool { @focal_error <= focal_tolerance }
+
+// Getting to the focal length comes first, and the blur only counts from then on. It also counts if
+// a step leaves the focal length just as it was, as it must when all that affects it is locked.
+pub fn Design.improves_on(self, earlier: Design) -> Bool {
+  if not keeps_rays(earlier.picture, @picture) { return false }
+  is_sharper = @blur < earlier.blur
+  if earlier.has_focal_length() { return @has_focal_length() and is_sharper }
+  @focal_error < earlier.focal_error or (@focal_error == earlier.focal_error and is_sharper)
+}
+
+// What a designer relies on after any number of steps.
+pub spec fn is_no_worse(earlier: Design, later: Design) -> Bool {
+  identical(later.prescription, earlier.prescription)
+    and later.picture.fates.size == earlier.picture.fates.size
+    and (every ray, fate in earlier.picture.fates {
+      if fate is :arrived(_) { later.picture.fates[ray] is :arrived(_) }
+    })
+    and if earlier.has_focal_length() { later.has_focal_length() and later.blur <= earlier.blur }
+}
+
+fn keeps_rays(earlier: Picture, later: Picture) -> Bool {
+  later.fates.size == earlier.fates.size and every ray, fate in earlier.fates {
+    fate is not :arrived(_) or later.fates[ray] is :arrived(_)
+  }
+}
+
+fn focal_error(prescription: Prescription, lens: Lens) -> F64 {
+  (paraxial.power(lens) * prescription.focal_length - 1.0).abs()
+}
+
+fn keeps_locked_values(prescription: Prescription, lens: Lens) -> Bool {
+  entered = prescription.lens
+  lens.stop == entered.stop
+    and lens.pupil == entered.pupil
+    and lens.fields == entered.fields
+    and lens.surfaces.size == entered.surfaces.size
+    and every at, surface in lens.surfaces {
+      differs_only_where_marked(entered.surfaces[at], surface, prescription.marks[at])
+    }
+}
+
+fn differs_only_where_marked(entered: Surface, surface: Surface, marks: Marks) -> Bool {
+  (marks.radius or surface.radius == entered.radius)
+    and (marks.thickness or surface.thickness == entered.thickness)
+    and (marks.glass or surface.glass == entered.glass)
+    and surface.aperture == entered.aperture
+    and surface.minimum == entered.minimum
+}

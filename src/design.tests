@@ -1,0 +1,81 @@
+import ./samples { design_of, f2, singlet_text }
+
+fn with_thickness(design: Design, at: Int, thickness: F64) -> Lens {
+  var lens = design.lens
+  lens.surfaces[at].thickness = thickness
+  lens
+}
+
+test "a sharper lens is taken, and a blurrier or equal one isn't" {
+  var design = design_of(singlet_text)
+  expect not design.offer(design.lens)
+  expect not design.offer(with_thickness(design, 1, 101.0))
+  expect design.offer(with_thickness(design, 1, 99.0))
+  expect design.lens.surfaces[1].thickness == 99.0
+}
+
+test "no locked value may change, however slightly" {
+  design = design_of(singlet_text.replace("flat*", "5000"))
+  var lens = with_thickness(design, 1, 99.0)
+  match each(0..9) {
+    0 => lens.surfaces[0].radius = 5000.0.nextafter(0.0)
+    1 => lens.surfaces[0].thickness = 4.0.nextafter(5.0)
+    2 => lens.surfaces[0].glass = f2
+    3 => lens.surfaces[0].aperture = 11.0
+    4 => lens.surfaces[0].minimum = 0.5
+    5 => lens.surfaces.truncate(1)
+    6 => lens.pupil = 9.0
+    7 => lens.fields = [0.0, 1.0]
+    else => lens.stop = 1
+  }
+
+  expect Design(design.prescription, lens) fails :changes_locked_value
+}
+
+test "a sharper lens is refused if its glass is too thin at the rim" {
+  var design = design_of(singlet_text.replace("4.00", "4*"))
+  var lens = with_thickness(design, 1, 99.0)
+  lens.surfaces[0].thickness = 2.01
+  expect not design.offer(lens)
+  lens.surfaces[0].thickness = 2.02
+  expect design.offer(lens)
+}
+
+test "a lens that's sharper because it loses rays is refused" {
+  var design = design_of("""
+    pupil 10
+    fields 0
+    surface flat 4 crown 10
+    surface -50 50* air 10
+    surface flat 10* air 3
+    """)
+  var lens = with_thickness(design, 1, 10.0)
+  lens.surfaces[2].thickness = 60.0
+  clipped = Design(design.prescription, lens)
+  expect clipped.blur < design.blur / 2.0 and clipped.picture.tally().blocked > 0
+  expect not design.offer(lens)
+}
+
+test "one ray can't be traded for another" {
+  arrived = design_of(singlet_text).picture.fates[0]
+  earlier = Picture { fates: [arrived, :blocked(0), :reflected(0)] }
+  expect not keeps_rays(earlier, Picture { fates: [:blocked(0), arrived, arrived] })
+  expect not keeps_rays(earlier, Picture { fates: [:reflected(0), arrived, arrived] })
+  expect keeps_rays(earlier, Picture { fates: [arrived, arrived, :blocked(0)] })
+}
+
+test "the focal length is held, and one that's asked for comes before the blur" {
+  var held = design_of(singlet_text)
+  var lens = held.lens
+  lens.surfaces[1].radius = -50.3
+  expect Design(held.prescription, lens).blur < held.blur
+  expect not held.offer(lens)
+
+  var asked = design_of("{singlet_text}\nfocal-length 120")
+  lens.surfaces[1].radius = -55.0
+  expect asked.offer(lens) and asked.blur > held.blur
+}
+
+expect design_of(
+  "{singlet_text}\nsurface flat 1 air 1e-9".replace("0 2", "2")
+) fails Refusal.no_picture
