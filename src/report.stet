@@ -1,0 +1,102 @@
+// The report that's printed at the end of a run.
+import unicode { Align }
+import ./design { Design, Refusal }
+import ./lens { Lens }
+import ./paraxial
+import ./picture { Picture, photograph }
+
+pub fn describe(before: Design, after: Design) -> Text {
+  [summary(before, after), rays_and_blur("Before", before), rays_and_blur("After", after)].join(
+    "\n"
+  )
+}
+
+// Formats a length in millimeters as micrometers.
+pub fn micrometers(length: F64?) -> Text {
+  if length is some(known) { fixed(known * 1000.0, 2) } else { "-" }
+}
+
+fn fixed(number: F64, places: Int) -> Text {
+  if number.is_finite() { (number.round_to(places) + 0.0).to_fixed(places) } else { "-" }
+}
+
+// Lays out a table whose first column is words, and whose others are numbers.
+fn tabulate(rows: [List<Text>]) -> Text {
+  unicode.format_table(rows, List.filled_by(rows[0].size, at => if at == 0 {
+    Align.left
+  } else {
+    Align.right
+  }))
+}
+
+fn summary(before: Design, after: Design) -> Text {
+  tabulate([
+    ["", "before", "after"],
+    ["Focal length, mm", focal_length(before), focal_length(after)],
+    ["Blur (RMS spot radius), µm", micrometers(before.blur), micrometers(after.blur)],
+  ])
+}
+
+fn focal_length(design: Design) -> Text { fixed(1.0 / paraxial.power(design.lens), 3) }
+
+fn rays_and_blur(title: Str, design: Design) -> Text {
+  var rows: List<List<Text>> = [[title, "launched", "arrived", "blocked", "reflected", "blur, µm"]]
+  for field, degrees in design.lens.fields {
+    rows.push(tally_row("{degrees}°", design.picture.spot(field)))
+  }
+
+  rows.push(tally_row("all", design.picture))
+  tabulate(rows) + losses(design)
+}
+
+fn tally_row(title: Str, picture: Picture) -> List<Text> {
+  tally = picture.tally()
+  [
+    title,
+    "{picture.fates.size}",
+    "{tally.arrived}",
+    "{tally.blocked}",
+    "{tally.reflected}",
+    micrometers(picture.blur()),
+  ]
+}
+
+// Says where rays were lost, with a line for each such surface.
+fn losses(design: Design) -> Text {
+  var text = ""
+  for at in 0..design.lens.surfaces.size {
+    blocked = design.picture.fates.count(fate => fate == :blocked(at))
+    reflected = design.picture.fates.count(fate => fate == :reflected(at))
+    if blocked > 0 {
+      text.add("Surface {at + 1} blocks {blocked.with_noun("ray", "rays")}.\n")
+    }
+
+    if reflected > 0 {
+      text.add("Surface {at + 1} totally reflects {reflected.with_noun("ray", "rays")}.\n")
+    }
+  }
+
+  text
+}
+
+// Explains why a prescription can't be a starting point.
+pub fn explain(refusal: Refusal, lens: Lens) -> Text {
+  match refusal {
+    :changes_locked_value => panic("a prescription's own lens has its locked values")
+    :flawed(:too_curved(at)) => "surface {at + 1}: the radius has to be larger than the aperture"
+    :flawed(:too_thin(at)) => {
+      surface = lens.surfaces[at]
+      [center, front_rim, back_rim] = lens.thicknesses(at)
+      rim = min(front_rim, back_rim)
+      place = if center <= rim { "center" } else { "rim" }
+      "surface {at + 1}: the {surface.glass.name} after it is {fixed(min(center, rim), 6).without_trailing_zeros()} mm thick"
+        + " at the {place}, which is under its minimum of {surface.minimum} mm"
+    }
+    :no_picture => {
+      picture = photograph(lens)
+      tally = picture.tally()
+      "there's no picture to measure: of {picture.fates.size} rays, {tally.arrived} arrived, "
+        + "{tally.blocked} were blocked and {tally.reflected} were totally reflected"
+    }
+  }
+}
