@@ -6,9 +6,9 @@ min-glass     1
 min-air       0.2
 
 #        radius        thickness     glass      aperture
-surface  25*           4*            N-BK7*     10
-surface  -200*         5*            air        10
-surface  -25*          1.5*          F2*        6     min=1.2
-surface  25*           5*            air        6     stop
-surface  100*          4*            N-BK7*     9
-surface  -18*          45*           air        9
+surface  25*           4*            N-BK7*     8
+surface  -200*         5*            air        8
+surface  -25*          1.5*          F2*        5     min=1.2
+surface  25*           5*            air        5     stop
+surface  100*          4*            N-BK7*     7
+surface  -18*          45*           air        7

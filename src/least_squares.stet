@@ -5,24 +5,21 @@ import math
 pub data Limit { gradient: List<F64>, least: F64 }
 
 // The normal equations for making `errors + jacobian * step` small.
-pub type Problem { matrix: List<List<F64>>, downhill: List<F64> }
+pub type Problem { columns: List<List<F64>>, matrix: List<List<F64>> }
 
 // Each column says how the errors change with one variable.
-pub fn Problem.new(columns: [List<F64>], errors: [F64]) -> Problem {
-  Problem {
-    matrix: lower_products(columns),
-    downhill: columns.map(column => -math.dot(column, errors)),
-  }
+pub fn Problem.new(take columns: List<List<F64>>) -> Problem {
+  Problem { matrix: lower_products(columns), columns }
 }
 
 // Returns the step that minimizes the squared errors, plus `damping` times its own squared length,
 // within the limits. If they conflict it's a compromise between them, so the caller has to check
 // it. Returns none if the damping is too small for the equations to be solved.
-pub fn Problem.solve(self, damping: F64, limits: [Limit]) -> List<F64>? {
+pub fn Problem.solve(self, errors: [F64], damping: F64, limits: [Limit]) -> List<F64>? {
   factor = try Factor.of(@matrix, damping)
 
   // In the factor's coordinates, the cost is just the distance from the best unlimited step.
-  var best = factor.forward(@downhill)
+  var best = factor.forward(@columns.map(column => -math.dot(column, errors)))
   var normals = List<List<F64>>(), shortfalls = List<F64>()
   for limit in limits {
     normal = factor.forward(limit.gradient)

@@ -3,30 +3,32 @@ fn is_step(step: List<F64>?, expected: [F64]) -> Bool {
 }
 
 // With no damping and no limits, the best step is (1, 2).
-fn bowl() -> Problem { Problem([[1.0, 0.0], [0.0, 1.0]], [-1.0, -2.0]) }
+fn solve_bowl(damping: F64, limits: [Limit]) -> List<F64>? {
+  Problem([[1.0, 0.0], [0.0, 1.0]]).solve([-1.0, -2.0], damping, limits)
+}
 
 test "a line is fitted through three points" {
-  problem = Problem([[1.0, 1.0, 1.0], [0.0, 1.0, 2.0]], [-6.0, 0.0, 0.0])
-  expect is_step(problem.solve(0.0, []), [5.0, -3.0])
+  problem = Problem([[1.0, 1.0, 1.0], [0.0, 1.0, 2.0]])
+  expect is_step(problem.solve([-6.0, 0.0, 0.0], 0.0, []), [5.0, -3.0])
 }
 
 test "damping shortens the step, and lets a variable have no effect" {
-  expect is_step(bowl().solve(1.0, []), [0.5, 1.0])
-  idle = Problem([[1.0], [0.0]], [-1.0])
-  expect idle.solve(0.0, []) is none
-  expect is_step(idle.solve(1.0, []), [0.5, 0.0])
+  expect is_step(solve_bowl(1.0, []), [0.5, 1.0])
+  idle = Problem([[1.0], [0.0]])
+  expect idle.solve([-1.0], 0.0, []) is none
+  expect is_step(idle.solve([-1.0], 1.0, []), [0.5, 0.0])
 }
 
 test "a step slides along a limit, even one that's repeated" {
   limit = Limit { gradient: [-1.0, -1.0], least: -1.0 }
-  expect is_step(bowl().solve(0.0, List.filled(each(1, 3), limit)), [0.0, 1.0])
+  expect is_step(solve_bowl(0.0, List.filled(each(1, 3), limit)), [0.0, 1.0])
 }
 
 test "limits that conflict give a compromise" {
   above = Limit { gradient: [1.0, 0.0], least: 5.0 }
   below = Limit { gradient: [-1.0, 0.0], least: -3.0 }
   hopeless = Limit { gradient: [0.0, 0.0], least: 1.0 }
-  expect is_step(bowl().solve(0.0, [above, below, hopeless]), [4.0, 2.0])
+  expect is_step(solve_bowl(0.0, [above, below, hopeless]), [4.0, 2.0])
 }
 
 type Small = Int where -4 <= it <= 4
@@ -45,7 +47,7 @@ test "the step is within the limits, and no point of a grid that's within them i
     least: math.dot(floats(gradient), floats(inside)) - if has_room { 1.0 } else { 0.0 },
   })
 
-  step = Problem(columns.map(column => floats(column)), floats(errors)).solve(0.5, limits)
+  step = Problem(columns.map(column => floats(column))).solve(floats(errors), 0.5, limits)
     else panic("a damped problem has a solution")
   expect limits.all(limit => math.dot(limit.gradient, step) >= limit.least - 1e-4)
 

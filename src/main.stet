@@ -2,6 +2,7 @@
 import cli
 import io
 import system
+import ./descent
 import ./design { Design }
 import ./glass
 import ./prescription
@@ -11,6 +12,7 @@ import ./report
 data Options {
   lens: cli.File,
   catalog: cli.File,  // the glasses, as CSV with the columns name, nF, nd and nC
+  steps: Size = 500,  // stop adjusting after this many steps. With 0, the lens is only measured
 }
 
 Options is cli.Cli { lens as "LENS", catalog as "-c --catalog FILE" }
@@ -40,7 +42,9 @@ fn read_design(options: Options) -> Design {
 
 fn run(options: Options) {
   start = read_design(options)
-  io.with_stdout(add => add(report.describe(start, start))) catch e {
+  var best = copy start
+  steps = descent.descend(edit best, options.steps)
+  io.with_stdout(add => add(report.describe(start, best, steps))) catch e {
     fail Failure.write_failed("the report is incomplete: {e}")
   }
 }

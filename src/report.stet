@@ -5,10 +5,13 @@ import ./lens { Lens }
 import ./paraxial
 import ./picture { Picture, photograph }
 
-pub fn describe(before: Design, after: Design) -> Text {
-  [summary(before, after), rays_and_blur("Before", before), rays_and_blur("After", after)].join(
-    "\n"
-  )
+pub fn describe(before: Design, after: Design, steps: Int) -> Text {
+  [
+    "Took {steps.with_noun("step", "steps")}.\n",
+    summary(before, after),
+    rays_and_blur("Before", before),
+    rays_and_blur("After", after),
+  ].join("\n")
 }
 
 // Formats a length in millimeters as micrometers.

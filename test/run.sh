@@ -5,3 +5,4 @@ cp "$(dirname "$0")"/../examples/* .
 
 "$PROGRAM" triplet.lens --catalog glasses.csv > report
 grep -q '^all  *1143  *1143  *0  *0 ' report
+awk '/^Blur/ { exit !($NF < 22) }' report

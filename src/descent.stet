@@ -1,0 +1,167 @@
+// Adjusts the marked curves and gaps by damped least squares.
+import parallel
+import ./design { Design, is_no_worse }
+import ./least_squares { Limit, Problem }
+import ./lens { Lens }
+import ./prescription { Marks }
+import ./reading { Reading }
+
+// Takes up to `max_steps` steps, and returns how many it took.
+pub fn descend(edit design: Design, max_steps: Int) -> Int {
+  claim is_no_worse(old design, design)
+
+  var damping = 1.0, slow_steps = 0, steps = 0
+  while steps < max_steps and slow_steps < 5 {
+    blur = design.blur
+    focal_error = design.focal_error
+    if not take_step(edit design, edit damping) { break }
+    steps += 1
+    is_slow = (design.blur - blur).abs() < 1e-4 * blur and focal_error - design.focal_error < 1e-4
+    slow_steps = if is_slow { slow_steps + 1 } else { 0 }
+  }
+
+  steps
+}
+
+// Offers ever more cautious steps until one is taken.
+fn take_step(edit design: Design, edit damping: F64) -> Bool {
+  claim is_no_worse(old design, design)
+
+  model = Model.of(design, design.lens) else return false
+  var focal_stride = model.start.focal_error.clamp(-0.1, 0.1)
+  for _ in 0..20 {
+    if model.propose(design, damping, focal_stride) is some(lens) and design.offer(lens) {
+      damping /= 4.0
+      return true
+    }
+
+    damping *= 4.0
+    focal_stride /= 2.0
+  }
+
+  false
+}
+
+// A value that may change, by its surface's position.
+type Variable = curvature(Int) | thickness(Int)
+
+fn variables(marks: [Marks]) -> List<Variable> {
+  var found = List<Variable>()
+  for at, mark in marks {
+    if mark.radius { found.push(:curvature(at)) }
+    if mark.thickness { found.push(:thickness(at)) }
+  }
+
+  found
+}
+
+// Amounts are measured against the pupil, so that damping treats any size of lens alike.
+fn Variable.change(self, edit lens: Lens, amount: F64) {
+  match self {
+    :curvature(at) => {
+      lens.surfaces[at].radius = 1.0 / (lens.surfaces[at].curvature() + amount / lens.pupil)
+    }
+    :thickness(at) => lens.surfaces[at].thickness += amount * lens.pupil
+  }
+}
+
+// Rounds to a nanometer before a lens is judged, so that it can be written down exactly.
+fn Variable.round(self, edit lens: Lens) {
+  match self {
+    :curvature(at) => {
+      radius = lens.surfaces[at].radius
+      lens.surfaces[at].radius = if radius.abs() > 1e12 {
+        F64.infinity()
+      } else {
+        radius.round_to(6)
+      }
+    }
+    :thickness(at) => lens.surfaces[at].thickness = lens.surfaces[at].thickness.round_to(6) + 0.0
+  }
+}
+
+// A lens, and how its reading changes with each variable.
+type Model {
+  lens: Lens,
+  variables: List<Variable>,
+  start: Reading,
+  slopes: List<Reading>,
+  problem: Problem,
+}
+
+const nudge = 1e-7
+
+fn Model.of(design: Design, lens: Lens) -> Model? {
+  start = try reading.read(design, lens)
+  free = variables(design.prescription.marks)
+  slopes =
+    parallel.map(free, variable => slope(design, lens, start, variable)).filter_map(each => each)
+  if slopes.size < free.size { return none }
+  Model { lens, variables: free, start, problem: Problem(slopes.map(each => each.errors)), slopes }
+}
+
+fn slope(design: Design, lens: Lens, start: Reading, variable: Variable) -> Reading? {
+  // A ray that only just arrives may be lost by a nudge in one direction.
+  for amount in [nudge, -nudge] {
+    var nudged = copy lens
+    variable.change(edit nudged, amount)
+    change = (reading.read(design, nudged) else continue).plus(-1.0, start)
+    return Reading {
+      errors: change.errors.map(error => error / amount),
+      margins: change.margins.map(margin => without_noise(margin) / amount),
+      focal_error: change.focal_error / amount,
+    }
+  }
+
+  none
+}
+
+// A limit that no variable affects mustn't seem to have a direction.
+fn without_noise(change: F64) -> F64 {
+  if change.abs() < 1e-12 { 0.0 } else { change }
+}
+
+// Proposes a lens whose focal error is smaller by `focal_stride`. Nothing is linear, so a step
+// lands beside where it was aimed. It's aimed again a few times to allow for that, which lets it
+// follow a curved valley or limit much farther.
+fn Model.propose(self, design: Design, damping: F64, focal_stride: F64) -> Lens? {
+  var origin = copy @start
+  var lens = copy @lens
+  for _ in 0..5 {
+    step = try @problem.solve(origin.errors, damping, @limits(origin, focal_stride))
+    lens = @lens
+    for at, variable in @variables {
+      variable.change(edit lens, step[at])
+      variable.round(edit lens)
+    }
+
+    origin = try reading.read(design, lens)
+    for at, each in @slopes { origin = origin.plus(-step[at], each) }
+  }
+
+  lens
+}
+
+fn Model.limits(self, origin: Reading, focal_stride: F64) -> List<Limit> {
+  var limits = List.filled_by(origin.margins.size, at => Limit {
+    gradient: @slopes.map(each => each.margins[at]),
+    least: margin_to_keep(@start.margins[at]) - origin.margins[at],
+  })
+
+  focal_change = @start.focal_error - focal_stride - origin.focal_error
+  for sign in [1.0, -1.0] {
+    limits.push(Limit {
+      gradient: @slopes.map(each => sign * each.focal_error),
+      least: sign * focal_change,
+    })
+  }
+
+  limits
+}
+
+// Steps are aimed a little short of each limit, so that they don't land just past it. A lens that
+// starts closer than that may have no way to back off, so little is asked of it at a time.
+fn margin_to_keep(margin: F64) -> F64 {
+  cushion = 1e-4
+  if margin < 0.0 { cushion } else { min(cushion, 2.0 * margin + cushion / 100.0) }
+}

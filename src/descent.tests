@@ -1,0 +1,65 @@
+import ./glass { Glass }
+import ./paraxial
+import ./samples { design_of, singlet_text }
+
+const colorless = Glass { name: "crown", blue: 1.5, green: 1.5, red: 1.5 }
+
+fn descended(take design: Design) -> Design {
+  _ = descend(edit design, 100)
+  design
+}
+
+test "a singlet is bent to the textbook's best form, with radii of 1 to -6" {
+  text = singlet_text.replace("0 2", "0").replace("4.00", "1.1").replace("  10", "  3")
+  [front, back] = descended(design_of(text.replace("pupil 10", "pupil 5"), [
+    colorless,
+  ])).lens.surfaces else panic("a singlet has two surfaces")
+  expect (back.radius / front.radius).is_near(-6.0, 0.2)
+}
+
+test "flat plates are bent to the focal length that's asked for" {
+  design = descended(design_of(singlet_text.replace("-50", "flat") + "\nfocal-length 80"))
+  expect (1.0 / paraxial.power(design.lens)).is_near(80.0, 0.008)
+  expect design.blur < 0.1
+}
+
+test "a focal length that's locked out of reach doesn't stop the focusing" {
+  text = singlet_text.replace("flat*", "flat").replace("-50*", "-50") + "\nfocal-length 80"
+  design = descended(design_of(text))
+  expect not design.has_focal_length() and design.lens.surfaces[1].thickness < 99.5
+}
+
+test "with nothing marked, or no steps allowed, nothing changes" {
+  var locked = design_of(singlet_text.replace("*", ""))
+  expect descend(edit locked, 100) == 0
+  var free = design_of(singlet_text)
+  expect descend(edit free, 0) == 0 and free.lens == free.prescription.lens
+}
+
+test "glass that would be better thinner stops at its minimum" {
+  // The plate's thickness is the only way to move the focus, which is behind the image.
+  design = descended(design_of("""
+    pupil 10
+    fields 0
+    surface flat 4  crown 10
+    surface -50  50 air   10
+    surface flat 9* crown 10 min=3
+    surface flat 60 air   10
+    """))
+  expect 3.0 <= design.lens.surfaces[2].thickness < 3.01
+}
+
+test "a gap stops just before a ray would be lost" {
+  // The focus is about 100 mm from the lens, but the tilted beam leaves the window before that.
+  design = descended(design_of("""
+    pupil 4
+    fields 0 5
+    surface flat 4   crown 10
+    surface -50  20* air   10
+    surface flat 1   air   6
+    """))
+  expect design.picture.tally().arrived == 762
+  var farther = copy design.lens
+  farther.surfaces[1].thickness += 0.05
+  expect Design(design.prescription, farther).picture.tally().blocked > 0
+}

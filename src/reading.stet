@@ -1,0 +1,99 @@
+// Turns a lens into numbers that change smoothly with it, for least squares to work on.
+import ./beams { Launch }
+import ./glass { Color }
+import ./lens { Lens }
+import ./paraxial
+import ./picture { Picture }
+import ./rays { Bench, Fate }
+import ./design { Design }
+
+// Readings of two lenses for the same design line up, item by item.
+pub data Reading {
+  // These are each ray's x and y error, scaled so that their squares add up to 1 at the design.
+  errors: List<F64>,
+  // These are how far the lens is from being too thin, being too curved or blocking a ray, as
+  // fractions of the pupil. A negative one has gone too far.
+  margins: List<F64>,
+  focal_error: F64,  // This is positive if the lens is too strong.
+}
+
+// The top, the sides and the bottom of a beam can each be about to touch an aperture, so each has
+// a margin of its own.
+const zone_count = 3
+
+fn zone(launch: Launch) -> Int {
+  if launch.pupil_point.y > 0.3 { 0 } else if launch.pupil_point.y < -0.3 { 2 } else { 1 }
+}
+
+// Reads a variation of a design's lens. It follows just the rays that arrive in the design, and
+// ignores the apertures, so no error ever drops out of the sum. Returns none if one of those rays
+// misses a surface or is totally reflected, or if a surface is too curved to measure.
+pub fn read(design: Design, lens: Lens) -> Reading? {
+  surface_count = lens.surfaces.size
+  var reaches = List.filled(lens.fields.size * zone_count * surface_count, 0.0)
+  var fates = List<Fate>()
+  benches = Color.all.map(color => Bench(lens, color))
+  for ray, launch in beams.launch(lens) {
+    if design.picture.fates[ray] is not :arrived(_) {
+      fates.push(design.picture.fates[ray])
+      continue
+    }
+
+    first = (launch.field * zone_count + zone(launch)) * surface_count
+    fate = benches[Int(launch.color)].trace_with(launch.ray, (at, point) => {
+      reach = point.xy().length_squared()
+      if reach > reaches[first + at] { reaches[first + at] = reach }
+      true
+    })
+
+    if fate is not :arrived(_) { return none }
+    fates.push(fate)
+  }
+
+  var margins = shape_margins(lens)
+  for at, reach in reaches {
+    margins.push((lens.surfaces[at % surface_count].aperture - reach.sqrt()) / lens.pupil)
+  }
+
+  if not margins.all(margin => margin.is_finite()) { return none }
+  Reading {
+    errors: scaled_errors(Picture { fates }, design.blur),
+    margins,
+    focal_error: paraxial.power(lens) * design.prescription.focal_length - 1.0,
+  }
+}
+
+fn shape_margins(lens: Lens) -> List<F64> {
+  var margins = List<F64>()
+  for at, surface in lens.surfaces {
+    for thickness in lens.thicknesses(at) {
+      margins.push((thickness - surface.minimum) / lens.pupil)
+    }
+
+    margins.push(1.0 - surface.aperture * surface.curvature())
+    margins.push(1.0 + surface.aperture * surface.curvature())
+  }
+
+  margins
+}
+
+fn scaled_errors(picture: Picture, blur: F64) -> List<F64> {
+  errors = picture.errors()
+  scale = 1.0 / (blur * F64(errors.size).sqrt())
+  var scaled = List<F64>()
+  scaled.reserve(2 * errors.size)
+  for error in errors {
+    scaled.push(error.x * scale)
+    scaled.push(error.y * scale)
+  }
+
+  scaled
+}
+
+// Returns this reading plus `times` the other.
+pub fn Reading.plus(take self, times: F64, other: Reading) -> Reading {
+  for at, edit error in @errors { error += times * other.errors[at] }
+  for at, edit margin in @margins { margin += times * other.margins[at] }
+  @focal_error += times * other.focal_error
+  self
+}
