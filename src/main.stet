@@ -4,48 +4,72 @@ import io
 import system
 import ./descent
 import ./design { Design }
-import ./glass
+import ./glass { Glass }
 import ./prescription
 import ./report
+import ./rewriting
 
 // Sharpens a lens design, by adjusting the values that are marked with * in its prescription.
 data Options {
   lens: cli.File,
   catalog: cli.File,  // the glasses, as CSV with the columns name, nF, nd and nC
+  out: cli.File,      // the folder to save the results in
   steps: Size = 500,  // stop adjusting after this many steps. With 0, the lens is only measured
 }
 
-Options is cli.Cli { lens as "LENS", catalog as "-c --catalog FILE" }
-
-// The ways that a run can fail. Each one holds the message for the user.
-type Failure = bad_input(Text) | write_failed(Text)
-
-fn read_text(file: cli.File) -> Text {
-  io.read_text(file.path()) catch e { fail Failure.bad_input("{e.unquoted()}") }
+Options is cli.Cli {
+  lens as "LENS", catalog as "-c --catalog FILE", out as "-o --out FOLDER"
 }
 
-fn read_design(options: Options) -> Design {
-  catalog_text = read_text(options.catalog)
-  lens_text = read_text(options.lens)
+// A run can also fail with an `io.Error`, if it can't write its results.
+type Failure = bad_input(Text) | missed_focal_length(F64)
+
+fn read_text(path: Path) -> Text {
+  io.read_text(path) catch e { fail Failure.bad_input("{e.unquoted()}") }
+}
+
+data Input { catalog: List<Glass>, text: Text, design: Design }
+
+fn read_input(options: Options) -> Input {
+  catalog_text = read_text(options.catalog.path())
+  text = read_text(options.lens.path())
   catalog = glass.read_catalog(catalog_text) catch e {
     fail Failure.bad_input("{options.catalog}: {e.message}")
   }
 
-  entered = prescription.parse(lens_text, catalog) catch e {
+  entered = prescription.parse(text, catalog) catch e {
     fail Failure.bad_input("{options.lens}: {e.message}")
   }
 
-  Design(entered, entered.lens) catch refusal {
+  design = Design(entered, entered.lens) catch refusal {
     fail Failure.bad_input("{options.lens}: {report.explain(refusal, entered.lens)}")
+  }
+
+  Input { catalog, text, design }
+}
+
+// Finds out about a bad --out before the search, which may be long.
+fn prepare_output(options: Options, outputs: [Path]) {
+  io.make_folders(options.out.path())
+  for output in outputs {
+    if io.is_same_file(output, options.lens.path())
+        or io.is_same_file(output, options.catalog.path()) {
+      fail Failure.bad_input("{output} is an input, so choose another folder for --out")
+    }
   }
 }
 
 fn run(options: Options) {
-  start = read_design(options)
-  var best = copy start
+  input = read_input(options)
+  lens_path: Path = "{options.out.path()}/improved.lens"
+  prepare_output(options, [lens_path])
+
+  var best = copy input.design
   steps = descent.descend(edit best, options.steps)
-  io.with_stdout(add => add(report.describe(start, best, steps))) catch e {
-    fail Failure.write_failed("the report is incomplete: {e}")
+  io.save(lens_path, rewriting.rewrite(input.text, best.lens, input.catalog))
+  io.with_stdout(add => add(report.describe(input.design, best, steps)))
+  if not best.has_focal_length() {
+    fail Failure.missed_focal_length(best.prescription.focal_length)
   }
 }
 
@@ -55,10 +79,12 @@ fn report_error(exit_code: u8, message: Str) -> u8 {
 
 fn main() -> u8 {
   options = cli.read<Options>("sharpen") catch e { return cli.report(e) }
-  run(options) catch failure {
-    return match failure {
-      :bad_input(message) => report_error(2, message)
-      :write_failed(message) => report_error(3, message)
+  run(options) catch e {
+    return match e {
+      Failure(:missed_focal_length(wanted)) =>
+        report_error(1, "the lens didn't reach a focal length of {wanted} mm")
+      Failure(:bad_input(message)) => report_error(2, message)
+      io.Error(error) => report_error(3, "{error.unquoted()}")
     }
   }
 

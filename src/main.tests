@@ -1,9 +1,9 @@
 // These tests run the real main on a simulated machine.
-import server/scenarios { CommandResult, run_command, write_file }
+import server/scenarios { CommandResult, read_file, run_command, write_file }
 import ./samples { singlet_text }
 
 const glasses = "name,nF,nd,nC\ncrown,1.52,1.5,1.49\nfluorite,1.437,1.434,1.432\n"
-const command = "in.lens -c glasses.csv"
+const command = "in.lens -c glasses.csv -o out"
 
 fn with_lens(text: Str, scene: fn()) {
   scenarios.run(main, autostart: false, files: [("in.lens", text), ("glasses.csv", glasses)], scene)
@@ -54,8 +54,43 @@ test "a mistake names its file" with scenarios {
   with_lens("pupil 0", () => {
     expect run_command(command)
       == refusal(`in.lens: line 1: pupil has to be a number over 0, and not "0"`)
-    expect run_command("gone -c glasses.csv") == refusal("gone: no such file or folder")
+    expect run_command("gone -c glasses.csv -o out") == refusal("gone: no such file or folder")
     write_file("glasses.csv", "{glasses}bad,1,2,3")
     expect run_command(command) == refusal(`glasses.csv: glass "bad": expected nF >= nd >= nC > 1`)
+  })
+}
+
+fn line_with(text: Str, start: Str) -> List<Str> {
+  (text.lines().first_where(line => line.starts_with(start)) else "").words().list()
+}
+
+test "the saved prescription is the lens that the report describes" with scenarios {
+  with_lens(singlet_text, () => {
+    first = run_command(command)
+    expect first.exit_code == 0 and first.stderr == ""
+    expect read_file("out/improved.lens") is some(saved) and saved.contains(" 4.00  crown  10\n")
+
+    again = run_command("out/improved.lens -c glasses.csv -o again --steps 0")
+    [.., before, after] = line_with(first.stdout, "Blur") else panic("the report has a blur")
+    expect before != after and line_with(again.stdout, "Blur").last_items(2) == [after, after]
+    expect read_file("again/improved.lens") == read_file("out/improved.lens")
+  })
+}
+
+test "an input is never overwritten" with scenarios {
+  with_lens(singlet_text, () => {
+    write_file("out/improved.lens", singlet_text)
+    expect run_command("out/improved.lens -c glasses.csv -o ./out")
+      == refusal("./out/improved.lens is an input, so choose another folder for --out")
+    expect read_file("out/improved.lens") == singlet_text
+  })
+}
+
+test "a missed focal length and a folder that can't be made have their own codes" with scenarios {
+  with_lens(singlet_text.replace("*", "") + "\nfocal-length 80", () => {
+    missed = run_command(command)
+    expect missed.exit_code == 1 and read_file("out/improved.lens") is not none
+    expect missed.stderr == "sharpen: the lens didn't reach a focal length of 80 mm\n"
+    expect run_command("in.lens -c glasses.csv -o in.lens").exit_code == 3
   })
 }

@@ -31,10 +31,8 @@ data Draft {
 
 pub fn parse(text: Str, catalog: [Glass]) -> Prescription {
   var draft = Draft {}
-  for index, line in text.trim_prefix("\u{feff}").lines() {
-    draft.read_line(line.cut('#').0.words().list(), catalog) catch e {
-      fail bad("line {index + 1}: {e.message}")
-    }
+  for index, line in text.lines() {
+    draft.read_line(words_of(line), catalog) catch e { fail bad("line {index + 1}: {e.message}") }
   }
 
   lens = draft.lens()
@@ -44,6 +42,9 @@ pub fn parse(text: Str, catalog: [Glass]) -> Prescription {
     focal_length: draft.focal_length else own_focal_length(lens),
   }
 }
+
+// Returns a line's words, without its comment or a byte-order mark.
+pub fn words_of(line: Str) -> List<Str> { line.trim_prefix("\u{feff}").cut('#').0.words().list() }
 
 fn bad(message: Str) -> BadPrescription { BadPrescription { message } }
 

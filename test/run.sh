@@ -3,6 +3,6 @@
 set -eu
 cp "$(dirname "$0")"/../examples/* .
 
-"$PROGRAM" triplet.lens --catalog glasses.csv > report
+"$PROGRAM" triplet.lens --catalog glasses.csv --out best > report
 grep -q '^all  *1143  *1143  *0  *0 ' report
 awk '/^Blur/ { exit !($NF < 22) }' report

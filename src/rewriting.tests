@@ -1,0 +1,30 @@
+import ./samples { catalog, f2, flat }
+
+test "marked values are replaced, and every other byte stays" {
+  text = """
+    \u{feff}surface  +50.00*     4.000  crown*  1e1  # a *star*\r
+    # surface 1* 1* crown* 1
+      surface\t-0050  9e1* air\t10 stop
+    pupil 10.0
+    fields 0 2.50
+    """
+  var lens = prescription.parse(text, catalog).lens
+  lens.surfaces[0].radius = 61.234567
+  lens.surfaces[0].glass = f2
+  lens.surfaces[1].thickness = 45.000001
+  expect rewrite(text, lens, catalog) == """
+    \u{feff}surface  61.234567*  4.000  F2*     1e1  # a *star*\r
+    # surface 1* 1* crown* 1
+      surface\t-0050  45.000001* air\t10 stop
+    pupil 10.0
+    fields 0 2.50
+    """
+}
+
+test "any radius and thickness read back exactly" (radius: F64, thickness: F64) {
+  text = "pupil 1\nfields 0\nfocal-length 9\nsurface 50* 4* crown 10\n"
+  var lens = prescription.parse(text, catalog).lens
+  lens.surfaces[0].radius = if radius.is_finite() and radius != 0.0 { radius } else { flat }
+  if thickness.is_finite() { lens.surfaces[0].thickness = thickness.abs() }
+  expect prescription.parse(rewrite(text, lens, catalog), catalog).lens == lens
+}
