@@ -1,6 +1,6 @@
 // Adjusts the marked curves and gaps by damped least squares.
 import parallel
-import ./design { Design, is_no_worse }
+import ./design { Design, is_no_worse, keeps_rays }
 import ./least_squares { Limit, Problem }
 import ./lens { Lens }
 import ./prescription { Marks }
@@ -40,6 +40,19 @@ fn take_step(edit design: Design, edit damping: F64) -> Bool {
   }
 
   false
+}
+
+// Adjusts a variation of the design's lens, which may be too thin or block rays, until it's allowed
+// and has all of the design's rays. It needn't be any sharper.
+pub fn refit(design: Design, lens: Lens) -> Design? {
+  model = try Model.of(design, lens)
+  for damping in [1.0, 1e2, 1e4, 1e6] {
+    proposal = model.propose(design, damping, model.start.focal_error) else continue
+    fitted = Design(design.prescription, proposal) catch _ { continue }
+    if keeps_rays(design.picture, fitted.picture) { return fitted }
+  }
+
+  none
 }
 
 // A value that may change, by its surface's position.

@@ -68,7 +68,7 @@ pub spec fn is_no_worse(earlier: Design, later: Design) -> Bool {
     and if earlier.has_focal_length() { later.has_focal_length() and later.blur <= earlier.blur }
 }
 
-fn keeps_rays(earlier: Picture, later: Picture) -> Bool {
+pub fn keeps_rays(earlier: Picture, later: Picture) -> Bool {
   later.fates.size == earlier.fates.size and every ray, fate in earlier.fates {
     fate is not :arrived(_) or later.fates[ray] is :arrived(_)
   }

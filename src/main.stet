@@ -2,19 +2,20 @@
 import cli
 import io
 import system
-import ./descent
 import ./design { Design }
 import ./glass { Glass }
 import ./prescription
 import ./report
 import ./rewriting
+import ./search { Effort }
 
 // Sharpens a lens design, by adjusting the values that are marked with * in its prescription.
 data Options {
   lens: cli.File,
   catalog: cli.File,  // the glasses, as CSV with the columns name, nF, nd and nC
   out: cli.File,      // the folder to save the results in
-  steps: Size = 500,  // stop adjusting after this many steps. With 0, the lens is only measured
+  steps: Size = 500,  // the most steps in each descent. With 0, the lens is only measured
+  rounds: Size = 10,  // the most times to go through the catalog. With 0, no glass is swapped
 }
 
 Options is cli.Cli {
@@ -65,9 +66,10 @@ fn run(options: Options) {
   prepare_output(options, [lens_path])
 
   var best = copy input.design
-  steps = descent.descend(edit best, options.steps)
+  effort = Effort { steps: options.steps, rounds: options.rounds }
+  progress = search.improve(edit best, input.catalog, effort)
   io.save(lens_path, rewriting.rewrite(input.text, best.lens, input.catalog))
-  io.with_stdout(add => add(report.describe(input.design, best, steps)))
+  io.with_stdout(add => add(report.describe(input.design, best, progress)))
   if not best.has_focal_length() {
     fail Failure.missed_focal_length(best.prescription.focal_length)
   }

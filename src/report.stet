@@ -4,10 +4,11 @@ import ./design { Design, Refusal }
 import ./lens { Lens }
 import ./paraxial
 import ./picture { Picture, photograph }
+import ./search { Progress }
 
-pub fn describe(before: Design, after: Design, steps: Int) -> Text {
+pub fn describe(before: Design, after: Design, progress: Progress) -> Text {
   [
-    "Took {steps.with_noun("step", "steps")}.\n",
+    work_done(progress, before.lens, after.lens),
     summary(before, after),
     rays_and_blur("Before", before),
     rays_and_blur("After", after),
@@ -30,6 +31,21 @@ fn tabulate(rows: [List<Text>]) -> Text {
   } else {
     Align.right
   }))
+}
+
+fn work_done(progress: Progress, before: Lens, after: Lens) -> Text {
+  var text = "Took {progress.steps.with_noun("step", "steps")}, then tried "
+    + "{progress.trials.with_noun("glass swap", "glass swaps")} and kept {progress.swaps}.\n"
+  for at, surface in after.surfaces {
+    entered = before.surfaces[at].glass
+    if surface.glass != entered {
+      text.add(
+        "The glass after surface {at + 1} is now {surface.glass.name}, and was {entered.name}.\n"
+      )
+    }
+  }
+
+  text
 }
 
 fn summary(before: Design, after: Design) -> Text {

@@ -5,4 +5,4 @@ cp "$(dirname "$0")"/../examples/* .
 
 "$PROGRAM" triplet.lens --catalog glasses.csv --out best > report
 grep -q '^all  *1143  *1143  *0  *0 ' report
-awk '/^Blur/ { exit !($NF < 22) }' report
+awk '/^Blur/ { exit !($NF < 10) }' report

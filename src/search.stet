@@ -1,0 +1,95 @@
+// The whole search: a descent, and then rounds of trying other glasses.
+import parallel
+import ./descent
+import ./design { Design, is_no_worse }
+import ./glass { Glass }
+import ./lens { Lens }
+
+pub data Effort { steps: Size, rounds: Size }
+
+// The steps are those of the first descent, and don't include the ones that trials take.
+pub data Progress { steps: Int, trials: Int = 0, swaps: Int = 0 }
+
+// Every glass gets a few steps to show its promise, and only the best get a full descent.
+const screening_steps = 2
+const finalist_count = 3
+
+pub fn improve(edit design: Design, catalog: [Glass], effort: Effort) -> Progress {
+  claim is_no_worse(old design, design)
+
+  var progress = Progress { steps: descent.descend(edit design, effort.steps) }
+  if effort.steps == 0 { return progress }
+
+  for _ in 0..effort.rounds {
+    swaps_before = progress.swaps
+    for at in 0..design.lens.surfaces.size {
+      if not design.prescription.marks[at].glass { continue }
+      others = catalog.filter(glass => glass != design.lens.surfaces[at].glass)
+      progress.trials += others.size
+      if best_swap(design, at, others, effort.steps) is some(lens) and design.offer(lens) {
+        progress.swaps += 1
+      }
+    }
+
+    if progress.swaps == swaps_before { break }
+  }
+
+  progress
+}
+
+// Returns the best lens that has one of these glasses after this surface, if it's worth the change.
+fn best_swap(design: Design, at: Int, glasses: [Glass], max_steps: Int) -> Lens? {
+  var screened = parallel.map(glasses, glass => screen(design, at, glass)).filter_map(each => each)
+  screened.sort_by(trial => trial.rank)
+  finalists = parallel.map(screened.first_items(finalist_count), trial => {
+    var finalist = Design(design.prescription, trial.lens) catch _ {
+      panic("it was allowed before")
+    }
+
+    _ = descent.descend(edit finalist, max_steps)
+    finalist
+  })
+
+  finalists.filter(each => is_worthwhile(design, each)).min_by(each => rank(each))?.lens
+}
+
+// Only the lens is kept, since a large catalog's pictures would take a lot of memory.
+data Trial { lens: Lens, rank: (F64, F64) }
+
+fn screen(design: Design, at: Int, glass: Glass) -> Trial? {
+  var swapped = copy design.lens
+  swapped.surfaces[at].glass = glass
+  var trial = try (descent.refit(design, with_same_powers(design, swapped))
+    else descent.refit(design, swapped))
+  _ = descent.descend(edit trial, screening_steps)
+  Trial { lens: trial.lens, rank: rank(trial) }
+}
+
+// Lower is better.
+fn rank(design: Design) -> (F64, F64) {
+  (if design.has_focal_length() { 0.0 } else { design.focal_error }, design.blur)
+}
+
+// A swap has to gain more than a descent may have left unfinished, or two glasses that are alike
+// would keep replacing each other.
+fn is_worthwhile(design: Design, swapped: Design) -> Bool {
+  swapped.improves_on(design)
+    and (not design.has_focal_length() or swapped.blur < 0.995 * design.blur)
+}
+
+// Rescales each marked curve between glass and air to bend light as much as it does in the design,
+// which starts a trial close to being in focus.
+fn with_same_powers(design: Design, take lens: Lens) -> Lens {
+  for at in 0..lens.surfaces.size {
+    faces_air = at == 0 or lens.surfaces[at - 1].glass.is_air() or lens.surfaces[at].glass.is_air()
+    if design.prescription.marks[at].radius and faces_air and index_step(design.lens, at) != 0.0 {
+      lens.surfaces[at].radius *= index_step(lens, at) / index_step(design.lens, at)
+    }
+  }
+
+  lens
+}
+
+fn index_step(lens: Lens, at: Int) -> F64 {
+  lens.surfaces[at].glass.green - if at == 0 { 1.0 } else { lens.surfaces[at - 1].glass.green }
+}

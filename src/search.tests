@@ -1,0 +1,100 @@
+import ./glass { air }
+import ./paraxial
+import ./picture { photograph }
+import ./samples { crown, design_of, f2, singlet_text, sk16 }
+
+const fluorite = Glass { name: "fluorite", blue: 1.437, green: 1.434, red: 1.432 }
+const glasses: List<Glass> = [crown, f2, fluorite, sk16]
+const plenty = Effort { steps: 100, rounds: 10 }
+
+fn glass_names(design: Design) -> List<Text> { design.lens.surfaces.map(each => each.glass.name) }
+
+test "a singlet gets the glass that disperses least" {
+  var design = design_of(singlet_text.replace("crown", "crown*"))
+  expect improve(edit design, glasses, plenty) is Progress { trials: 6, swaps: 1, .. }
+  expect glass_names(design) == ["fluorite", "air"] and design.has_focal_length()
+}
+
+fn glass_chosen(entry: Str, catalog: [Glass], effort: Effort) -> Text {
+  var design = design_of(singlet_text.replace("crown", entry))
+  _ = improve(edit design, catalog, effort)
+  design.lens.surfaces[0].glass.name
+}
+
+test "a glass stays if it isn't marked, if nothing is better, or if swaps aren't asked for" {
+  expect glass_chosen("crown", glasses, plenty) == "crown"
+  expect glass_chosen("crown*", [crown, Glass { ..crown, name: "twin" }], plenty) == "crown"
+  expect glass_chosen("crown*", glasses, Effort { ..plenty, rounds: 0 }) == "crown"
+  expect glass_chosen("crown*", glasses, Effort { ..plenty, steps: 0 }) == "crown"
+}
+
+test "a doublet of one glass becomes an achromat" {
+  var design = design_of("""
+    pupil 10
+    fields 0
+    surface 60*  3   N-SK16  6
+    surface -40* 2   N-SK16* 6
+    surface flat* 95* air    6
+    """)
+  start = copy design
+  _ = improve(edit design, [sk16, f2], plenty)
+  expect glass_names(design) == ["N-SK16", "F2", "air"]
+  expect design.blur < 0.005 and start.blur > 0.02
+}
+
+type Bend = Int where -8 <= it <= 8
+type Small = Int where 0 <= it <= 3
+data Row { bend: Bend, gap: Small, aperture: Small, marks: [Bool; 3] }
+
+// Makes two lenses that are often near their limits, and often lose rays.
+fn rough_text(rows: [Row; 4]) -> Text {
+  var text = "pupil 8\nfields 12\nfocal-length 30\nmin-glass 2\n"
+  for at, row in rows {
+    stars = row.marks.map(is_marked => if is_marked { "*" } else { "" })
+    radius: Text = if row.bend == 0 { "flat" } else { "{100 / row.bend}" }
+    glass: Text = if at % 2 == 0 { "crown{stars[2]}" } else { "air" }
+    text.add("surface {radius}{stars[0]} {4 + row.gap}{stars[1]} {glass} {3 + row.aperture}\n")
+  }
+
+  text
+}
+
+// Scans from the axis to the widest rim, with each depth from the circle's equation.
+fn thinnest_after(lens: Lens, at: Int) -> F64 {
+  var thinnest = F64.infinity()
+  for step in 0..=12 {
+    var thickness = lens.surfaces[at].thickness
+    for side, face in lens.surfaces[at..].first_items(2) {
+      if not face.radius.is_finite() { continue }
+      height = min(F64(step) / 2.0, face.aperture)
+      depth = height * height
+        / (face.radius + (face.radius.powi(2) - height * height).sqrt().copysign(face.radius))
+      thickness += if side == 0 { -depth } else { depth }
+    }
+
+    thinnest = min(thinnest, thickness)
+  }
+
+  thinnest
+}
+
+test "whatever the rough design, the rules hold in the result" (rows: [Row; 4]) {
+  set_time_limit(120s)
+  start = design_of(rough_text(rows)) catch _ { return }
+  var design = copy start
+  _ = improve(edit design, [crown, f2], Effort { steps: 3, rounds: 1 })
+
+  for at, surface in design.lens.surfaces {
+    entered = start.lens.surfaces[at]
+    expect rows[at].marks[0] or surface.radius == entered.radius
+    expect rows[at].marks[1] or surface.thickness == entered.thickness
+    expect (rows[at].marks[2] and at % 2 == 0) or surface.glass == entered.glass
+    expect thinnest_after(design.lens, at) >= (if surface.glass == air { 0.0 } else { 2.0 }) - 1e-9
+  }
+
+  for ray, fate in photograph(design.lens).fates {
+    expect fate is :arrived(_) or start.picture.fates[ray] is not :arrived(_)
+  }
+
+  expect (paraxial.power(design.lens) * 30.0 - 1.0).abs() <= max(start.focal_error, 1e-4)
+}
