@@ -1,6 +1,7 @@
 // The report that's printed at the end of a run.
 import unicode { Align }
 import ./design { Design, Refusal }
+import ./distortion
 import ./lens { Lens }
 import ./paraxial
 import ./picture { Picture, photograph }
@@ -12,16 +13,20 @@ pub fn describe(before: Design, after: Design, progress: Progress) -> Text {
     summary(before, after),
     rays_and_blur("Before", before),
     rays_and_blur("After", after),
+    distortion_table(after.lens),
   ].join("\n")
 }
 
 // Formats a length in millimeters as micrometers.
-pub fn micrometers(length: F64?) -> Text {
-  if length is some(known) { fixed(known * 1000.0, 2) } else { "-" }
-}
+pub fn micrometers(length: F64?) -> Text { fixed(length.map(known => known * 1000.0), 2) }
 
-fn fixed(number: F64, places: Int) -> Text {
-  if number.is_finite() { (number.round_to(places) + 0.0).to_fixed(places) } else { "-" }
+// Adding 0 keeps a tiny negative number from showing as -0.00.
+fn fixed(number: F64?, places: Int) -> Text {
+  if number is some(known) and known.is_finite() {
+    (known.round_to(places) + 0.0).to_fixed(places)
+  } else {
+    "-"
+  }
 }
 
 // Lays out a table whose first column is words, and whose others are numbers.
@@ -96,6 +101,25 @@ fn losses(design: Design) -> Text {
   }
 
   text
+}
+
+fn distortion_table(lens: Lens) -> Text {
+  samples = distortion.measure(lens)
+  if samples.is_empty() {
+    return "There's no distortion to measure, with no field off the axis.\n"
+  }
+
+  var rows: List<List<Text>> = [["Distortion", "ideal height, mm", "real height, mm", "%"]]
+  for sample in samples {
+    rows.push([
+      "{sample.degrees.round_to(6)}°",
+      fixed(sample.ideal_height, 4),
+      fixed(sample.real_height, 4),
+      fixed(sample.percent(), 3),
+    ])
+  }
+
+  tabulate(rows)
 }
 
 // Explains why a prescription can't be a starting point.
