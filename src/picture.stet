@@ -1,6 +1,6 @@
 // What becomes of all the rays that are launched through a lens, and how blurred they land.
-import vectors { Vec2, vec2 }
-import ./beams { rays_per_field }
+import vectors { Vec2, Vec3, vec2 }
+import ./beams { Launch, rays_per_field }
 import ./glass { Color }
 import ./lens { Lens }
 import ./rays { Bench, Fate }
@@ -13,6 +13,35 @@ pub fn photograph(lens: Lens) -> Picture {
 
   benches = Color.all.map(color => Bench(lens, color))
   Picture { fates: beams.launch(lens).map(launch => benches[Int(launch.color)].trace(launch.ray)) }
+}
+
+// Traces just the rays that arrived, through a changed lens with one bench for each color. It
+// ignores the apertures, so that the two blurs are over the same rays, and returns none if a ray is
+// lost anyway. `visit` is told where each ray meets each surface.
+pub fn Picture.retrace(
+  self,
+  launches: [Launch],
+  benches: [Bench],
+  visit: fn(Launch, Int, Vec3<F64>),
+) -> Picture? {
+  var fates = List<Fate>()
+  fates.reserve(@fates.size)
+  for ray, launch in launches {
+    if @fates[ray] is not :arrived(_) {
+      fates.push(@fates[ray])
+      continue
+    }
+
+    fate = benches[Int(launch.color)].trace_with(launch.ray, (at, point) => {
+      visit(launch, at, point)
+      true
+    })
+
+    if fate is not :arrived(_) { return none }
+    fates.push(fate)
+  }
+
+  Picture { fates }
 }
 
 // Returns the part of the picture that comes from one field.

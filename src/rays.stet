@@ -42,6 +42,13 @@ pub fn Bench.new(lens: Lens, color: Color) -> Bench {
   Bench { faces }
 }
 
+// Tips a surface about its vertex, in the plane of the fields. For a sphere, that's also what being
+// off center amounts to.
+pub fn Bench.tilted(take self, at: Int, radians: F64) -> Bench {
+  @faces[at].axis = vec3(0.0, radians.sin(), radians.cos())
+  self
+}
+
 pub fn Bench.trace(self, ray: Ray) -> Fate {
   @trace_with(ray, (at, point) => point.xy().length_squared() <= @faces[at].aperture.powi(2))
 }

@@ -78,3 +78,9 @@ test "a skew ray keeps its moment about the axis" (pieces: [Piece; 4], x: Small,
     expect moment.is_near(F64(x) * ray.direction.y, 1e-9)
   }
 }
+
+test "a tilted face bends a ray as a prism does" {
+  bench = Bench(lens_of([surface(flat, 2.0, crown), surface(flat, 5.0)]), :green).tilted(1, 0.2)
+  :arrived(landing) = bench.trace(ray_at(0.0)) else panic("the ray arrives")
+  expect landing.slope.y.is_near((0.2 - (1.5 * 0.2.sin()).asin()).tan(), 1e-12)
+}

@@ -4,7 +4,7 @@ import ./glass { Color }
 import ./lens { Lens }
 import ./paraxial
 import ./picture { Picture }
-import ./rays { Bench, Fate }
+import ./rays { Bench }
 import ./design { Design }
 
 // Readings of two lenses for the same design line up, item by item.
@@ -31,24 +31,11 @@ fn zone(launch: Launch) -> Int {
 pub fn read(design: Design, lens: Lens) -> Reading? {
   surface_count = lens.surfaces.size
   var reaches = List.filled(lens.fields.size * zone_count * surface_count, 0.0)
-  var fates = List<Fate>()
   benches = Color.all.map(color => Bench(lens, color))
-  for ray, launch in beams.launch(lens) {
-    if design.picture.fates[ray] is not :arrived(_) {
-      fates.push(design.picture.fates[ray])
-      continue
-    }
-
-    first = (launch.field * zone_count + zone(launch)) * surface_count
-    fate = benches[Int(launch.color)].trace_with(launch.ray, (at, point) => {
-      reach = point.xy().length_squared()
-      if reach > reaches[first + at] { reaches[first + at] = reach }
-      true
-    })
-
-    if fate is not :arrived(_) { return none }
-    fates.push(fate)
-  }
+  picture = try design.picture.retrace(beams.launch(lens), benches, (launch, at, point) => {
+    edit reach = reaches[(launch.field * zone_count + zone(launch)) * surface_count + at]
+    reach = max(reach, point.xy().length_squared())
+  })
 
   var margins = shape_margins(lens)
   for at, reach in reaches {
@@ -57,7 +44,7 @@ pub fn read(design: Design, lens: Lens) -> Reading? {
 
   if not margins.all(margin => margin.is_finite()) { return none }
   Reading {
-    errors: scaled_errors(Picture { fates }, design.blur),
+    errors: scaled_errors(picture, design.blur),
     margins,
     focal_error: paraxial.power(lens) * design.prescription.focal_length - 1.0,
   }

@@ -6,6 +6,7 @@ import ./lens { Lens }
 import ./paraxial
 import ./picture { Picture, photograph }
 import ./search { Progress }
+import ./sensitivity { Error }
 
 pub fn describe(before: Design, after: Design, progress: Progress) -> Text {
   [
@@ -14,6 +15,7 @@ pub fn describe(before: Design, after: Design, progress: Progress) -> Text {
     rays_and_blur("Before", before),
     rays_and_blur("After", after),
     distortion_table(after.lens),
+    sensitivity_table(after),
   ].join("\n")
 }
 
@@ -120,6 +122,24 @@ fn distortion_table(lens: Lens) -> Text {
   }
 
   tabulate(rows)
+}
+
+fn sensitivity_table(design: Design) -> Text {
+  var rows: List<List<Text>> = [["Most sensitive"]]
+  for error in Error.all { rows[0].push(error.name) }
+  rows[0].push("together")
+  for each in sensitivity.rank(design) {
+    var row: List<Text> = ["surface {each.surface + 1}"]
+    for growth in each.growths + [each.total()] {
+      row.push(if growth == F64.infinity() { "loses rays" } else { fixed(growth * 1000.0, 3) })
+    }
+
+    rows.push(row)
+  }
+
+  sizes = Error.all.map(error => "{error.name} ±{error.size}{error.unit}")
+  tabulate(rows)
+    + "Each is the blur that's added, in µm, after refocusing. The errors are:\n{sizes.join(", ")}.\n"
 }
 
 // Explains why a prescription can't be a starting point.
