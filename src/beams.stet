@@ -40,12 +40,14 @@ pub fn launch(lens: Lens) -> List<Launch> {
     offset = vec3(pupil_point.x, pupil_point.y, 0.0).scale(lens.pupil / 2.0)
     Launch {
       field,
-      color: Color.all[at / rays_per_color % 3],
+      color: color_of(at),
       pupil_point,
       ray: Ray { ..chiefs[field], position: chiefs[field].position + offset },
     }
   })
 }
+
+pub fn color_of(ray: Int) -> Color { Color.all[ray / rays_per_color % 3] }
 
 // Returns the green ray at this angle that goes through the center of the stop. In a wide lens
 // that's far from where first-order optics puts it, so the aim is carried outward in stages. If no

@@ -8,12 +8,13 @@ import ./prescription
 import ./report
 import ./rewriting
 import ./search { Effort }
+import ./spots
 
 // Sharpens a lens design, by adjusting the values that are marked with * in its prescription.
 data Options {
   lens: cli.File,
   catalog: cli.File,  // the glasses, as CSV with the columns name, nF, nd and nC
-  out: cli.File,      // the folder to save the results in
+  out: cli.File,      // the folder to save improved.lens and spots.svg in
   steps: Size = 500,  // the most steps in each descent. With 0, the lens is only measured
   rounds: Size = 10,  // the most times to go through the catalog. With 0, no glass is swapped
 }
@@ -63,12 +64,14 @@ fn prepare_output(options: Options, outputs: [Path]) {
 fn run(options: Options) {
   input = read_input(options)
   lens_path: Path = "{options.out.path()}/improved.lens"
-  prepare_output(options, [lens_path])
+  spots_path: Path = "{options.out.path()}/spots.svg"
+  prepare_output(options, [lens_path, spots_path])
 
   var best = copy input.design
   effort = Effort { steps: options.steps, rounds: options.rounds }
   progress = search.improve(edit best, input.catalog, effort)
   io.save(lens_path, rewriting.rewrite(input.text, best.lens, input.catalog))
+  io.save(spots_path, spots.draw(input.design, best))
   io.with_stdout(add => add(report.describe(input.design, best, progress)))
   if not best.has_focal_length() {
     fail Failure.missed_focal_length(best.prescription.focal_length)
