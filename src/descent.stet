@@ -28,7 +28,10 @@ fn take_step(edit design: Design, edit damping: F64) -> Bool {
   claim is_no_worse(old design, design)
 
   model = Model.of(design, design.lens) else return false
-  var focal_stride = model.start.focal_error.clamp(-0.1, 0.1)
+
+  // Creeping up on the focal length would let the blur drag a rough lens into a dead end on the
+  // way.
+  var focal_stride = model.start.focal_error
   for _ in 0..20 {
     if model.propose(design, damping, focal_stride) is some(lens) and design.offer(lens) {
       damping /= 4.0

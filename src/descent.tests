@@ -1,6 +1,6 @@
 import ./glass { Glass }
 import ./paraxial
-import ./samples { design_of, singlet_text }
+import ./samples { design_of, f2, singlet_text }
 
 const colorless = Glass { name: "crown", blue: 1.5, green: 1.5, red: 1.5 }
 
@@ -21,6 +21,24 @@ test "flat plates are bent to the focal length that's asked for" {
   design = descended(design_of(singlet_text.replace("-50", "flat") + "\nfocal-length 80"))
   expect (1.0 / paraxial.power(design.lens)).is_near(80.0, 0.008)
   expect design.blur < 0.1
+}
+
+test "a triplet that starts out diverging still reaches its focal length" {
+  bk7 = Glass { name: "N-BK7", blue: 1.52238, green: 1.5168, red: 1.51432 }
+  text = """
+    pupil 10
+    fields 0 14 20
+    focal-length 50
+    min-air 0.2
+    surface -25*  4*   N-BK7 8
+    surface -200* 5*   air   8
+    surface -25*  1.5* F2    5 min=1.2
+    surface 25*   5*   air   5 stop
+    surface 100*  4*   N-BK7 7
+    surface 180*  45*  air   7
+    """
+  design = descended(design_of(text, [bk7, f2]))
+  expect design.has_focal_length() and design.blur < 0.05
 }
 
 test "a focal length that's locked out of reach doesn't stop the focusing" {
