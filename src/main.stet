@@ -61,6 +61,14 @@ fn prepare_output(options: Options, outputs: [Path]) {
   }
 }
 
+// A large catalog can take minutes, so someone who's watching is told how it's going.
+fn announce(round: Int, at: Int, blur: F64) {
+  if not Terminal.is_terminal(:error) { return }
+  io.print_error(
+    "round {round + 1}: blur {report.micrometers(blur)} µm, trying glasses after surface {at + 1}"
+  )
+}
+
 fn run(options: Options) {
   input = read_input(options)
   lens_path: Path = "{options.out.path()}/improved.lens"
@@ -69,7 +77,7 @@ fn run(options: Options) {
 
   var best = copy input.design
   effort = Effort { steps: options.steps, rounds: options.rounds }
-  progress = search.improve(edit best, input.catalog, effort)
+  progress = search.improve(edit best, input.catalog, effort, announce)
   io.save(lens_path, rewriting.rewrite(input.text, best.lens, input.catalog))
   io.save(spots_path, spots.draw(input.design, best))
   io.with_stdout(add => add(report.describe(input.design, best, progress)))

@@ -14,16 +14,23 @@ pub data Progress { steps: Int, trials: Int = 0, swaps: Int = 0 }
 const screening_steps = 2
 const finalist_count = 3
 
-pub fn improve(edit design: Design, catalog: [Glass], effort: Effort) -> Progress {
+// `announce` is told the round, the surface and the blur so far, before each surface's trials.
+pub fn improve(
+  edit design: Design,
+  catalog: [Glass],
+  effort: Effort,
+  announce: fn(Int, Int, F64),
+) -> Progress {
   claim is_no_worse(old design, design)
 
   var progress = Progress { steps: descent.descend(edit design, effort.steps) }
   if effort.steps == 0 { return progress }
 
-  for _ in 0..effort.rounds {
+  for round in 0..effort.rounds {
     swaps_before = progress.swaps
     for at in 0..design.lens.surfaces.size {
       if not design.prescription.marks[at].glass { continue }
+      announce(round, at, design.blur)
       others = catalog.filter(glass => glass != design.lens.surfaces[at].glass)
       progress.trials += others.size
       if best_swap(design, at, others, effort.steps) is some(lens) and design.offer(lens) {

@@ -7,17 +7,23 @@ const fluorite = Glass { name: "fluorite", blue: 1.437, green: 1.434, red: 1.432
 const glasses: List<Glass> = [crown, f2, fluorite, sk16]
 const plenty = Effort { steps: 100, rounds: 10 }
 
+fn improve_quietly(edit design: Design, catalog: [Glass], effort: Effort) -> Progress {
+  improve(edit design, catalog, effort, (_, _, _) => {})
+}
+
 fn glass_names(design: Design) -> List<Text> { design.lens.surfaces.map(each => each.glass.name) }
 
 test "a singlet gets the glass that disperses least" {
   var design = design_of(singlet_text.replace("crown", "crown*"))
-  expect improve(edit design, glasses, plenty) is Progress { trials: 6, swaps: 1, .. }
+  var announced = List<(Int, Int)>()
+  progress = improve(edit design, glasses, plenty, (round, at, _) => announced.push((round, at)))
+  expect progress is Progress { trials: 6, swaps: 1, .. } and announced == [(0, 0), (1, 0)]
   expect glass_names(design) == ["fluorite", "air"] and design.has_focal_length()
 }
 
 fn glass_chosen(entry: Str, catalog: [Glass], effort: Effort) -> Text {
   var design = design_of(singlet_text.replace("crown", entry))
-  _ = improve(edit design, catalog, effort)
+  _ = improve_quietly(edit design, catalog, effort)
   design.lens.surfaces[0].glass.name
 }
 
@@ -37,7 +43,7 @@ test "a doublet of one glass becomes an achromat" {
     surface flat* 95* air    6
     """)
   start = copy design
-  _ = improve(edit design, [sk16, f2], plenty)
+  _ = improve_quietly(edit design, [sk16, f2], plenty)
   expect glass_names(design) == ["N-SK16", "F2", "air"]
   expect design.blur < 0.005 and start.blur > 0.02
 }
@@ -82,7 +88,7 @@ test "whatever the rough design, the rules hold in the result" (rows: [Row; 4]) 
   set_time_limit(120s)
   start = design_of(rough_text(rows)) catch _ { return }
   var design = copy start
-  _ = improve(edit design, [crown, f2], Effort { steps: 3, rounds: 1 })
+  _ = improve_quietly(edit design, [crown, f2], Effort { steps: 3, rounds: 1 })
 
   for at, surface in design.lens.surfaces {
     entered = start.lens.surfaces[at]
