@@ -1,5 +1,6 @@
 // The judge. The searches elsewhere only propose lenses, and this module alone decides whether one
 // is allowed and whether it's better, so the rules don't depend on any of their arithmetic.
+import ./glass { air }
 import ./lens { Flaw, Lens, Surface }
 import ./paraxial
 import ./picture { Picture, photograph }
@@ -16,11 +17,36 @@ pub type Design {
   pub readonly blur: F64,
   pub readonly focal_error: F64,  // as a fraction of the power that's wanted
 }
-  claim keeps_locked_values(@prescription, @lens)
+  claim is_variation_of(@prescription, @lens)
   claim @lens.is_makeable()
   claim identical(@picture, photograph(@lens))
   claim identical(@picture.blur(), some(@blur)) and @blur >= 0.0
   claim identical(@focal_error, focal_error(@prescription, @lens))
+
+spec fn is_variation_of(prescription: Prescription, lens: Lens) -> Bool {
+  entered = prescription.lens
+  lens.stop == entered.stop
+    and lens.pupil == entered.pupil
+    and lens.fields == entered.fields
+    and lens.surfaces.size == entered.surfaces.size == prescription.marks.size
+    and every at, surface in lens.surfaces {
+      is_as_entered(entered.surfaces[at], surface, prescription.marks[at])
+    }
+}
+
+spec fn is_as_entered(entered: Surface, surface: Surface, marks: Marks) -> Bool {
+  locked_part(surface, marks) == locked_part(entered, marks)
+}
+
+// Blanks the marked values, so that whatever else a surface has gets compared.
+spec fn locked_part(surface: Surface, marks: Marks) -> Surface {
+  Surface {
+    ..surface,
+    radius: if marks.radius { 0.0 } else { surface.radius },
+    thickness: if marks.thickness { 0.0 } else { surface.thickness },
+    glass: if marks.glass { air } else { surface.glass },
+  }
+}
 
 pub type Refusal = changes_locked_value | flawed(Flaw) | no_picture
 
@@ -79,11 +105,13 @@ fn focal_error(prescription: Prescription, lens: Lens) -> F64 {
 }
 
 fn keeps_locked_values(prescription: Prescription, lens: Lens) -> Bool {
+  claim if result { is_variation_of(prescription, lens) }
+
   entered = prescription.lens
   lens.stop == entered.stop
     and lens.pupil == entered.pupil
     and lens.fields == entered.fields
-    and lens.surfaces.size == entered.surfaces.size
+    and lens.surfaces.size == entered.surfaces.size == prescription.marks.size
     and every at, surface in lens.surfaces {
       differs_only_where_marked(entered.surfaces[at], surface, prescription.marks[at])
     }

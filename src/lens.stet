@@ -58,7 +58,10 @@ pub fn Lens.flaw(self) -> Flaw? {
 }
 
 pub spec fn Lens.is_makeable(self) -> Bool {
-  every at in 0..@surfaces.size { @surfaces[at].spans_aperture() and @is_thick_enough(at) }
+  every at, surface in @surfaces {
+    surface.radius.abs() > surface.aperture
+      and every thickness in @thicknesses(at) { thickness >= surface.minimum }
+  }
 }
 
 // These two are worded so that a NaN fails them.
