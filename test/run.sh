@@ -3,6 +3,19 @@
 set -eu
 cp "$(dirname "$0")"/../examples/* .
 
-"$PROGRAM" triplet.lens --catalog glasses.csv --out best > report
-grep -q '^all  *1143  *1143  *0  *0 ' report
-awk '/^Blur/ { exit !($NF < 10) }' report
+# Sharpens an example, and checks that its blur ends up under a limit in micrometers.
+expect_blur_under() {
+  "$PROGRAM" "$1.lens" --catalog glasses.csv --out "$1" > "$1.txt"
+  awk -v limit="$2" '/^Blur/ { is_sharp = $NF < limit } END { exit !is_sharp }' "$1.txt"
+  grep -q '^all  *1143  *1143  *0  *0 ' "$1.txt"
+  grep -q '^Distortion' "$1.txt"
+  grep -q '^Most sensitive' "$1.txt"
+  grep -q '</svg>' "$1/spots.svg"
+
+  # Measuring the saved lens gives the same figures, from its rays to its sensitivities.
+  "$PROGRAM" "$1/improved.lens" --catalog glasses.csv --out again --steps 0 > again.txt
+  test "$(sed -n '/^After/,$p' "$1.txt")" = "$(sed -n '/^After/,$p' again.txt)"
+}
+
+expect_blur_under triplet 6
+expect_blur_under doublet 4

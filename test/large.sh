@@ -1,0 +1,16 @@
+#!/bin/sh
+# Sharpens a lens of 20 surfaces with all 40 of its curves and gaps marked, and one of its glasses.
+set -eu
+cp "$(dirname "$0")"/../examples/glasses.csv .
+
+printf 'pupil 25\nfields 0 4 8 11 14\nfocal-length 100\nmin-glass 2\nmin-air 0.2\n' > large.lens
+for glass in N-SK16 'F2*' N-SK16 N-SK16 F2 N-SK16 N-SK16 F2 N-SK16 N-SK16; do
+  case $glass in
+    F2*) printf 'surface -300* 3* %s 22\nsurface 150* 3* air 22\n' "$glass" ;;
+    *) printf 'surface 120* 5* %s 22\nsurface -300* 3* air 22\n' "$glass" ;;
+  esac
+done | sed '10s/$/ stop/' >> large.lens
+
+"$PROGRAM" large.lens --catalog glasses.csv --out best --rounds 1 > report
+awk '/^Blur/ { is_sharp = $NF < 3 } END { exit !is_sharp }' report
+test "$(grep -c '^all  *1905  *1905  *0  *0 ' report)" = 2
