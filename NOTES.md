@@ -16,3 +16,27 @@
 4. No glass is ever thinner than its minimum, and no two surfaces cross.
 5. If my lens had the focal length that I want, I get back one that still has it and is no blurrier.
 6. The prescription that I get is the very lens that the report describes.
+
+## Other rules that a user would notice
+- The scene is at infinity, the image is flat, and there are no mirrors or aspheres.
+- Each field launches 127 rays in each color: one at the center of the pupil, and six rings out to
+  its rim. The pupil is measured square to the axis.
+- Blur is the RMS distance of the rays that arrive from their field's center, over all fields and
+  colors together. It's geometric, and ignores diffraction.
+- A ray that misses a surface, or is bent back toward the scene, counts as blocked.
+- Rays that are lost at the start are reported, and the search doesn't try to win them back. Any
+  that it happens to gain are kept from then on. If no ray arrives at all, the design is refused.
+- The focal length is held to 0.01%. Reaching it comes before the blur, so a lens that starts at
+  another focal length may end up blurrier.
+- A swap has to keep the focal length too, so it usually needs a marked curve. It's kept only if it
+  takes at least 0.5% off the blur, or helps to reach the focal length. Glasses are swapped one at a
+  time, and never with air.
+- Apertures never change. Outside its aperture a surface is taken to be flat, and its radius has to
+  be larger than its aperture.
+- A thickness has no maximum, so a marked glass may grow thick. Lock it if that matters.
+- Adjusted values are rounded to a nanometer, and stop about 0.01% of the pupil short of a limit.
+- Distortion is the green chief ray's height against the paraxial one's, on the actual image plane.
+- Sensitivity is the worse of an error's two directions, after refocusing and with the apertures
+  ignored. Tilts are in the plane of the fields.
+- Results replace those of an earlier run, but never an input. Each file is saved whole, and the two
+  are saved one after the other.
