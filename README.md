@@ -46,8 +46,9 @@ The catalog is a CSV with the columns `name`, `nF`, `nd` and `nC`: the indexes a
   reflected rays are exact and add up.
 - Every ray that arrived through your lens arrives through the result.
 - Every value that isn't marked is the same number or glass in the result.
-- The result's glasses and gaps are at least their minimums, at the center and at the rims of both
-  faces. Working out those thicknesses, and that no place between is thinner, is only tested.
+- The result's glasses and gaps are at least their minimums: exactly at the center, and to within
+  10 nm at every other distance from the axis. Away from the center, that's for radii of at least
+  0.1 mm, apertures of at most 1 m and 99.99% of the radius, and thicknesses of at most 1 km.
 - If your lens had the focal length that's wanted, the result has it too and is no blurrier.
 
 The last four hold because each proposed lens is checked as the program runs. The proofs show that

@@ -19,6 +19,7 @@ pub type Design {
 }
   claim is_variation_of(@prescription, @lens)
   claim @lens.is_makeable()
+  claim @lens.is_thick_everywhere()
   claim identical(@picture, photograph(@lens))
   claim identical(@picture.blur(), some(@blur)) and @blur >= 0.0
   claim identical(@focal_error, focal_error(@prescription, @lens))

@@ -1,5 +1,7 @@
 // The shape of a lens. All lengths are in millimeters, and light travels toward +z.
-import ./glass { Glass }
+part proofs/thickness
+
+import ./glass { Glass, air }
 
 // A spherical surface, along with the glass or air that follows it.
 pub data Surface {
@@ -45,6 +47,7 @@ pub type Flaw = too_curved(Int) | too_thin(Int)
 
 pub fn Lens.flaw(self) -> Flaw? {
   claim (result is none) == @is_makeable()
+  claim if result is none { @is_thick_everywhere() } by { three_places_are_enough(self) }
 
   if @surfaces.find_where(surface => not surface.spans_aperture()) is some(at) {
     return :too_curved(at)
@@ -62,6 +65,57 @@ pub spec fn Lens.is_makeable(self) -> Bool {
     surface.radius.abs() > surface.aperture
       and every thickness in @thicknesses(at) { thickness >= surface.minimum }
   }
+}
+
+// No glass or gap is under its minimum at any distance from the axis. This and the definitions that
+// it uses share nothing with `thicknesses` or `sag`, so that a slip in those can't change it.
+pub spec fn Lens.is_thick_everywhere(self) -> Bool {
+  opaque
+  every at, front in @surfaces {
+    front.thickness >= front.minimum and every height: F64 {
+      leaves_room(front, @surfaces.get(at + 1) else image_plane, height)
+    }
+  }
+}
+
+const image_plane = Surface {
+  radius: F64.infinity(),
+  thickness: 0.0,
+  glass: air,
+  aperture: 0.0,
+  minimum: 0.0,
+}
+
+// The 10 nm allow for rounding.
+spec fn leaves_room(front: Surface, back: Surface, height: F64) -> Bool {
+  if front.is_ordinary() and back.is_ordinary() and height >= 0.0 {
+    front.thickness + back.depth_at(height) - front.depth_at(height) + 1e-5 >= front.minimum
+  }
+}
+
+// Rounding has no bound in a lens of any size, or at the very edge of a hemisphere.
+spec fn Surface.is_ordinary(self) -> Bool {
+  @radius.abs() >= 0.1 and is_on_cap(1.0 / @radius, @aperture) and @thickness.abs() <= 1e6
+}
+
+spec fn is_on_cap(curvature: F64, height: F64) -> Bool {
+  curvature.abs() <= 10.0 and 0.0 <= height <= 1000.0 and curvature.abs() * height <= 0.9999
+}
+
+spec fn Surface.depth_at(self, height: F64) -> F64 {
+  depth(1.0 / @radius, if height < @aperture { height } else { @aperture })
+}
+
+// This is the textbook's formula, and `depth_is_on_sphere` proves that it's right.
+spec fn depth(curvature: F64, height: F64) -> F64 {
+  opaque
+  curvature * height * height / (1.0 + cosine(curvature, height))
+}
+
+// This is of the angle between the axis and the normal.
+spec fn cosine(curvature: F64, height: F64) -> F64 {
+  opaque
+  (1.0 - (curvature * height) * (curvature * height)).sqrt()
 }
 
 // These two are worded so that a NaN fails them.
