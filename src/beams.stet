@@ -50,20 +50,27 @@ pub fn launch(lens: Lens) -> List<Launch> {
 pub fn color_of(ray: Int) -> Color { Color.all[ray / rays_per_color % 3] }
 
 // Returns the green ray at this angle that goes through the center of the stop. In a wide lens
-// that's far from where first-order optics puts it, so the aim is carried outward in stages. If no
-// ray is found, the last good aim is used.
+// that's far from where first-order optics puts it, so the aim is carried outward in stages, which
+// get shorter each time that one fails. If no ray is found, the last good aim is used.
 pub fn chief_ray(lens: Lens, degrees: F64) -> Ray {
-  stages = 4
+  if degrees == 0.0 { return ray_toward(0.0, 0.0) }
+
   bench = Bench(lens, :green)
-  var depth = paraxial.pupil_depth(lens)
-  if degrees != 0.0 {
-    for stage in 1..=stages {
-      depth = aim(bench, lens, degrees * F64(stage) / F64(stages), depth) else break
+  var depth = paraxial.pupil_depth(lens), reached = 0.0, stride = 0.25
+  while reached < 1.0 and stride >= shortest_stride {
+    if aim(bench, lens, degrees * (reached + stride), depth) is some(found) {
+      depth = found
+      reached += stride
+    } else {
+      stride /= 2.0
     }
   }
 
   ray_toward(degrees, depth)
 }
+
+// This is a fraction of the field's angle.
+const shortest_stride = 1.0 / 128.0
 
 // Returns the ray that heads for the point on the axis at this depth behind the first surface.
 fn ray_toward(degrees: F64, depth: F64) -> Ray {
@@ -73,11 +80,13 @@ fn ray_toward(degrees: F64, depth: F64) -> Ray {
 
 // Finds the depth to head for by Newton's method.
 fn aim(bench: Bench, lens: Lens, degrees: F64, guess: F64) -> F64? {
-  nudge = 1e-6 * lens.pupil
+  // Rounding grows with the ray's path, however narrow the beam is.
+  size = lens.pupil + lens.surfaces[..lens.stop].sum(surface => surface.thickness)
+  nudge = 1e-6 * size
   var depth = guess
   for _ in 0..20 {
     miss = try height_at(bench, lens.stop, ray_toward(degrees, depth))
-    if miss.abs() <= 1e-13 * lens.pupil { return depth }
+    if miss.abs() <= 1e-13 * size { return depth }
     nudged_miss = try height_at(bench, lens.stop, ray_toward(degrees, depth + nudge))
     depth -= miss * nudge / (nudged_miss - miss)
   }

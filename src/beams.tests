@@ -1,3 +1,4 @@
+import ./lens { Surface }
 import ./samples { cooke_triplet, crown, flat, lens_of, surface }
 
 test "each color of each field gets the whole pattern" {
@@ -20,4 +21,29 @@ test "the chief ray goes through the center of the stop, even at a wide angle" {
 
   height = height_at(Bench(lens, :green), 2, chief_ray(lens, each(0.0, 1.0, 30.0, 70.0)))
   expect height is some(miss) and miss.abs() < 1e-9
+}
+
+fn goes_through_stop(lens: Lens, degrees: F64) -> Bool {
+  height = height_at(Bench(lens, :green), lens.stop, chief_ray(lens, degrees))
+  height is some(miss) and miss.abs() < 1e-9
+}
+
+test "the chief ray is found however narrow the beam is" {
+  lens = Lens { ..cooke_triplet(), pupil: each(0.1, 0.01, 0.001, 1e-6) }
+  expect goes_through_stop(lens, each(5.0, 14.0, 20.0, 30.0))
+}
+
+test "the chief ray is found where a quarter of the angle is too far to go at once" {
+  surfaces: List<Surface> = [
+    surface(22.0, 30.0, crown, 18.0),
+    surface(-30.0, 11.0, aperture: 24.0),
+    surface(-40.0, 11.0, crown, 32.0),
+    surface(-37.0, 31.0, aperture: 29.0),
+  ]
+  expect goes_through_stop(Lens { ..lens_of(surfaces), stop: 3 }, 33.0)
+}
+
+test "the beam along the axis is aimed even if the stop is at the focus" {
+  surfaces: List<Surface> = [surface(flat, 3.0, crown), surface(-32.0, 64.0), surface(flat, 5.0)]
+  expect goes_through_stop(Lens { ..lens_of(surfaces), stop: 2 }, 0.0)
 }
