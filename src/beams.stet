@@ -33,7 +33,7 @@ pub data Launch { field: Int, color: Color, pupil_point: Vec2<F64>, ray: Ray }
 pub fn launch(lens: Lens) -> List<Launch> {
   claim result.size == lens.fields.size * rays_per_field
 
-  chiefs = lens.fields.map(degrees => chief_ray(lens, degrees))
+  chiefs = lens.fields.map(degrees => aim_at_stop(lens, degrees).ray)
   List.filled_by(lens.fields.size * rays_per_field, at => {
     field = at / rays_per_field
     pupil_point = pattern[at % rays_per_color]
@@ -49,16 +49,25 @@ pub fn launch(lens: Lens) -> List<Launch> {
 
 pub fn color_of(ray: Int) -> Color { Color.all[ray / rays_per_color % 3] }
 
-// Returns the green ray at this angle that goes through the center of the stop. In a wide lens
-// that's far from where first-order optics puts it, so the aim is carried outward in stages, which
-// get shorter each time that one fails. If no ray is found, the last good aim is used.
-pub fn chief_ray(lens: Lens, degrees: F64) -> Ray {
-  if degrees == 0.0 { return ray_toward(0.0, 0.0) }
+// Returns the green ray at this angle that goes through the center of the stop, if one is found.
+pub fn chief_ray(lens: Lens, degrees: F64) -> Ray? {
+  best = aim_at_stop(lens, degrees)
+  if best.is_chief { best.ray } else { none }
+}
+
+// The middle of a beam. If no chief ray is found, it heads for the same point as the widest one
+// that was, so that the beam's rays are still launched and counted.
+data Aim { ray: Ray, is_chief: Bool }
+
+// In a wide lens the chief ray is far from where first-order optics puts it, so the aim is carried
+// outward in stages, which get shorter each time that one fails.
+fn aim_at_stop(lens: Lens, degrees: F64) -> Aim {
+  if degrees == 0.0 { return Aim { ray: ray_toward(0.0, 0.0), is_chief: true } }
 
   bench = Bench(lens, :green)
   var depth = paraxial.pupil_depth(lens), reached = 0.0, stride = 0.25
   while reached < 1.0 and stride >= shortest_stride {
-    if aim(bench, lens, degrees * (reached + stride), depth) is some(found) {
+    if find_depth(bench, lens, degrees * (reached + stride), depth) is some(found) {
       depth = found
       reached += stride
     } else {
@@ -66,7 +75,7 @@ pub fn chief_ray(lens: Lens, degrees: F64) -> Ray {
     }
   }
 
-  ray_toward(degrees, depth)
+  Aim { ray: ray_toward(degrees, depth), is_chief: reached == 1.0 }
 }
 
 // This is a fraction of the field's angle.
@@ -79,15 +88,20 @@ fn ray_toward(degrees: F64, depth: F64) -> Ray {
 }
 
 // Finds the depth to head for by Newton's method.
-fn aim(bench: Bench, lens: Lens, degrees: F64, guess: F64) -> F64? {
+fn find_depth(bench: Bench, lens: Lens, degrees: F64, guess: F64) -> F64? {
   // Rounding grows with the ray's path, however narrow the beam is.
   size = lens.pupil + lens.surfaces[..lens.stop].sum(surface => surface.thickness)
   nudge = 1e-6 * size
+  scale = paraxial.scale_at_stop(lens)
   var depth = guess
   for _ in 0..20 {
     miss = try height_at(bench, lens.stop, ray_toward(degrees, depth))
     if miss.abs() <= 1e-13 * size { return depth }
     nudged_miss = try height_at(bench, lens.stop, ray_toward(degrees, depth + nudge))
+
+    // Where rays move the other way than they do near the axis, the beam has folded over. One of
+    // them may cross the stop's center too, but it isn't the chief ray.
+    if not ((miss - nudged_miss) * scale > 0.0) { return none }
     depth -= miss * nudge / (nudged_miss - miss)
   }
 

@@ -1,5 +1,5 @@
 import ./lens { Surface }
-import ./samples { cooke_triplet, crown, flat, lens_of, surface }
+import ./samples { cooke_triplet, crown, design_of, flat, lens_of, off_center_text, surface }
 
 test "each color of each field gets the whole pattern" {
   launches = launch(cooke_triplet())
@@ -19,13 +19,12 @@ test "the chief ray goes through the center of the stop, even at a wide angle" {
     stop: 2,
   }
 
-  height = height_at(Bench(lens, :green), 2, chief_ray(lens, each(0.0, 1.0, 30.0, 70.0)))
-  expect height is some(miss) and miss.abs() < 1e-9
+  expect goes_through_stop(lens, each(0.0, 1.0, 30.0, 70.0))
 }
 
 fn goes_through_stop(lens: Lens, degrees: F64) -> Bool {
-  height = height_at(Bench(lens, :green), lens.stop, chief_ray(lens, degrees))
-  height is some(miss) and miss.abs() < 1e-9
+  ray = chief_ray(lens, degrees) else return false
+  height_at(Bench(lens, :green), lens.stop, ray) is some(miss) and miss.abs() < 1e-9
 }
 
 test "the chief ray is found however narrow the beam is" {
@@ -46,4 +45,26 @@ test "the chief ray is found where a quarter of the angle is too far to go at on
 test "the beam along the axis is aimed even if the stop is at the focus" {
   surfaces: List<Surface> = [surface(flat, 3.0, crown), surface(-32.0, 64.0), surface(flat, 5.0)]
   expect goes_through_stop(Lens { ..lens_of(surfaces), stop: 2 }, 0.0)
+}
+
+test "with no chief ray, the whole beam heads for where the widest one that's found does" {
+  lens = design_of(off_center_text).lens
+  expect chief_ray(lens, 10.0) is none
+
+  // The stages are multiples of the shortest.
+  found = List.filled_by(128, at => chief_ray(lens, 10.0 * F64(at) / 128.0)).filter_map(ray => ray)
+  widest = found.last() else panic("the axis has a chief ray")
+  for each in launch(lens)[rays_per_field..] {
+    expect each.ray.position.z.is_near(widest.position.z, 1e-6)
+    expect each.ray.direction.y == 10.0.to_radians().sin()
+  }
+}
+
+test "a ray that crosses the stop's center from a folded beam isn't taken for the chief ray" {
+  lens = design_of(off_center_text).lens
+
+  // Rays that are traced backward from the center of the stop leave at no more than 6.23°.
+  for tenth in 0..=100 {
+    expect (chief_ray(lens, F64(tenth) / 10.0) is none) == (tenth > 62)
+  }
 }

@@ -4,8 +4,8 @@ import ./lens { Lens }
 import ./paraxial
 import ./rays { Bench }
 
-// The real height is the green chief ray's, and is none if that ray doesn't arrive. Both heights
-// are on the actual image plane, so being out of focus doesn't count as distortion.
+// The real height is the green chief ray's, and is none if that ray isn't found or doesn't arrive.
+// Both heights are on the actual image plane, so being out of focus doesn't count as distortion.
 pub data Sample { degrees: F64, ideal_height: F64, real_height: F64? }
 
 // This is positive for pincushion distortion, and negative for barrel.
@@ -21,11 +21,11 @@ pub fn measure(lens: Lens) -> List<Sample> {
   bench = Bench(lens, :green)
   List.filled_by(sample_count, at => {
     degrees = widest * F64(at + 1) / F64(sample_count)
-    fate = bench.trace(beams.chief_ray(lens, degrees))
+    fate = beams.chief_ray(lens, degrees).map(ray => bench.trace(ray))
     Sample {
       degrees,
       ideal_height: paraxial.image_height(lens, degrees),
-      real_height: if fate is :arrived(landing) { landing.point.y } else { none },
+      real_height: if fate is some(:arrived(landing)) { landing.point.y } else { none },
     }
   })
 }

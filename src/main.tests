@@ -1,6 +1,6 @@
 // These tests run the real main on a simulated machine.
 import server/scenarios { CommandResult, read_file, run_command, write_file }
-import ./samples { singlet_text }
+import ./samples { off_center_text, singlet_text }
 
 const glasses = "name,nF,nd,nC\ncrown,1.52,1.5,1.49\nfluorite,1.437,1.434,1.432\n"
 const command = "in.lens -c glasses.csv -o out"
@@ -33,6 +33,30 @@ test "the report accounts for every ray" with scenarios {
       Surface 2 blocks 39 rays.
       Surface 2 totally reflects 170 rays.
       Surface 3 blocks 154 rays.
+      """)
+  })
+}
+
+test "a field with no chief ray is pointed out, and gets no distortion" with scenarios {
+  with_lens(off_center_text, () => {
+    result = run_command("{command} --steps 0")
+    expect result.exit_code == 0
+    expect result.stdout.count("""
+      0°           381      381        0          0    386.38
+      10°          381      362        2         17   5588.22
+      """)
+      == 1
+    expect result.stdout.count("""
+      Surface 3 blocks 2 rays.
+      At 10°, no ray was found through the center of the stop, so the beam is off center.
+
+      """)
+      == 2
+    expect result.stdout.count("no ray was found") == 2
+    expect result.stdout.contains("""
+      6°                    1.3984           1.8054  29.102
+      8°                    1.8699                -       -
+      10°                   2.3460                -       -
       """)
   })
 }

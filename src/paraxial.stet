@@ -23,8 +23,12 @@ pub fn power(lens: Lens) -> F64 {
 
 // Returns how far behind the first surface the stop appears to be, as seen from the scene.
 pub fn pupil_depth(lens: Lens) -> F64 {
-  carry(lens, Ray { height: 0.0, slope: 1.0 }, lens.stop).height
-    / carry(lens, Ray { height: 1.0, slope: 0.0 }, lens.stop).height
+  carry(lens, Ray { height: 0.0, slope: 1.0 }, lens.stop).height / scale_at_stop(lens)
+}
+
+// Returns how far a ray moves at the stop for each millimeter that it's moved in front of the lens.
+pub fn scale_at_stop(lens: Lens) -> F64 {
+  carry(lens, Ray { height: 1.0, slope: 0.0 }, lens.stop).height
 }
 
 // Returns where the middle of a beam at this angle would land if there were no distortion.

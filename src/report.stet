@@ -1,5 +1,6 @@
 // The report that's printed at the end of a run.
 import unicode { Align }
+import ./beams
 import ./design { Design, Refusal }
 import ./distortion
 import ./lens { Lens }
@@ -72,7 +73,7 @@ fn rays_and_blur(title: Str, design: Design) -> Text {
   }
 
   rows.push(tally_row("all", design.picture))
-  tabulate(rows) + losses(design)
+  tabulate(rows) + losses(design) + missed_aims(design.lens)
 }
 
 fn tally_row(title: Str, picture: Picture) -> List<Text> {
@@ -99,6 +100,20 @@ fn losses(design: Design) -> Text {
 
     if reflected > 0 {
       text.add("Surface {at + 1} totally reflects {reflected.with_noun("ray", "rays")}.\n")
+    }
+  }
+
+  text
+}
+
+// Without a chief ray, a field's figures are for a beam that isn't centered on the stop.
+fn missed_aims(lens: Lens) -> Text {
+  var text = ""
+  for degrees in lens.fields {
+    if beams.chief_ray(lens, degrees) is none {
+      text.add(
+        "At {degrees}°, no ray was found through the center of the stop, so the beam is off center.\n"
+      )
     }
   }
 

@@ -44,6 +44,15 @@ pub const singlet_text = """
   surface -50*   100*  air    10
   """
 
+// This has no chief ray past about 6°, but its stop is so wide that most rays still arrive.
+pub const off_center_text = """
+  pupil 4
+  fields 0 10
+  surface 42*  20  crown 25
+  surface -37* 20* air   25
+  surface flat 5*  air   30 stop
+  """
+
 pub fn design_of(text: Str, glasses: [Glass] = catalog) -> Design {
   entered = prescription.parse(text, glasses)
   Design(entered, entered.lens)
