@@ -8,6 +8,8 @@
 - **What if the rough design is already too thin?** It's refused, with the surface named. It isn't
   repaired.
 - **May a step lose one ray and gain another?** No. Each ray that arrived has to arrive again.
+- **Is it losing a ray if none goes through the center of the stop any more?** Yes, since that beam
+  is then aimed elsewhere. Such a step is refused, even if it's the only way to the focal length.
 
 ## Rules that must always hold
 1. Every ray that's launched is counted once: as arrived, blocked or totally reflected.

@@ -45,7 +45,8 @@ The catalog is a CSV with the columns `name`, `nF`, `nd` and `nC`: the indexes a
 **Proved,** for every search that ends:
 - There's one fate for each ray that's launched, and the counts of arrived, blocked and totally
   reflected rays are exact and add up.
-- Every ray that arrived through your lens arrives through the result.
+- Every ray that arrived through your lens arrives through the result, and every beam that was
+  centered on the stop still is.
 - Every value that isn't marked is the same number or glass in the result.
 - The result's glasses and gaps are at least their minimums: exactly at the center, and to within
   10 nm at every other distance from the axis. Away from the center, that's for radii of at least

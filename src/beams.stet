@@ -55,6 +55,11 @@ pub fn chief_ray(lens: Lens, degrees: F64) -> Ray? {
   if best.is_chief { best.ray } else { none }
 }
 
+// Says for each field whether its beam is centered on the stop.
+pub fn centered_fields(lens: Lens) -> List<Bool> {
+  lens.fields.map(degrees => chief_ray(lens, degrees) is not none)
+}
+
 // The middle of a beam. If no chief ray is found, it heads for the same point as the widest one
 // that was, so that the beam's rays are still launched and counted.
 data Aim { ray: Ray, is_chief: Bool }

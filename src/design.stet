@@ -1,5 +1,6 @@
 // The judge. The searches elsewhere only propose lenses, and this module alone decides whether one
 // is allowed and whether it's better, so the rules don't depend on any of their arithmetic.
+import ./beams { centered_fields }
 import ./glass { air }
 import ./lens { Flaw, Lens, Surface }
 import ./paraxial
@@ -14,6 +15,7 @@ pub type Design {
   pub readonly prescription: Prescription,
   pub readonly lens: Lens,
   pub readonly picture: Picture,
+  pub readonly is_centered: List<Bool>,  // for each field, whether a chief ray was found
   pub readonly blur: F64,
   pub readonly focal_error: F64,  // as a fraction of the power that's wanted
 }
@@ -21,6 +23,7 @@ pub type Design {
   claim @lens.is_makeable()
   claim @lens.is_thick_everywhere()
   claim identical(@picture, photograph(@lens))
+  claim @is_centered == centered_fields(@lens)
   claim identical(@picture.blur(), some(@blur)) and @blur >= 0.0
   claim identical(@focal_error, focal_error(@prescription, @lens))
 
@@ -60,7 +63,14 @@ pub fn Design.new(prescription: Prescription, take lens: Lens) -> Design {
   picture = photograph(lens)
   blur = picture.blur() else fail Refusal.no_picture
   if not (blur >= 0.0 and blur.is_finite()) { fail Refusal.no_picture }
-  Design { prescription, focal_error: focal_error(prescription, lens), lens, picture, blur }
+  Design {
+    prescription,
+    focal_error: focal_error(prescription, lens),
+    is_centered: centered_fields(lens),
+    lens,
+    picture,
+    blur,
+  }
 }
 
 // Takes the lens if it's allowed and is an improvement, and says whether it did.
@@ -68,6 +78,7 @@ pub fn Design.offer(edit self, take lens: Lens) -> Bool {
   claim is_no_worse(old self, self)
   claim if result { identical(@lens, old lens) } else { identical(self, old self) }
 
+  prove is_no_worse(self, self)
   candidate = Design(@prescription, lens) catch _ { return false }
   if not candidate.improves_on(self) { return false }
   self = candidate
@@ -79,7 +90,10 @@ pub fn Design.has_focal_length(self) -> Bool { @focal_error <= focal_tolerance }
 // Getting to the focal length comes first, and the blur only counts from then on. It also counts if
 // a step leaves the focal length just as it was, as it must when all that affects it is locked.
 pub fn Design.improves_on(self, earlier: Design) -> Bool {
+  claim if result and identical(@prescription, earlier.prescription) { is_no_worse(earlier, self) }
+
   if not keeps_rays(earlier.picture, @picture) { return false }
+  if not keeps_chief_rays(earlier.is_centered, @is_centered) { return false }
   is_sharper = @blur < earlier.blur
   if earlier.has_focal_length() { return @has_focal_length() and is_sharper }
   @focal_error < earlier.focal_error or (@focal_error == earlier.focal_error and is_sharper)
@@ -92,6 +106,10 @@ pub spec fn is_no_worse(earlier: Design, later: Design) -> Bool {
     and (every ray, fate in earlier.picture.fates {
       if fate is :arrived(_) { later.picture.fates[ray] is :arrived(_) }
     })
+    and later.is_centered.size == earlier.is_centered.size
+    and (every field, was_centered in earlier.is_centered {
+      if was_centered { later.is_centered[field] }
+    })
     and if earlier.has_focal_length() { later.has_focal_length() and later.blur <= earlier.blur }
 }
 
@@ -99,6 +117,12 @@ pub fn keeps_rays(earlier: Picture, later: Picture) -> Bool {
   later.fates.size == earlier.fates.size and every ray, fate in earlier.fates {
     fate is not :arrived(_) or later.fates[ray] is :arrived(_)
   }
+}
+
+// A beam that loses its chief ray is aimed elsewhere, so the rays that arrive aren't the same ones.
+fn keeps_chief_rays(earlier: [Bool], later: [Bool]) -> Bool {
+  later.size == earlier.size
+    and every field, is_centered in earlier { not is_centered or later[field] }
 }
 
 fn focal_error(prescription: Prescription, lens: Lens) -> F64 {

@@ -64,6 +64,28 @@ test "one ray can't be traded for another" {
   expect keeps_rays(earlier, Picture { fates: [arrived, arrived, :blocked(0)] })
 }
 
+test "a lens that loses a chief ray is refused, though all its rays arrive" {
+  var design = design_of("""
+    pupil 4
+    fields 10
+    focal-length 20
+    surface 100* 30  crown 25
+    surface 30*  20* air   25
+    surface flat 5*  air   30 stop
+    """)
+  var lens = design.lens
+  lens.surfaces[0].radius = 60.0
+  lens.surfaces[1].radius = -40.0
+  off_center = Design(design.prescription, lens)
+  expect design.is_centered == [true] and off_center.is_centered == [false]
+  expect keeps_rays(design.picture, off_center.picture)
+  expect off_center.focal_error < design.focal_error
+  expect not design.offer(lens)
+
+  lens.surfaces[1].radius = -200.0
+  expect design.offer(lens)
+}
+
 test "the focal length is held, and one that's asked for comes before the blur" {
   var held = design_of(singlet_text)
   var lens = held.lens

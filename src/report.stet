@@ -1,6 +1,5 @@
 // The report that's printed at the end of a run.
 import unicode { Align }
-import ./beams
 import ./design { Design, Refusal }
 import ./distortion
 import ./lens { Lens }
@@ -73,7 +72,7 @@ fn rays_and_blur(title: Str, design: Design) -> Text {
   }
 
   rows.push(tally_row("all", design.picture))
-  tabulate(rows) + losses(design) + missed_aims(design.lens)
+  tabulate(rows) + losses(design) + missed_aims(design)
 }
 
 fn tally_row(title: Str, picture: Picture) -> List<Text> {
@@ -107,10 +106,10 @@ fn losses(design: Design) -> Text {
 }
 
 // Without a chief ray, a field's figures are for a beam that isn't centered on the stop.
-fn missed_aims(lens: Lens) -> Text {
+fn missed_aims(design: Design) -> Text {
   var text = ""
-  for degrees in lens.fields {
-    if beams.chief_ray(lens, degrees) is none {
+  for field, degrees in design.lens.fields {
+    if not design.is_centered[field] {
       text.add(
         "At {degrees}°, no ray was found through the center of the stop, so the beam is off center.\n"
       )
