@@ -61,6 +61,19 @@ test "a field with no chief ray is pointed out, and gets no distortion" with sce
   })
 }
 
+test "a lens that's dark because no beam could be aimed says so" with scenarios {
+  // The stop is at the focus, so only light along the axis goes through its center.
+  text = "pupil 4\nfields 10\nsurface flat 3 crown 10\nsurface -32 64 air 10\n"
+  counts = "in.lens: there's no picture to measure: of 381 rays, 0 arrived, 381 were blocked"
+    + " and 0 were totally reflected"
+  with_lens("{text}surface flat 5 air 5 stop", () => {
+    expect run_command(command)
+      == refusal("{counts}, and none was found through the center of the stop")
+    write_file("in.lens", "{text}surface flat 5 air 5")
+    expect run_command(command) == refusal(counts)
+  })
+}
+
 test "a design that can't be made is refused" with scenarios {
   with_lens(singlet_text.replace("4.00", "1.5"), () => {
     expect run_command(command) == refusal(

@@ -1,5 +1,6 @@
 // The report that's printed at the end of a run.
 import unicode { Align }
+import ./beams
 import ./design { Design, Refusal }
 import ./distortion
 import ./lens { Lens }
@@ -172,8 +173,14 @@ pub fn explain(refusal: Refusal, lens: Lens) -> Text {
     :no_picture => {
       picture = photograph(lens)
       tally = picture.tally()
+      cause = if beams.centered_fields(lens).has(true) {
+        ""
+      } else {
+        ", and none was found through the center of the stop"
+      }
+
       "there's no picture to measure: of {picture.fates.size} rays, {tally.arrived} arrived, "
-        + "{tally.blocked} were blocked and {tally.reflected} were totally reflected"
+        + "{tally.blocked} were blocked and {tally.reflected} were totally reflected{cause}"
     }
   }
 }
