@@ -1,8 +1,16 @@
 // These tests run the real main on a simulated machine.
 import server/scenarios { CommandResult, read_file, run_command, write_file }
+import ./figures
+import ./model
 import ./samples { off_center_text, singlet_text }
 
-const glasses = "name,nF,nd,nC\ncrown,1.52,1.5,1.49\nfluorite,1.437,1.434,1.432\n"
+const glasses = """
+  name,nF,nd,nC
+  crown,1.52,1.5,1.49
+  fluorite,1.437,1.434,1.432
+  flint,1.66,1.62,1.6
+
+  """
 const command = "in.lens -c glasses.csv -o out"
 
 fn with_lens(text: Str, scene: fn()) {
@@ -130,4 +138,49 @@ test "a missed focal length and a folder that can't be made have their own codes
     expect missed.stderr == "sharpen: the lens didn't reach a focal length of 80 mm\n"
     expect run_command("in.lens -c glasses.csv -o in.lens").exit_code == 3
   })
+}
+
+// Sharpens a lens, and checks all that comes out against the file that went in.
+fn expect_true_results(given: Str, options: Str) {
+  write_file("in.lens", given)
+  result = run_command("{command} {options}")
+  expect result.exit_code == 0 or result.stderr.contains("didn't reach a focal length")
+  saved = read_file("out/improved.lens") else panic("the lens is saved")
+  (before, after) = (model.read(given, glasses), model.read(saved, glasses))
+  figures.expect_report(result.stdout, before, after)
+}
+
+const triplet = """
+  pupil 10
+  fields 0 20 14
+  focal-length 50
+  surface 25*   4*   crown* 8
+  surface -200* 5*   air    8
+  surface -25*  1.5* flint  5
+  surface 25*   5*   air    5 stop
+  surface 100*  4*   crown  7
+  surface -18*  45*  air    7
+  """
+
+// This has all three fates, a dark field, and rays that are about to be totally reflected.
+const lossy = """
+  pupil 15.788
+  fields 0 3 60
+  surface flat 9  crown 10
+  surface -12  5* air   10
+  surface flat 1  air   7
+  """
+
+// This has a field on the axis only, a glass to swap, and its image inside a glass.
+const immersed = """
+  pupil 10
+  fields 0
+  surface 40*  4   flint* 6
+  surface -90* 20  air    6
+  surface flat 50* crown  6
+  """
+
+test "the results are true of the two prescriptions" with scenarios {
+  set_time_limit(120s)
+  with_lens("", () => expect_true_results(each(triplet, lossy, immersed), "--steps 8 --rounds 1"))
 }

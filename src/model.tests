@@ -1,0 +1,174 @@
+// A slow, plain model of the optics, written from README.md and NOTES.md. It imports none of the
+// program, and uses other formulas where it can, so keep it that way. It's for tame lenses only.
+import math { tau }
+import vectors { Vec2, Vec3, vec2, vec3 }
+
+pub data Face {
+  radius: F64,
+  thickness: F64,
+  glass: Text,
+  indexes: List<F64>,  // in blue, green and red
+  aperture: F64,
+  tilt: F64 = 0.0,  // in radians
+}
+
+pub data Model { faces: List<Face>, stop: Int, pupil: F64, fields: List<F64> }
+
+pub fn number(word: Str) -> F64 {
+  if word == "flat" { F64.infinity() } else { word.to_float() else panic("expected a number") }
+}
+
+// The catalog's columns have to be name, nF, nd and nC.
+pub fn read(prescription: Str, catalog: Str) -> Model {
+  var model = Model { faces: [], stop: 0, pupil: 0.0, fields: [] }
+  for line in prescription.replace("*", "").lines() {
+    words = line.cut('#').0.words().list()
+    match words {
+      ["pupil", diameter] => model.pupil = number(diameter)
+      ["fields", ..] => model.fields = words[1..].map(word => number(word))
+      ["surface", radius, thickness, glass, aperture, ..] => {
+        if words.has("stop") { model.stop = model.faces.size }
+        row = catalog.lines().first_where(each => each.starts_with("{glass},")) else "air,1,1,1"
+        model.faces.push(Face {
+          radius: number(radius),
+          thickness: number(thickness),
+          glass,
+          indexes: row.split(',').list()[1..].map(cell => number(cell)),
+          aperture: number(aperture),
+        })
+      }
+      else => {}
+    }
+  }
+
+  model
+}
+
+// Positions are all measured from the first vertex.
+pub data Ray { point: Vec3<F64>, direction: Vec3<F64> }
+pub type End = arrived(Ray) | blocked(Int) | reflected(Int)
+
+fn Ray.moved(self, distance: F64) -> Ray {
+  Ray { ..self, point: @point + @direction.scale(distance) }
+}
+
+fn Ray.at_depth(self, z: F64) -> Ray { @moved((z - @point.z) / @direction.z) }
+
+// Returns the ray where it meets the face, and the normal there.
+fn Face.meet(self, z: F64, ray: Ray) -> (Ray, Vec3<F64>)? {
+  vertex = vec3(0.0, 0.0, z)
+  axis = vec3(0.0, @tilt.sin(), @tilt.cos())
+  if not @radius.is_finite() {
+    return (ray.moved((vertex - ray.point).dot(axis) / ray.direction.dot(axis)), axis)
+  }
+
+  center = vertex + axis.scale(@radius)
+  closest = ray.moved((center - ray.point).dot(ray.direction))
+  half_chord_squared = @radius * @radius - (center - closest.point).length_squared()
+  if half_chord_squared <= 0.0 { return none }
+  hit = closest.moved(-half_chord_squared.sqrt().copysign(@radius))
+  (hit, (center - hit.point).scale(1.0 / @radius))
+}
+
+fn Model.trace(self, color: Int, take ray: Ray, has_apertures: Bool) -> End {
+  var z = 0.0, index = 1.0
+  for at, face in @faces {
+    (hit, normal) = face.meet(z, ray) else return :blocked(at)
+    if has_apertures and hit.point.xy().length() > face.aperture { return :blocked(at) }
+
+    // Snell's law scales the part of the direction that's along the surface.
+    along =
+      (hit.direction - normal.scale(hit.direction.dot(normal))).scale(index / face.indexes[color])
+    if along.length_squared() > 1.0 { return :reflected(at) }
+    ray = Ray { ..hit, direction: along + normal.scale((1.0 - along.length_squared()).sqrt()) }
+    if ray.direction.z <= 0.0 { return :blocked(at) }
+    z += face.thickness
+    index = face.indexes[color]
+  }
+
+  :arrived(ray.at_depth(z))
+}
+
+fn entering(x: F64, y: F64, degrees: F64) -> Ray {
+  angle = degrees.to_radians()
+  Ray { point: vec3(x, y, 0.0), direction: vec3(0.0, angle.sin(), angle.cos()) }
+}
+
+fn Model.green(self, height: F64, degrees: F64) -> Ray {
+  :arrived(ray) = @trace(1, entering(0.0, height, degrees), false) else panic("the lens is tame")
+  ray
+}
+
+// Returns the height at which the chief ray enters, by the secant method.
+fn Model.chief_height(self, degrees: F64) -> F64 {
+  front = Model { ..self, faces: @faces[..@stop] }
+  var height = 0.0
+  for stage in 1..=40 {
+    angle = degrees * F64(min(stage, 30)) / 30.0
+    miss = front.green(height, angle).point.y
+    height -= miss * 1e-6 / (front.green(height + 1e-6, angle).point.y - miss)
+  }
+
+  height
+}
+
+// First-order figures come from real rays that are this close to the axis.
+const tiny = 1e-5
+
+pub fn Model.focal_length(self) -> F64 {
+  last = @faces.last() else panic("a lens has a surface")
+  -tiny / (last.indexes[1] * @green(tiny, 0.0).direction.y)
+}
+
+pub fn Model.ideal_height(self, degrees: F64) -> F64 {
+  @green(@chief_height(tiny), tiny).point.y * degrees.to_radians().tan() / tiny.to_radians()
+}
+
+pub fn Model.real_height(self, degrees: F64) -> F64? {
+  end = @trace(1, entering(0.0, @chief_height(degrees), degrees), true)
+  if end is :arrived(ray) { ray.point.y } else { none }
+}
+
+pub data Shot { color: Int, start: Ray, end: End }
+pub data Beam { shots: List<Shot> }
+
+pub fn Model.beams(self) -> List<Beam> {
+  @fields.map(degrees => {
+    middle = @chief_height(degrees)
+    var shots = List<Shot>()
+    for color in 0..3 {
+      for ring in 0..=6 {
+        spokes = max(6 * ring, 1)
+        reach = @pupil / 2.0 * F64(ring) / 6.0 * (1.0 - 1e-9)
+        for spoke in 0..spokes {
+          turn = tau * F64(spoke) / F64(spokes)
+          start = entering(reach * turn.sin(), middle + reach * turn.cos(), degrees)
+          shots.push(Shot { color, start, end: @trace(color, start, true) })
+        }
+      }
+    }
+
+    Beam { shots }
+  })
+}
+
+// Where a ray lands, from the middle of its spot.
+pub data Dot { color: Int, offset: Vec2<F64> }
+
+pub fn Beam.dots(self, refocus: F64 = 0.0) -> List<Dot> {
+  var landings = List<Dot>(), sum = vec2(0.0, 0.0)
+  for shot in @shots {
+    :arrived(ray) = shot.end else continue
+    offset = ray.at_depth(ray.point.z + refocus).point.xy()
+    landings.push(Dot { color: shot.color, offset })
+    sum += offset
+  }
+
+  landings.map(dot => Dot { ..dot, offset: dot.offset - sum.scale(1.0 / F64(landings.size)) })
+}
+
+// This is NaN if no ray arrives.
+pub fn blur(beams: [Beam], refocus: F64 = 0.0) -> F64 {
+  dots = beams.flat_map(beam => beam.dots(refocus))
+  (dots.sum(dot => dot.offset.length_squared()) / F64(dots.size)).sqrt()
+}
