@@ -35,11 +35,11 @@ pub fn expect_report(report: Str, given: Model, saved: Model) {
   lines.push("Focal length, mm {given.focal_length()} {saved.focal_length()}")
   lines.push("Blur (RMS spot radius), µm {blur(before) * 1e3} {blur(after) * 1e3}")
   lines += ray_lines("Before", given, before) + ray_lines("After", saved, after)
-  lines += distortion_lines(saved)
+  lines += distortion_lines(saved) + sensitivity_lines(saved, after, ranked_surfaces(report))
 
   // The first line counts the search's steps, which the model knows nothing about.
   (_, some(figures)) = report.cut('\n') else panic("the report has several lines")
-  expect_lines(figures.cut_text("Most sensitive").0, lines)
+  expect_lines(figures, lines)
 }
 
 fn ray_lines(title: Str, lens: Model, beams: [Beam]) -> List<Text> {
@@ -85,5 +85,30 @@ fn distortion_lines(lens: Model) -> List<Text> {
     lines.push("{degrees}° {ideal} {real} {(real - ideal) / ideal * 100.0}")
   }
 
+  lines
+}
+
+fn ranked_surfaces(report: Str) -> List<Int> {
+  report.lines()
+    .filter_map(line => (try (try line.strip_prefix("surface ")).words().first()).to_int())
+}
+
+// Surfaces that tie may come in any order, so this checks the order that was printed.
+fn sensitivity_lines(lens: Model, beams: [Beam], ranking: [Int]) -> List<Text> {
+  expect ranking.sorted() == List.filled_by(lens.faces.size, at => at + 1)
+
+  var lines: List<Text> = ["Most sensitive curve thickness tilt index together"]
+  var previous = F64.infinity()
+  for surface in ranking {
+    growths = model.Error.all.map(error => lens.growth(beams, surface - 1, error) * 1e3)
+    together = growths.sum(growth => growth * growth).sqrt()
+    expect together <= previous + 1e-6
+    previous = together
+    cells = (growths + [together]).map(each => "{each}".replace("Infinity", "loses rays"))
+    lines.push("surface {surface} {cells.join(" ")}")
+  }
+
+  lines.push("Each is the blur that's added, in µm, after refocusing. The errors are:")
+  lines.push("curve ±0.002 mm deep at the rim, thickness ±0.05 mm, tilt ±0.05°, index ±0.0005.")
   lines
 }

@@ -1,5 +1,6 @@
 // A slow, plain model of the optics, written from README.md and NOTES.md. It imports none of the
 // program, and uses other formulas where it can, so keep it that way. It's for tame lenses only.
+import arrays
 import math { tau }
 import vectors { Vec2, Vec3, vec2, vec3 }
 
@@ -171,4 +172,55 @@ pub fn Beam.dots(self, refocus: F64 = 0.0) -> List<Dot> {
 pub fn blur(beams: [Beam], refocus: F64 = 0.0) -> F64 {
   dots = beams.flat_map(beam => beam.dots(refocus))
   (dots.sum(dot => dot.offset.length_squared()) / F64(dots.size)).sqrt()
+}
+
+// The squared blur is a parabola in the image plane's position, so three planes give its lowest
+// point.
+fn best_blur(beams: [Beam]) -> F64 {
+  [near, middle, far] = arrays.map([-10.0, 0.0, 10.0], refocus => blur(beams, refocus).powi(2))
+  bend = near - 2.0 * middle + far
+  blur(beams, if bend > 1e-13 { 5.0 * (near - far) / bend } else { 0.0 })
+}
+
+pub type Error = curve | thickness | tilt | index
+
+// The sizes are the ones that the report states.
+fn Face.with_error(take self, error: Error, sign: F64) -> Face {
+  match error {
+    :curve => {
+      var depth = sign * 0.002
+      if @radius.is_finite() {
+        depth += @radius - (@radius * @radius - @aperture * @aperture).sqrt().copysign(@radius)
+      }
+
+      @radius = (@aperture * @aperture + depth * depth) / (2.0 * depth)
+    }
+    :thickness => @thickness += sign * 0.05
+    :tilt => @tilt = sign * 0.05 * tau / 360.0
+    :index => if @glass != "air" { @indexes = @indexes.map(index => index + sign * 0.0005) }
+  }
+
+  self
+}
+
+// Returns the blur that an error adds in its worse direction, or infinity if it loses a ray.
+pub fn Model.growth(self, beams: [Beam], at: Int, error: Error) -> F64 {
+  nominal = best_blur(beams)
+  var worst = nominal
+  for sign in [1.0, -1.0] {
+    var built = copy self
+    built.faces[at] = @faces[at].with_error(error, sign)
+    var retraced = copy beams
+    for edit beam in retraced {
+      for edit shot in beam.shots {
+        if shot.end is not :arrived(_) { continue }
+        shot.end = built.trace(shot.color, shot.start, false)
+        if shot.end is not :arrived(_) { return F64.infinity() }
+      }
+    }
+
+    worst = max(worst, best_blur(retraced))
+  }
+
+  worst - nominal
 }

@@ -49,7 +49,8 @@ fn bench_with(take lens: Lens, color: Color, at: Int, error: Error, amount: F64)
   edit surface = lens.surfaces[at]
   match error {
     :curve => {
-      surface.radius = 1.0 / (surface.curvature() + 2.0 * amount / surface.aperture.powi(2))
+      depth = surface.sag(surface.aperture) + amount
+      surface.radius = (surface.aperture.powi(2) + depth * depth) / (2.0 * depth)
     }
     :thickness => surface.thickness += amount
     :tilt => tilt = amount.to_radians()
