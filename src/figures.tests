@@ -9,7 +9,7 @@ fn is_shown_as(expected: Str, printed: Str) -> Bool {
   (shown - exact).abs() <= 0.5001 * 10.0.powi(-places.size) + 1e-8 * exact.abs()
 }
 
-fn expect_lines(printed: Str, expected: [Text]) {
+pub fn expect_lines(printed: Str, expected: [Text]) {
   lines = printed.lines().filter(line => not line.is_blank())
   for at, line in expected {
     wanted = line.words().list()

@@ -1,5 +1,6 @@
 // These tests run the real main on a simulated machine.
 import server/scenarios { CommandResult, read_file, run_command, write_file }
+import ./diagrams
 import ./figures
 import ./model
 import ./samples { off_center_text, singlet_text }
@@ -148,6 +149,11 @@ fn expect_true_results(given: Str, options: Str) {
   saved = read_file("out/improved.lens") else panic("the lens is saved")
   (before, after) = (model.read(given, glasses), model.read(saved, glasses))
   figures.expect_report(result.stdout, before, after)
+  diagrams.expect_diagrams(
+    read_file("out/spots.svg") else panic("the spots are saved"),
+    before,
+    after,
+  )
 }
 
 const triplet = """
