@@ -3,7 +3,8 @@ import ./model { Beam, Model, blur }
 
 // A printed number has to be the expected one, correctly rounded to the places that it shows.
 fn is_shown_as(expected: Str, printed: Str) -> Bool {
-  if expected == printed or (expected == "NaN" and printed == "-") { return true }
+  if expected is "NaN" | "Infinity" | "-Infinity" { return printed == "-" }
+  if expected == printed { return true }
   (some(exact), some(shown)) = (expected.to_float(), printed.to_float()) else return false
   places = printed.cut('.').1 else return false
   (shown - exact).abs() <= 0.5001 * 10.0.powi(-places.size) + 1e-8 * exact.abs()

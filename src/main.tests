@@ -188,5 +188,93 @@ const immersed = """
 
 test "the results are true of the two prescriptions" with scenarios {
   set_time_limit(120s)
-  with_lens("", () => expect_true_results(each(triplet, lossy, immersed), "--steps 8 --rounds 1"))
+  with_lens(
+    "",
+    () => expect_true_results(
+      each(triplet, lossy, immersed),
+      each("--steps 0", "--steps 8 --rounds 1"),
+    ),
+  )
+}
+
+type Bend = Int where -4 <= it <= 4
+type Small = Int where 0 <= it <= 3
+data Row { bend: Bend, gap: Small, aperture: Small, marks: [Bool; 3] }
+
+// Makes two tame lenses that can always be made, and often lose rays.
+fn rough_text(rows: [Row; 4], stop: Small, field: Small) -> Text {
+  var text = "pupil 7\nfields {1 + 4 * field}\nfocal-length 60\n"
+  for at, row in rows {
+    stars = row.marks.map(is_marked => if is_marked { "*" } else { "" })
+    radius: Text = if row.bend == 0 { "flat" } else { "{120 / row.bend}" }
+    glass: Text = match at {
+      0 => "crown{stars[2]}"
+      2 => "flint{stars[2]}"
+      else => "air"
+    }
+
+    text.add("surface {radius}{stars[0]} {3 + row.gap}{stars[1]} {glass} {3 + row.aperture}")
+    text.add(if at == stop { " stop\n" } else { "\n" })
+  }
+
+  text
+}
+
+test "the results are true of any tame lens" (rows: [Row; 4], stop: Small, field: Small)
+    with scenarios {
+  set_time_limit(120s)
+  with_lens("", () => expect_true_results(rough_text(rows, stop, field), "--steps 2 --rounds 1"))
+}
+
+// The model's test above accepts any layout and any number of places, so this pins them.
+test "the whole report" with scenarios {
+  with_lens(triplet, () => {
+    expect run_command("{command} --steps 0") == CommandResult {
+      exit_code: 1,
+      stderr: "sharpen: the lens didn't reach a focal length of 50 mm\n",
+      stdout: """
+        Took 0 steps, then tried 0 glass swaps and kept 0.
+
+                                     before    after
+        Focal length, mm             80.072   80.072
+        Blur (RMS spot radius), µm  1562.16  1562.16
+
+        Before  launched  arrived  blocked  reflected  blur, µm
+        0°           381      381        0          0   1525.94
+        20°          381      323       58          0   1557.48
+        14°          381      381        0          0   1601.44
+        all         1143     1085       58          0   1562.16
+        Surface 1 blocks 21 rays.
+        Surface 5 blocks 4 rays.
+        Surface 6 blocks 33 rays.
+
+        After  launched  arrived  blocked  reflected  blur, µm
+        0°          381      381        0          0   1525.94
+        20°         381      323       58          0   1557.48
+        14°         381      381        0          0   1601.44
+        all        1143     1085       58          0   1562.16
+        Surface 1 blocks 21 rays.
+        Surface 5 blocks 4 rays.
+        Surface 6 blocks 33 rays.
+
+        Distortion  ideal height, mm  real height, mm       %
+        4°                    3.5224           3.5212  -0.032
+        8°                    7.0794           7.0701  -0.131
+        12°                  10.7070          10.6751  -0.298
+        16°                  14.4441          14.3662  -0.539
+        20°                  18.3341          18.1764  -0.860
+
+        Most sensitive  curve  thickness   tilt  index  together
+        surface 3       1.767      1.811  2.559  0.419     3.623
+        surface 4       1.428      0.285  1.483  0.000     2.079
+        surface 5       1.322      0.771  0.770  0.594     1.813
+        surface 2       1.083      0.820  1.128  0.000     1.765
+        surface 6       0.323      0.000  1.482  0.000     1.517
+        surface 1       0.338      0.127  0.924  0.381     1.062
+        Each is the blur that's added, in µm, after refocusing. The errors are:
+        curve ±0.002 mm deep at the rim, thickness ±0.05 mm, tilt ±0.05°, index ±0.0005.
+
+        """,
+    }
+  })
 }

@@ -55,20 +55,21 @@ fn Ray.moved(self, distance: F64) -> Ray {
 
 fn Ray.at_depth(self, z: F64) -> Ray { @moved((z - @point.z) / @direction.z) }
 
-// Returns the ray where it meets the face, and the normal there.
+// Returns the ray where it meets the face, and the normal there. It's found by Newton's method,
+// which never settles if the ray misses.
 fn Face.meet(self, z: F64, ray: Ray) -> (Ray, Vec3<F64>)? {
-  vertex = vec3(0.0, 0.0, z)
   axis = vec3(0.0, @tilt.sin(), @tilt.cos())
-  if not @radius.is_finite() {
-    return (ray.moved((vertex - ray.point).dot(axis) / ray.direction.dot(axis)), axis)
+  var hit = ray.at_depth(z)
+  for _ in 0..40 {
+    offset = hit.point - vec3(0.0, 0.0, z)
+    normal = axis - offset.scale(1.0 / @radius)
+    distance =
+      (offset.length_squared() / (2.0 * @radius) - offset.dot(axis)) / ray.direction.dot(normal)
+    hit = hit.moved(distance)
+    if distance.abs() < 1e-12 { return (hit, normal) }
   }
 
-  center = vertex + axis.scale(@radius)
-  closest = ray.moved((center - ray.point).dot(ray.direction))
-  half_chord_squared = @radius * @radius - (center - closest.point).length_squared()
-  if half_chord_squared <= 0.0 { return none }
-  hit = closest.moved(-half_chord_squared.sqrt().copysign(@radius))
-  (hit, (center - hit.point).scale(1.0 / @radius))
+  none
 }
 
 fn Model.trace(self, color: Int, take ray: Ray, has_apertures: Bool) -> End {
