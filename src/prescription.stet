@@ -2,6 +2,7 @@
 import ./glass { Glass, air }
 import ./lens { Lens, Surface }
 import ./paraxial
+import ./wording { entries, setting, worded }
 
 // Which of a surface's values may change.
 pub data Marks { radius: Bool, thickness: Bool, glass: Bool }
@@ -19,6 +20,13 @@ const default_min_glass = 1.0
 // A `surface` line. Its minimum may come from a setting further down.
 data Row { surface: Surface, marks: Marks, minimum: F64?, is_stop: Bool }
 
+spec fn Row.is_read_from(self, words: [[u8]]) -> Bool {
+  wording.has_values(words, @surface)
+    and wording.has_marks(words, @marks)
+    and @minimum == wording.own_minimum(words[4..])
+    and @is_stop == wording.is_stop(words)
+}
+
 // What the lines have said so far.
 data Draft {
   rows: List<Row> = [],
@@ -29,9 +37,35 @@ data Draft {
   min_air: F64? = none,
 }
 
+spec fn Draft.is_read_from(self, lines: [[[u8]]]) -> Bool {
+  opaque
+  rows = entries(lines, "surface")
+  @rows.size == rows.size
+    and (every at, row in @rows { row.is_read_from(rows[at]) })
+    and @pupil == setting(lines, "pupil")
+    and (if @fields is some(fields) { wording.has_fields(lines, fields) })
+    and @focal_length == setting(lines, "focal-length")
+    and @min_glass == setting(lines, "min-glass")
+    and @min_air == setting(lines, "min-air")
+}
+
 pub fn parse(text: Str, catalog: [Glass]) -> Prescription {
+  claim if succeeds { wording.describes(text, result.lens) }
+  spec rows = entries(worded(text), "surface")
+  claim if succeeds {
+    result.marks.size == rows.size
+      and every at, marks in result.marks { wording.has_marks(rows[at], marks) }
+  }
+
+  claim if succeeds and setting(worded(text), "focal-length") is some(wanted) {
+    result.focal_length == wanted
+  }
+
   var draft = Draft {}
-  for index, line in text.lines() {
+  for index, line in text.split('\n').list() {
+    invariant draft.is_read_from(worded(text)[..index])
+
+    prove worded(text)[..index + 1] == worded(text)[..index] + [wording.words_on(line)]
     draft.read_line(words_of(line), catalog) catch e { fail bad("line {index + 1}: {e.message}") }
   }
 
@@ -44,11 +78,19 @@ pub fn parse(text: Str, catalog: [Glass]) -> Prescription {
 }
 
 // Returns a line's words, without its comment or a byte-order mark.
-pub fn words_of(line: Str) -> List<Str> { line.trim_prefix("\u{feff}").cut('#').0.words().list() }
+pub fn words_of(line: Str) -> List<Str> {
+  claim result == wording.words_on(line)
+
+  line.trim_prefix("\u{feff}").cut('#').0.words().list()
+}
 
 fn bad(message: Str) -> BadPrescription { BadPrescription { message } }
 
 fn Draft.read_line(edit self, words: [Str], catalog: [Glass]) {
+  claim every earlier: List<List<List<u8>>> {
+    if succeeds and (old self).is_read_from(earlier) { @is_read_from(earlier + [words]) }
+  }
+
   keyword = words.first() else return
   values = words[1..]
   match keyword {
@@ -77,6 +119,8 @@ fn only(values: [Str]) -> Str {
 }
 
 fn read_fields(values: [Str]) -> List<F64> {
+  claim if succeeds { wording.are_numbers(values, result) }
+
   angles = values.map(word => not_negative(word, "a field"))
   if angles.is_empty() or angles.any(angle => angle >= 90.0) {
     fail bad("expected one or more angles, each under 90 degrees")
@@ -86,6 +130,8 @@ fn read_fields(values: [Str]) -> List<F64> {
 }
 
 fn read_row(values: [Str], catalog: [Glass]) -> Row {
+  claim if succeeds { result.is_read_from(values) }
+
   [radius, thickness, glass, aperture, ..] =
     values else fail bad("expected surface RADIUS THICKNESS GLASS APERTURE")
   var row = Row {
@@ -107,7 +153,12 @@ fn read_row(values: [Str], catalog: [Glass]) -> Row {
 
   if row.marks.glass and row.surface.glass.is_air() { fail bad("air can't be swapped for a glass") }
 
-  for option in values[4..] {
+  prove wording.has_values(values, row.surface)
+  prove wording.has_marks(values, row.marks)
+  for at, option in values[4..] {
+    invariant row.minimum == wording.own_minimum(values[4..][..at])
+    invariant row.is_stop == values[4..][..at].has("stop")
+
     if option.strip_prefix("min=") is some(minimum) {
       set_once(edit row.minimum, "min", not_negative(minimum, "min"))
     } else if option == "stop" {
@@ -121,22 +172,30 @@ fn read_row(values: [Str], catalog: [Glass]) -> Row {
 }
 
 fn read_radius(word: Str) -> F64 {
+  claim if succeeds { wording.radius(word) == result }
+
   if word == "flat" { return F64.infinity() }
   if word.to_float() is some(radius) and radius != 0.0 { return radius }
   fail bad("the radius has to be flat or a number other than 0, and not \"{word}\"")
 }
 
 fn find_glass(name: Str, catalog: [Glass]) -> Glass {
+  claim if succeeds { result.name == name }
+
   if name == air.name { return air }
   catalog.first_where(glass => glass.name == name) else fail bad("\"{name}\" isn't in the catalog")
 }
 
 fn positive(word: Str, what: Str) -> F64 {
+  claim if succeeds { wording.number(word) == result }
+
   if word.to_float() is some(number) and number > 0.0 { return number }
   fail bad("{what} has to be a number over 0, and not \"{word}\"")
 }
 
 fn not_negative(word: Str, what: Str) -> F64 {
+  claim if succeeds { wording.number(word) == result }
+
   if word.to_float() is some(number) and number >= 0.0 { return number }
   fail bad("{what} has to be a number that's 0 or more, and not \"{word}\"")
 }
