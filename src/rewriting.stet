@@ -3,10 +3,13 @@
 import ./glass { Glass }
 import ./lens { Lens, Surface }
 import ./prescription { words_of }
+import ./wording
 
 // `text` has to be the prescription that the lens is a variation of.
 pub fn rewrite(text: Str, lens: Lens, catalog: [Glass]) -> Text {
   claim reads_back(result, lens, catalog)
+  claim wording.describes(result, lens)
+  claim wording.keeps_locked_words(text, result)
 
   var lines = List<Text>(), next_surface = 0
   for line in text.split('\n') {
@@ -20,12 +23,40 @@ pub fn rewrite(text: Str, lens: Lens, catalog: [Glass]) -> Text {
 
   rewritten = lines.join("\n")
   if not reads_back(rewritten, lens, catalog) { panic("the prescription doesn't match the lens") }
+  if not keeps_locked_words(text, rewritten) { panic("a locked value was rewritten") }
   rewritten
 }
 
 fn reads_back(text: Str, lens: Lens, catalog: [Glass]) -> Bool {
+  claim if result { wording.describes(text, lens) }
+
   read_back = prescription.parse(text, catalog) catch _ { return false }
   read_back.lens == lens
+}
+
+fn keeps_locked_words(text: Str, rewritten: Str) -> Bool {
+  claim if result { wording.keeps_locked_words(text, rewritten) }
+
+  before = text.split('\n').list()
+  after = rewritten.split('\n').list()
+  if after.size != before.size { return false }
+  for at, line in before {
+    invariant every done in 0..at {
+      wording.keeps_locked_line(wording.worded(text)[done], wording.worded(rewritten)[done])
+    }
+
+    if not changes_only_marked(words_of(line), words_of(after[at])) { return false }
+  }
+
+  true
+}
+
+fn changes_only_marked(before: [Str], after: [Str]) -> Bool {
+  claim result == wording.keeps_locked_line(before, after)
+
+  after.size == before.size and every at, word in before {
+    after[at] == word or (word.ends_with("*") and after[at].ends_with("*"))
+  }
 }
 
 fn rewrite_row(line: Str, surface: Surface) -> Text {

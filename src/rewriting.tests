@@ -1,4 +1,4 @@
-import ./samples { catalog, f2, flat }
+import ./samples { catalog, f2, flat, singlet_text }
 
 test "marked values are replaced, and every other byte stays" {
   text = """
@@ -27,4 +27,26 @@ test "any radius and thickness read back exactly" (radius: F64, thickness: F64) 
   lens.surfaces[0].radius = if radius.is_finite() and radius != 0.0 { radius } else { flat }
   if thickness.is_finite() { lens.surfaces[0].thickness = thickness.abs() }
   expect prescription.parse(rewrite(text, lens, catalog), catalog).lens == lens
+}
+
+test "the last check refuses any change to a word that isn't marked" {
+  text = "min-glass 2\nsurface 50.0 4* crown 10\n"
+  expect keeps_locked_words(text, "min-glass 2\nsurface 50.0 3.5*  crown 10\n")
+  expect not keeps_locked_words(
+    text,
+    each(
+      "min-glass 1\nsurface 50.0 4* crown 10\n",
+      "min-glass 2\nsurface 50 4* crown 10\n",
+      "min-glass 2\nsurface 50.0* 4* crown 10\n",
+      "min-glass 2\nsurface 50.0 4 crown 10\n",
+      "min-glass 2\nsurface 50.0 4* crown 10 min=0\n",
+      "surface 50.0 4* crown 10\n",
+    ),
+  )
+}
+
+test "the last check refuses a text that isn't the lens" {
+  lens = prescription.parse(singlet_text, catalog).lens
+  expect reads_back(singlet_text, lens, catalog)
+  expect not reads_back(singlet_text.replace("-50", each("-50.000001", "")), lens, catalog)
 }

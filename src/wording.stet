@@ -84,3 +84,17 @@ pub spec fn own_minimum(options: [[u8]]) -> F64? {
   option = try options.filter(word => word.starts_with("min=")).last()
   number(option[4..])
 }
+
+// The two texts have the same words in the same places, except that one marked word may stand for
+// another.
+pub spec fn keeps_locked_words(given: [u8], saved: [u8]) -> Bool {
+  opaque
+  worded(saved).size == worded(given).size
+    and every at, words in worded(given) { keeps_locked_line(words, worded(saved)[at]) }
+}
+
+pub spec fn keeps_locked_line(given: [[u8]], saved: [[u8]]) -> Bool {
+  saved.size == given.size and every at, word in given {
+    if word.ends_with("*") { saved[at].ends_with("*") } else { saved[at] == word }
+  }
+}
