@@ -6,6 +6,7 @@ import ./lens { Flaw, Lens, Surface }
 import ./paraxial
 import ./picture { Picture, photograph }
 import ./prescription { Marks, Prescription }
+import ./wording
 
 // The focal length is held to 0.01%.
 const focal_tolerance = 1e-4
@@ -50,6 +51,15 @@ spec fn locked_part(surface: Surface, marks: Marks) -> Surface {
     thickness: if marks.thickness { 0.0 } else { surface.thickness },
     glass: if marks.glass { air } else { surface.glass },
   }
+}
+
+// This carries a design's rules over to the texts of its prescription and its lens.
+pub proof fn files_keep_the_rules(given: [u8], saved: [u8], design: Design) {
+  require wording.describes(given, design.prescription.lens), wording.describes(saved, design.lens)
+  require wording.keeps_locked_words(given, saved)
+  claim wording.honors(given, saved)
+
+  prove wording.has_minimums(given, design.lens)
 }
 
 pub type Refusal = changes_locked_value | flawed(Flaw) | no_picture

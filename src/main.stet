@@ -2,13 +2,17 @@
 import cli
 import io
 import system
-import ./design { Design }
+import ./design { Design, is_no_worse }
 import ./glass { Glass }
 import ./prescription
 import ./report
 import ./rewriting
 import ./search { Effort }
 import ./spots
+import ./wording
+
+// Nothing is written except by `run`, so its claims cover every file.
+claim never uses files except [files.read, run]
 
 // Sharpens a lens design, by adjusting the values that are marked with * in its prescription.
 data Options {
@@ -22,6 +26,9 @@ data Options {
 Options is cli.Cli {
   lens as "LENS", catalog as "-c --catalog FILE", out as "-o --out FOLDER"
 }
+
+fn Options.lens_path(self) -> Path { "{@out.path()}/improved.lens" }
+fn Options.spots_path(self) -> Path { "{@out.path()}/spots.svg" }
 
 // A run can also fail with an `io.Error`, if it can't write its results.
 type Failure = bad_input(Text) | missed_focal_length(F64)
@@ -69,17 +76,45 @@ fn announce(round: Int, at: Int, blur: F64) {
   )
 }
 
+spec fn are_the_two_files(options: Options, entered: Design, found: Design) -> Bool {
+  is_no_worse(entered, found)
+    and (any io.read_text(path, _) returned given {
+      path == options.lens.path() and wording.describes(given, entered.lens)
+    })
+    and any io.save(path, saved, _) returned _ {
+      path == options.lens_path() and wording.describes(saved, found.lens)
+    }
+}
+
 fn run(options: Options) {
+  claim never uses files except [files.read, io.make_folders, io.save]
+
+  // Each file that's saved is the diagrams, or a prescription that honors the one that was given.
+  claim before io.save(path, saved, _) {
+    (path == options.spots_path() and any spots.draw(_, _) returned svg { saved == svg.bytes })
+      or (path == options.lens_path() and any io.read_text(from, _) returned given {
+        from == options.lens.path() and wording.honors(given, saved)
+      })
+  }
+
+  // The report and the diagrams are of the lenses in those two files.
+  claim before report.describe(entered, found, _) { are_the_two_files(options, entered, found) }
+  claim before spots.draw(entered, found) { are_the_two_files(options, entered, found) }
+  claim if succeeds {
+    (any io.save(path, _, _) returned _ { path == options.spots_path() })
+      and any report.describe(_, _, _) returned text { io.printed() == text.bytes }
+  }
+
   input = read_input(options)
-  lens_path: Path = "{options.out.path()}/improved.lens"
-  spots_path: Path = "{options.out.path()}/spots.svg"
-  prepare_output(options, [lens_path, spots_path])
+  prepare_output(options, [options.lens_path(), options.spots_path()])
 
   var best = copy input.design
   effort = Effort { steps: options.steps, rounds: options.rounds }
   progress = search.improve(edit best, input.catalog, effort, announce)
-  io.save(lens_path, rewriting.rewrite(input.text, best.lens, input.catalog))
-  io.save(spots_path, spots.draw(input.design, best))
+  improved = rewriting.rewrite(input.text, best.lens, input.catalog)
+  proof design.files_keep_the_rules(input.text, improved, best)
+  io.save(options.lens_path(), improved)
+  io.save(options.spots_path(), spots.draw(input.design, best))
   io.with_stdout(add => add(report.describe(input.design, best, progress)))
   if not best.has_focal_length() {
     fail Failure.missed_focal_length(best.prescription.focal_length)

@@ -98,3 +98,17 @@ pub spec fn keeps_locked_line(given: [[u8]], saved: [[u8]]) -> Bool {
     if word.ends_with("*") { saved[at].ends_with("*") } else { saved[at] == word }
   }
 }
+
+// What a designer relies on in the file that they get, against the file that they gave: no locked
+// word has changed, and the lens that it describes keeps the minimums that they wrote.
+pub spec fn honors(given: [u8], saved: [u8]) -> Bool {
+  keeps_locked_words(given, saved) and any lens: Lens {
+    describes(saved, lens) and has_minimums(given, lens) and lens.is_thick_everywhere()
+  }
+}
+
+pub spec fn has_minimums(text: [u8], lens: Lens) -> Bool {
+  rows = entries(worded(text), "surface")
+  rows.size == lens.surfaces.size
+    and every at, surface in lens.surfaces { surface.minimum == minimum(worded(text), rows[at]) }
+}
