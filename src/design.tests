@@ -98,6 +98,11 @@ test "the focal length is held, and one that's asked for comes before the blur" 
   expect asked.offer(lens) and asked.blur > held.blur
 }
 
+test "the focal length may be off by 0.01%, and no more" {
+  expect design_of("{singlet_text}\nfocal-length {each(99.991, 100.009)}").has_focal_length()
+  expect not design_of("{singlet_text}\nfocal-length {each(99.989, 100.011)}").has_focal_length()
+}
+
 expect design_of(
   "{singlet_text}\nsurface flat 1 air 1e-9".replace("0 2", "2")
 ) fails Refusal.no_picture

@@ -25,7 +25,12 @@ pub fn expect_diagrams(svg: Str, given: Model, saved: Model) {
     copy elements[at - 1].attribute("fill")
   })
 
-  expect Set.of(paints).size == 3
+  // A paint is #rrggbb, so blue is strongest in its last part, and red in its first.
+  for color, paint in paints {
+    parts: List<Str> = [paint[5..7], paint[3..5], paint[1..3]]
+    expect parts.find_max_by(part => part) == color
+  }
+
   expect_column(elements, paints, "Before", given)
   expect_column(elements, paints, "After", saved)
 }

@@ -132,6 +132,41 @@ test "an input is never overwritten" with scenarios {
   })
 }
 
+test "neither result replaces either input" with scenarios {
+  with_lens(singlet_text, () => {
+    output = each("out/improved.lens", "out/spots.svg")
+    is_catalog = each(true, false)
+    text = if is_catalog { glasses } else { singlet_text }
+    inputs = if is_catalog { "in.lens -c {output}" } else { "{output} -c glasses.csv" }
+    write_file(output, text)
+    expect run_command("{inputs} -o out")
+      == refusal("{output} is an input, so choose another folder for --out")
+    expect read_file(output) == text
+  })
+}
+
+test "there's no report unless both results were saved" with scenarios {
+  with_lens(singlet_text, () => {
+    output = each("out/improved.lens", "out/spots.svg")
+    write_file("{output}/in-the-way", "")
+    result = run_command("{command} --steps 1")
+    expect result.exit_code == 3 and result.stdout == "" and result.stderr.contains(output)
+  })
+}
+
+test "the work is reported, and keeps within its limits" with scenarios {
+  with_lens(singlet_text.replace("crown", "crown*"), () => {
+    // The second round finds nothing better, so there's no third.
+    expect run_command("{command} --steps 3").stdout
+      .starts_with("Took 3 steps, then tried 4 glass swaps and kept 1.\n")
+    watched = run_command("{command} --steps 3 --rounds 1", has_terminal: true)
+    expect watched.stdout.contains("Took 3 steps, then tried 2 glass swaps and kept 1.")
+    expect (watched.stdout + watched.stderr).contains(
+      "round 1: blur 93.59 µm, trying glasses after surface 1"
+    )
+  })
+}
+
 test "a missed focal length and a folder that can't be made have their own codes" with scenarios {
   with_lens(singlet_text.replace("*", "") + "\nfocal-length 80", () => {
     missed = run_command(command)
@@ -147,6 +182,9 @@ fn expect_true_results(given: Str, options: Str) {
   result = run_command("{command} {options}")
   expect result.exit_code == 0 or result.stderr.contains("didn't reach a focal length")
   saved = read_file("out/improved.lens") else panic("the lens is saved")
+
+  // Adjusted values are rounded to a nanometer.
+  expect saved.words().all(word => (word.trim_suffix("*").cut('.').1 else "").size <= 6)
   (before, after) = (model.read(given, glasses), model.read(saved, glasses))
   figures.expect_report(result.stdout, before, after)
   diagrams.expect_diagrams(

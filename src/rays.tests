@@ -27,6 +27,18 @@ test "a ray past the critical angle is totally reflected, and blue is the first"
   expect Bench(lens, :blue).trace(ray_at(7.99)) == :reflected(1)
 }
 
+test "a ray that meets only the far half of a sphere is blocked" {
+  // This enters the sphere 8 mm from the axis, which is inside the aperture, but 18 mm deep.
+  expect Bench(lens_of([surface(11.0, 30.0, crown)]), :green).trace(ray_at(-40.0, 60.0))
+    == :blocked(0)
+}
+
+test "a ray that's bent back toward the scene is blocked" {
+  bench = Bench(lens_of([surface(11.0, 9.0, crown), surface(flat, 5.0)]), :green)
+  expect bench.tilted(1, 0.3).trace(ray_at(-14.0, 60.0)) is :arrived(_)
+  expect bench.tilted(1, 0.25).trace(ray_at(-14.0, 60.0)) == :blocked(1)
+}
+
 // The textbook trace of a ray in the plane of the axis, by angles. It shares no formula with the
 // real one, and needs every surface to be curved.
 fn height_by_angles(lens: Lens, color: Color, height: F64, degrees: F64) -> F64 {

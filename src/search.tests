@@ -34,6 +34,13 @@ test "a glass stays if it isn't marked, if nothing is better, or if swaps aren't
   expect glass_chosen("crown*", glasses, Effort { ..plenty, steps: 0 }) == "crown"
 }
 
+test "a swap has to take 0.5% off the blur" {
+  // This far from the focus, the blur is in proportion to the distance from it.
+  at_200 = design_of(singlet_text.replace("100*", "200*"))
+  expect not is_worthwhile(at_200, design_of(singlet_text.replace("100*", "199.6*")))
+  expect is_worthwhile(at_200, design_of(singlet_text.replace("100*", "199.4*")))
+}
+
 test "a doublet of one glass becomes an achromat" {
   var design = design_of("""
     pupil 10
