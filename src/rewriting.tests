@@ -50,3 +50,53 @@ test "the last check refuses a text that isn't the lens" {
   expect reads_back(singlet_text, lens, catalog)
   expect not reads_back(singlet_text.replace("-50", each("-50.000001", "")), lens, catalog)
 }
+
+table Gap | text: Str {
+  space   | " "
+  wide    | "      "
+  tab     | "\t"
+  feed    | "\u{c}"
+}
+
+table Ending | text: Str {
+  plain      | "\n"
+  windows    | "\r\n"
+  comment    | "# surface 4* µ\n"
+  blank      | " \n\n"
+}
+
+table Spelling | text: Str {
+  plain        | "40"
+  padded       | "+040.00"
+  exponent     | "4E1"
+  long         | "40.000000000000000000001"
+}
+
+data Line { gaps: [Gap; 4], spelling: Spelling, marks: [Bool; 3], ending: Ending }
+
+// The glasses' names are also a number and a keyword, to catch a word that's replaced elsewhere.
+const odd_glasses: List<Glass> = [Glass { ..f2, name: "40" }, Glass { ..f2, name: "surface" }]
+
+fn Line.text(self, is_changed: Bool) -> Text {
+  number = @spelling.text
+  changed = ["-61.234567", "0.5", "surface"]
+  var text = "surface"
+  for at, word in [number, number, "40"] {
+    text.add(@gaps[at].text + if is_changed and @marks[at] { changed[at] } else { word })
+    if @marks[at] { text.add("*") }
+  }
+
+  "{text}{@gaps[3].text}{number}{@ending.text}"
+}
+
+// The last checks panic, so this is what shows that they pass a fair result.
+test "however it's spelled, only the marked words and the spaces after them change" (
+  lines: [Line; 2],
+) {
+  settings = "pupil 1e1\nfields 0.0\nfocal-length 9\nmin-glass .50"
+  given = "\u{feff}{lines[0].text(false)}{lines[1].text(false)}{settings}"
+  wanted = "\u{feff}{lines[0].text(true)}{lines[1].text(true)}{settings}"
+  saved = rewrite(given, prescription.parse(wanted, odd_glasses).lens, odd_glasses)
+  expect saved.split('*').map(part => part.trim_start())
+    == wanted.split('*').map(part => part.trim_start())
+}
