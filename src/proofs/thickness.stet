@@ -57,10 +57,30 @@ proof fn room_before_image(front: Surface, height: F64) {
 
   flat = Surface { ..front, radius: F64.infinity() }
   room_between(front, flat, height)
-  sag_is_depth(front, height)
-  prove flat.depth_at(height) == 0.0
-  prove image_plane.depth_at(height) == 0.0
-  prove front.thickness + flat.depth_at(height) == front.thickness + image_plane.depth_at(height)
+  flat_has_no_depth(flat, height)
+  flat_has_no_depth(image_plane, height)
+  depth_is_bounded(front, height)
+  zeros_add_alike(
+    front.thickness,
+    flat.depth_at(height),
+    image_plane.depth_at(height),
+    front.depth_at(height),
+    front.minimum,
+  )
+}
+
+proof fn zeros_add_alike(thickness: F64, zero: F64, other_zero: F64, sag: F64, least: F64) {
+  require zero == 0.0, other_zero == 0.0, thickness.abs() <= 1e6, sag.abs() <= 1001.0
+  require thickness + zero - sag + 1e-5 >= least
+  claim thickness + other_zero - sag + 1e-5 >= least
+
+  prove thickness + zero == thickness and thickness + other_zero == thickness
+  prove thickness + zero - sag == thickness + other_zero - sag
+}
+
+proof fn flat_has_no_depth(flat: Surface, height: F64) {
+  require flat.is_ordinary(), flat.radius == F64.infinity(), height >= 0.0
+  claim flat.depth_at(height) == 0.0
 }
 
 proof fn room_between(front: Surface, back: Surface, height: F64) {
