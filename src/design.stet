@@ -59,6 +59,7 @@ pub proof fn files_keep_the_rules(given: [u8], saved: [u8], design: Design) {
   require wording.keeps_locked_words(given, saved)
   claim wording.honors(given, saved)
 
+  // The design's lens is the one that `honors` asks for, since a variation keeps every minimum.
   prove wording.has_minimums(given, design.lens)
 }
 
@@ -88,7 +89,6 @@ pub fn Design.offer(edit self, take lens: Lens) -> Bool {
   claim is_no_worse(old self, self)
   claim if result { identical(@lens, old lens) } else { identical(self, old self) }
 
-  prove is_no_worse(self, self)
   candidate = Design(@prescription, lens) catch _ { return false }
   if not candidate.improves_on(self) { return false }
   self = candidate

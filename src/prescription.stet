@@ -65,7 +65,6 @@ pub fn parse(text: Str, catalog: [Glass]) -> Prescription {
   for index, line in text.split('\n').list() {
     invariant draft.is_read_from(worded(text)[..index])
 
-    prove worded(text)[..index + 1] == worded(text)[..index] + [wording.words_on(line)]
     draft.read_line(words_of(line), catalog) catch e { fail bad("line {index + 1}: {e.message}") }
   }
 

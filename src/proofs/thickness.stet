@@ -25,8 +25,6 @@ proof fn gap_is_wide_enough(lens: Lens, at: Int) {
   } by {
     room_at(lens, at, height)
   }
-
-  prove lens.thicknesses(at)[0] >= lens.surfaces[at].minimum
 }
 
 proof fn room_at(lens: Lens, at: Int, height: F64) {
@@ -35,8 +33,6 @@ proof fn room_at(lens: Lens, at: Int, height: F64) {
 
   front = lens.surfaces[at]
   prove lens.thicknesses(at)[0] >= front.minimum
-  prove lens.thicknesses(at)[1] >= front.minimum
-  prove lens.thicknesses(at)[2] >= front.minimum
   if front.is_ordinary() and height >= 0.0 {
     if at + 1 < lens.surfaces.size {
       if lens.surfaces[at + 1].is_ordinary() { room_between(front, lens.surfaces[at + 1], height) }
@@ -58,8 +54,6 @@ proof fn room_before_image(front: Surface, height: F64) {
   flat = Surface { ..front, radius: F64.infinity() }
   room_between(front, flat, height)
   flat_has_no_depth(flat, height)
-  flat_has_no_depth(image_plane, height)
-  depth_is_bounded(front, height)
   zeros_add_alike(
     front.thickness,
     flat.depth_at(height),
@@ -73,9 +67,6 @@ proof fn zeros_add_alike(thickness: F64, zero: F64, other_zero: F64, sag: F64, l
   require zero == 0.0, other_zero == 0.0, thickness.abs() <= 1e6, sag.abs() <= 1001.0
   require thickness + zero - sag + 1e-5 >= least
   claim thickness + other_zero - sag + 1e-5 >= least
-
-  prove thickness + zero == thickness and thickness + other_zero == thickness
-  prove thickness + zero - sag == thickness + other_zero - sag
 }
 
 proof fn flat_has_no_depth(flat: Surface, height: F64) {
@@ -136,7 +127,6 @@ proof fn flat_past_both_rims(front: Surface, back: Surface, far: F64, height: F6
   claim widening(front, back, height) >= widening(front, back, far) - 6e-6
 
   depth_is_bounded(front, far)
-  depth_is_bounded(back, far)
   prove identical(widening(front, back, height), widening(front, back, far))
   rearrange(front.depth_at(far), front.depth_at(far), back.depth_at(far), back.depth_at(far))
 }
@@ -212,8 +202,6 @@ proof fn depth_is_bounded(face: Surface, height: F64) {
 proof fn inside_cap(curvature: F64, inner: F64, outer: F64) {
   require is_on_cap(curvature, outer), 0.0 <= inner <= outer
   claim is_on_cap(curvature, inner) and depth(curvature, inner).abs() <= 1001.0
-
-  depth_facts(curvature, inner)
 }
 
 spec fn rise(curvature: F64, inner: F64, outer: F64) -> F64 {
@@ -258,11 +246,6 @@ proof fn steeper_has_smaller_cosine(gentle: F64, steep: F64, height: F64) {
   claim cosine(steep, height) <= cosine(gentle, height) + 1e-12
 
   depth_facts(gentle, height)
-  depth_facts(steep, height)
-  prove (gentle * height).abs() <= (steep * height).abs() + 1e-15
-  prove (gentle * height) * (gentle * height) <= (steep * height) * (steep * height) + 3e-15
-  prove cosine(steep, height) * cosine(steep, height)
-    <= cosine(gentle, height) * cosine(gentle, height) + 1e-14
 }
 
 // Each value is its top over its bottom.
@@ -322,8 +305,6 @@ pub proof fn depth_is_on_sphere(curvature: F64, height: F64) {
   spec z = depth(curvature, height)
   claim (curvature * height * height + curvature * z * z - 2.0 * z).abs() <= 1e-7
   claim curvature * z < 1.0
-
-  depth_facts(curvature, height)
 }
 
 proof fn sag_is_depth(surface: Surface, height: F64) {
