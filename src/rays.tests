@@ -29,8 +29,8 @@ test "a ray past the critical angle is totally reflected, and blue is the first"
 
 test "a ray that meets only the far half of a sphere is blocked" {
   // This enters the sphere 8 mm from the axis, which is inside the aperture, but 18 mm deep.
-  expect Bench(lens_of([surface(11.0, 30.0, crown)]), :green).trace(ray_at(-40.0, 60.0))
-    == :blocked(0)
+  // There's air on both sides, so it would otherwise go straight on to the image.
+  expect Bench(lens_of([surface(11.0, 30.0)]), :green).trace(ray_at(-40.0, 60.0)) == :blocked(0)
 }
 
 test "a ray that's bent back toward the scene is blocked" {
