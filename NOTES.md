@@ -23,10 +23,10 @@
 - The scene is at infinity, the image is flat, and there are no mirrors or aspheres.
 - Each field launches 127 rays in each color: one at the center of the pupil, and six rings out to
   its rim. The pupil is measured square to the axis.
-- If no ray is found through the center of the stop, the beam heads for the same point on the axis
-  as the widest one that was found. Its rays are counted as usual, the report says that it's off
-  center, and the distortion there is left blank. In a very steep lens, such a ray may exist and not
-  be found.
+- A field's chief ray is the green one through the center of the stop, followed outward from the
+  axis. If none is found, the beam heads for the same point on the axis as the widest one that was,
+  or else for the paraxial pupil. Its rays are counted as usual, the report says that it's off
+  center, and the distortion there is "-". In a very steep lens, one may exist and not be found.
 - Blur is the RMS distance of the rays that arrive from their field's center, over all fields and
   colors together. It's geometric, and ignores diffraction.
 - A ray that misses a surface, or is bent back toward the scene, counts as blocked.

@@ -42,22 +42,35 @@ The catalog is a CSV with the columns `name`, `nF`, `nd` and `nC`: the indexes a
 656.3 nm. The one in examples/ is only a sample, so take real figures from your glass maker.
 
 ## What you can rely on
-**Proved,** for every search that ends:
+**Proved,** for every run that gets as far as saving:
+- Your prescription is read as it's written: its numbers, glass names, marks, minimums and stop.
 - There's one fate for each ray that's launched, and the counts of arrived, blocked and totally
   reflected rays are exact and add up.
-- Every ray that arrived through your lens arrives through the result, and every beam that was
-  centered on the stop still is.
-- Every value that isn't marked is the same number or glass in the result.
-- The result's glasses and gaps are at least their minimums: exactly at the center, and to within
-  10 nm at every other distance from the axis. Away from the center, that's for radii of at least
-  0.1 mm, apertures of at most 1 m and 99.99% of the radius, and thicknesses of at most 1 km.
+- Nothing is saved but `improved.lens` and `spots.svg`.
+
+**Checked on every run,** with a proof that the checks are enough and that nothing gets around them.
+A proposed lens that fails one is dropped. A text that fails one stops the run before it's saved.
+- `improved.lens` has each word of your file that isn't marked, spelled the same and in the same
+  place.
+- The report and the diagrams are made from the lens in your file and the very lens in
+  `improved.lens`, in that order.
+- The glasses and gaps in `improved.lens` are at least the minimums in your file: exactly at the
+  center, and to within 10 nm at every other distance from the axis. Away from the center, that's
+  for radii of at least 0.1 mm, apertures of at most 1 m and 99.99% of the radius, and thicknesses
+  of at most 1 km. Beyond those, the rims are still checked, but only tests say that's enough.
+- Every ray that arrived through your lens arrives through the result, and no field loses its chief
+  ray, which is the one through the center of the stop.
 - If your lens had the focal length that's wanted, the result has it too and is no blurrier.
 
-The last four hold because each proposed lens is checked as the program runs. The proofs show that
-those checks are enough, and that the search can't get around them.
+The proofs take the optics as given. They don't say that a ray's fate, a chief ray, a focal length
+or a blur is worked out correctly, or how the report and the diagrams show it.
 
-**Checked on every run:** `improved.lens` reads back as exactly the lens that was found.
-
-**Only tested:** the optics themselves (tracing, focal length, blur, distortion and sensitivity),
-reading the files and their marks, keeping the digits of locked values, the report, the diagrams,
-and that the search finds a good lens. It finds a nearby best, and another start may do better.
+**Only tested:**
+- The optics, and the figures that come out. For fixed and generated lenses, a separate, plain ray
+  tracer reads the two prescriptions, and has to agree with each ray count, focal length, blur,
+  distortion and sensitivity in the report, and with each dot in the diagrams. It doesn't cover a
+  field with no chief ray, which has examples only.
+- Reading the catalog and looking up a glass's indexes, keeping your comments and layout, refusing
+  a mistake, and never replacing an input.
+- That a fair result passes the checks, and that the search finds a good lens. It finds a nearby
+  best, and another start may do better.
