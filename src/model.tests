@@ -1,6 +1,5 @@
 // A slow, plain model of the optics, written from README.md and NOTES.md. It imports none of the
 // program, and uses other formulas where it can, so keep it that way. It's for tame lenses only.
-import arrays
 import math { tau }
 import vectors { Vec2, Vec3, vec2, vec3 }
 
@@ -178,7 +177,9 @@ pub fn blur(beams: [Beam], refocus: F64 = 0.0) -> F64 {
 // The squared blur is a parabola in the image plane's position, so three planes give its lowest
 // point.
 fn best_blur(beams: [Beam]) -> F64 {
-  [near, middle, far] = arrays.map([-10.0, 0.0, 10.0], refocus => blur(beams, refocus).powi(2))
+  near = blur(beams, -10.0).powi(2)
+  middle = blur(beams).powi(2)
+  far = blur(beams, 10.0).powi(2)
   bend = near - 2.0 * middle + far
   blur(beams, if bend > 1e-13 { 5.0 * (near - far) / bend } else { 0.0 })
 }
