@@ -81,3 +81,28 @@ test "a gap stops just before a ray would be lost" {
   farther.surfaces[1].thickness += 0.05
   expect Design(design.prescription, farther).picture.tally().blocked > 0
 }
+
+// Bending the first surface either way would push a tilted beam past its rim.
+const snug = """
+  pupil 10
+  fields 0 3
+  surface flat* 4   crown 5
+  surface -50*  60* air   8
+  """
+
+test "a surface that's just as wide as the beam doesn't stop the rest from changing" {
+  design = descended(design_of(snug + each("", "\nfocal-length 90")))
+  expect design.has_focal_length() and design.blur < 0.1
+}
+
+test "marking a curve that has no room to move costs nothing" {
+  text = """
+    pupil 8
+    fields 0 15 25
+    surface flat  15*  air   4 stop
+    surface -35*  4    crown 14
+    surface -22*  100* air   15
+    """
+  locked = descended(design_of(text))
+  expect descended(design_of(text.replace("flat ", "flat*"))).blur < 1.01 * locked.blur
+}

@@ -34,6 +34,12 @@ test "a glass stays if it isn't marked, if nothing is better, or if swaps aren't
   expect glass_chosen("crown*", glasses, Effort { ..plenty, steps: 0 }) == "crown"
 }
 
+test "a glass is swapped even if its surface is just as wide as the beam" {
+  var design = design_of(singlet_text.replace("crown  10", "crown* 5"))
+  _ = improve_quietly(edit design, glasses, plenty)
+  expect glass_names(design) == ["fluorite", "air"]
+}
+
 test "a swap has to take 0.5% off the blur" {
   // This far from the focus, the blur is in proportion to the distance from it.
   at_200 = design_of(singlet_text.replace("100*", "200*"))
