@@ -106,3 +106,60 @@ test "marking a curve that has no room to move costs nothing" {
   locked = descended(design_of(text))
   expect descended(design_of(text.replace("flat ", "flat*"))).blur < 1.01 * locked.blur
 }
+
+// Each of these starts right at a limit: an aperture, a minimum or a neighbor.
+table Front | rows: Str {
+  bare      | ""
+  stop      | "surface flat? 3? air 5\n"
+  window    | "surface flat? 1? crown 5\nsurface flat? 0? air 8\n"
+}
+
+table Shape | rows: Str {
+  snug      | "surface flat? 4? crown 5\nsurface -50?"
+  plano     | "surface 50? 4? crown 8\nsurface flat?"
+  biconvex  | "surface 100? 4? crown 8\nsurface -100?"
+  cemented  | "surface 50? 4? crown 8\nsurface -50? 1? F2 8\nsurface -260?"
+}
+
+type Distance = Int where 1 <= it <= 3
+data Rough { front: Front, shape: Shape, distance: Distance, marks: [Bool; 9] }
+
+// Each ? is a value that may be marked. The distance to the image always is.
+fn Rough.text(self) -> Text {
+  var text = "pupil 10\nfields 3\n"
+  for at, piece in "{@front.rows}{@shape.rows}".split('?').list() {
+    text.add(if at > 0 and @marks[at - 1] { "*{piece}" } else { piece })
+  }
+
+  "{text} {50 * @distance}* air 8\n"
+}
+
+// Tries each marked value by itself, with no slopes or damping, and returns a lens that's allowed
+// and is clearly sharper.
+fn overlooked(design: Design) -> Lens? {
+  for at, marks in design.prescription.marks {
+    for size in [0.01, 0.1, 1.0, 10.0] {
+      for amount in [size, -size] {
+        var bent = copy design.lens, moved = copy design.lens
+        if marks.radius {
+          bent.surfaces[at].radius = 1.0 / (1.0 / bent.surfaces[at].radius + amount / 1000.0)
+        }
+
+        if marks.thickness { moved.surfaces[at].thickness += amount }
+        for lens in [bent, moved] {
+          rival = Design(design.prescription, lens) catch _ { continue }
+          if rival.improves_on(design) and rival.blur < 0.95 * design.blur { return lens }
+        }
+      }
+    }
+  }
+
+  none
+}
+
+test "a descent never ends while one marked value could make it clearly sharper" (rough: Rough) {
+  set_time_limit(120s)
+  var design = design_of(rough.text())
+  _ = descend(edit design, 500)
+  expect overlooked(design) is none
+}
