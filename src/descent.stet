@@ -159,9 +159,13 @@ fn Model.propose(self, design: Design, damping: F64, focal_stride: F64) -> Lens?
 }
 
 fn Model.limits(self, origin: Reading, focal_stride: F64) -> List<Limit> {
-  var limits = List.filled_by(origin.margins.size, at => Limit {
-    gradient: @slopes.map(each => each.margins[at]),
-    least: margin_to_keep(@start.margins[at]) - origin.margins[at],
+  var limits = List.filled_by(origin.margins.size, at => {
+    (least, spare) = margin_to_keep(@start.margins[at])
+    Limit {
+      gradient: @slopes.map(each => each.margins[at]),
+      least: least - origin.margins[at],
+      spare,
+    }
   })
 
   focal_change = @start.focal_error - focal_stride - origin.focal_error
@@ -176,8 +180,10 @@ fn Model.limits(self, origin: Reading, focal_stride: F64) -> List<Limit> {
 }
 
 // Steps are aimed a little short of each limit, so that they don't land just past it. A lens that
-// starts closer than that may have no way to back off, so little is asked of it at a time.
-fn margin_to_keep(margin: F64) -> F64 {
+// starts closer than that may have no way to back off, so it only has to get no closer. Returns the
+// least margin, and a little more to try for.
+fn margin_to_keep(margin: F64) -> (F64, F64) {
   cushion = 1e-4
-  if margin < 0.0 { cushion } else { min(cushion, 2.0 * margin + cushion / 100.0) }
+  if margin < 0.0 or margin >= cushion { return (cushion, 0.0) }
+  (margin, min(cushion - margin, margin + cushion / 100.0))
 }

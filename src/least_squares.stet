@@ -1,8 +1,8 @@
 // Damped least squares with linear limits. It knows nothing about lenses.
 import math
 
-// A limit on a step: `dot(gradient, step) >= least`.
-pub data Limit { gradient: List<F64>, least: F64 }
+// A limit on a step: `dot(gradient, step) >= least`, and by `spare` more if the others leave room.
+pub data Limit { gradient: List<F64>, least: F64, spare: F64 = 0.0 }
 
 // The normal equations for making `errors + jacobian * step` small.
 pub type Problem { columns: List<List<F64>>, matrix: List<List<F64>> }
@@ -15,9 +15,25 @@ pub fn Problem.new(take columns: List<List<F64>>) -> Problem {
 // Returns the step that minimizes the squared errors, plus `damping` times its own squared length,
 // within the limits. If they conflict it's a compromise between them, so the caller has to check
 // it. Returns none if the damping is too small for the equations to be solved.
-pub fn Problem.solve(self, errors: [F64], damping: F64, limits: [Limit]) -> List<F64>? {
+pub fn Problem.solve(self, errors: [F64], damping: F64, take limits: List<Limit>) -> List<F64>? {
   factor = try Factor.of(@matrix, damping)
+  loop {
+    step = try @solve_with_spares(factor, errors, limits)
 
+    // A compromise falls well short of the limits that conflict, so those give up their spares.
+    var is_settled = true
+    for edit limit in limits {
+      if limit.spare > 0.0 and math.dot(limit.gradient, step) < limit.least + 0.9 * limit.spare {
+        limit.spare = 0.0
+        is_settled = false
+      }
+    }
+
+    if is_settled { return step }
+  }
+}
+
+fn Problem.solve_with_spares(self, factor: Factor, errors: [F64], limits: [Limit]) -> List<F64>? {
   // In the factor's coordinates, the cost is just the distance from the best unlimited step.
   var best = factor.forward(@columns.map(column => -math.dot(column, errors)))
   var normals = List<List<F64>>(), shortfalls = List<F64>()
@@ -26,7 +42,7 @@ pub fn Problem.solve(self, errors: [F64], damping: F64, limits: [Limit]) -> List
     length = math.dot(normal, normal).sqrt()
     if length == 0.0 { continue }  // No step affects this limit.
     normals.push(normal.map(part => part / length))
-    shortfalls.push((limit.least - math.dot(normal, best)) / length)
+    shortfalls.push((limit.least + limit.spare - math.dot(normal, best)) / length)
   }
 
   for at, part in try shortest_move(normals, shortfalls, best.size) { best[at] += part }

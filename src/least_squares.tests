@@ -31,6 +31,13 @@ test "limits that conflict give a compromise" {
   expect is_step(solve_bowl(0.0, [above, below, hopeless]), [4.0, 2.0])
 }
 
+test "only the limits that conflict give up their spare room" {
+  above = Limit { gradient: [1.0, 0.0], least: 3.0, spare: 1.0 }
+  below = Limit { gradient: [-0.01, 0.0], least: -0.03, spare: 1.0 }
+  apart = Limit { gradient: [0.0, 1.0], least: 3.0, spare: 1.0 }
+  expect is_step(solve_bowl(0.0, [above, below, apart]), [3.0, 4.0])
+}
+
 type Small = Int where -4 <= it <= 4
 
 fn floats(values: [Small]) -> List<F64> { values.map(value => F64(value)) }
