@@ -47,6 +47,29 @@ test "a focal length that's locked out of reach doesn't stop the focusing" {
   expect not design.has_focal_length() and design.lens.surfaces[1].thickness < 99.5
 }
 
+test "a focal length that a minimum puts out of reach doesn't stop the focusing" {
+  design = descended(design_of("""
+    pupil 10
+    fields 0
+    focal-length 80
+    surface 100  4*  crown 8
+    surface -100 60* air   8
+    """))
+  expect not design.has_focal_length() and design.blur < 0.05
+}
+
+test "two curves that can't part without changing the focal length don't stop the focusing" {
+  design = descended(design_of("""
+    pupil 10
+    fields 3
+    surface flat  1*   crown 5
+    surface flat* 0    air   8
+    surface flat* 4    crown 5
+    surface -50   100* air   8
+    """))
+  expect overlooked(design) is none
+}
+
 test "with nothing marked, or no steps allowed, nothing changes" {
   var locked = design_of(singlet_text.replace("*", ""))
   expect descend(edit locked, 100) == 0
