@@ -144,12 +144,18 @@ table Shape | rows: Str {
   cemented  | "surface 50? 4? crown 8\nsurface -50? 1? F2 8\nsurface -260?"
 }
 
+table Goal | line: Str {
+  own      | ""
+  near     | "focal-length 100.5\n"
+  far      | "focal-length 80\n"
+}
+
 type Distance = Int where 1 <= it <= 3
-data Rough { front: Front, shape: Shape, distance: Distance, marks: [Bool; 9] }
+data Rough { front: Front, shape: Shape, goal: Goal, distance: Distance, marks: [Bool; 9] }
 
 // Each ? is a value that may be marked. The distance to the image always is.
 fn Rough.text(self) -> Text {
-  var text = "pupil 10\nfields 3\n"
+  var text = "pupil 10\nfields 3\n{@goal.line}"
   for at, piece in "{@front.rows}{@shape.rows}".split('?').list() {
     text.add(if at > 0 and @marks[at - 1] { "*{piece}" } else { piece })
   }
