@@ -3,6 +3,7 @@ import parallel
 import ./design { Design, is_no_worse, keeps_rays }
 import ./least_squares { Limit, Problem }
 import ./lens { Lens }
+import ./paraxial
 import ./prescription { Marks }
 import ./reading { Reading }
 
@@ -10,11 +11,23 @@ import ./reading { Reading }
 pub fn descend(edit design: Design, max_steps: Int) -> Int {
   claim is_no_worse(old design, design)
 
+  free = variables(design.prescription.marks)
+  steps = adjust(edit design, free, max_steps)
+
+  // A limit that's in the way of the focal length can stall every step. That needn't hold up the
+  // values that have no effect on it, such as the distance to the image.
+  apart = free.filter(variable => not variable.affects_power(design.lens))
+  steps + adjust(edit design, apart, max_steps - steps)
+}
+
+fn adjust(edit design: Design, free: [Variable], max_steps: Int) -> Int {
+  claim is_no_worse(old design, design)
+
   var damping = 1.0, slow_steps = 0, steps = 0
   while steps < max_steps and slow_steps < 5 {
     blur = design.blur
     focal_error = design.focal_error
-    if not take_step(edit design, edit damping) { break }
+    if not take_step(edit design, free, edit damping) { break }
     steps += 1
     is_slow = (design.blur - blur).abs() < 1e-4 * blur and focal_error - design.focal_error < 1e-4
     slow_steps = if is_slow { slow_steps + 1 } else { 0 }
@@ -24,10 +37,10 @@ pub fn descend(edit design: Design, max_steps: Int) -> Int {
 }
 
 // Offers ever more cautious steps until one is taken.
-fn take_step(edit design: Design, edit damping: F64) -> Bool {
+fn take_step(edit design: Design, free: [Variable], edit damping: F64) -> Bool {
   claim is_no_worse(old design, design)
 
-  model = Model.of(design, design.lens) else return false
+  model = Model.of(design, design.lens, free) else return false
 
   // Creeping up on the focal length would let the blur drag a rough lens into a dead end on the
   // way.
@@ -48,7 +61,7 @@ fn take_step(edit design: Design, edit damping: F64) -> Bool {
 // Adjusts a variation of the design's lens, which may be too thin or block rays, until it's allowed
 // and has all of the design's rays. It needn't be any sharper.
 pub fn refit(design: Design, lens: Lens) -> Design? {
-  model = try Model.of(design, lens)
+  model = try Model.of(design, lens, variables(design.prescription.marks))
   for damping in [1.0, 1e2, 1e4, 1e6] {
     proposal = model.propose(design, damping, model.start.focal_error) else continue
     fitted = Design(design.prescription, proposal) catch _ { continue }
@@ -81,6 +94,12 @@ fn Variable.change(self, edit lens: Lens, amount: F64) {
   }
 }
 
+fn Variable.affects_power(self, lens: Lens) -> Bool {
+  var changed = copy lens
+  @change(edit changed, 1.0)
+  paraxial.power(changed) != paraxial.power(lens)
+}
+
 // Rounds to a nanometer before a lens is judged, so that it can be written down exactly.
 fn Variable.round(self, edit lens: Lens) {
   match self {
@@ -107,9 +126,8 @@ type Model {
 
 const nudge = 1e-7
 
-fn Model.of(design: Design, lens: Lens) -> Model? {
+fn Model.of(design: Design, lens: Lens, free: [Variable]) -> Model? {
   start = try reading.read(design, lens)
-  free = variables(design.prescription.marks)
   slopes =
     parallel.map(free, variable => slope(design, lens, start, variable)).filter_map(each => each)
   if slopes.size < free.size { return none }

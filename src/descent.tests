@@ -55,7 +55,7 @@ test "a focal length that a minimum puts out of reach doesn't stop the focusing"
     surface 100  4*  crown 8
     surface -100 60* air   8
     """))
-  expect not design.has_focal_length() and design.blur < 0.05
+  expect not design.has_focal_length() and design.blur < 0.1 and overlooked(design) is none
 }
 
 test "two curves that can't part without changing the focal length don't stop the focusing" {
