@@ -70,6 +70,23 @@ test "two curves that can't part without changing the focal length don't stop th
   expect overlooked(design) is none
 }
 
+test "a narrow beam is brought to its focus" {
+  text = "pupil 1\nfields 0\nsurface 1500 3 crown 8\nsurface flat 100* air 8"
+  expect descended(design_of(text, [colorless])).lens.surfaces[1].thickness.is_near(2998.0, 0.01)
+}
+
+test "a narrow beam's lens is as sharp as a second descent would make it" {
+  once = descended(design_of("""
+    pupil 0.1
+    fields 0 15 25
+    focal-length 100
+    surface flat 15*  air   4 stop
+    surface -35* 4*   crown 14
+    surface -22* 100* air   15
+    """))
+  expect descended(once).blur > 0.95 * once.blur
+}
+
 test "with nothing marked, or no steps allowed, nothing changes" {
   var locked = design_of(singlet_text.replace("*", ""))
   expect descend(edit locked, 100) == 0
