@@ -167,12 +167,26 @@ table Goal | line: Str {
   far      | "focal-length 80\n"
 }
 
+table Beam | pupil: F64 {
+  full     | 10.0
+  narrow   | 0.5
+  hairline | 0.02
+}
+
 type Distance = Int where 1 <= it <= 3
-data Rough { front: Front, shape: Shape, goal: Goal, distance: Distance, marks: [Bool; 9] }
+
+data Rough {
+  front: Front,
+  shape: Shape,
+  goal: Goal,
+  beam: Beam,
+  distance: Distance,
+  marks: [Bool; 9],
+}
 
 // Each ? is a value that may be marked. The distance to the image always is.
 fn Rough.text(self) -> Text {
-  var text = "pupil 10\nfields 3\n{@goal.line}"
+  var text = "pupil {@beam.pupil}\nfields 3\n{@goal.line}"
   for at, piece in "{@front.rows}{@shape.rows}".split('?').list() {
     text.add(if at > 0 and @marks[at - 1] { "*{piece}" } else { piece })
   }
