@@ -16,7 +16,7 @@ pub fn descend(edit design: Design, max_steps: Int) -> Int {
 
   // A limit that's in the way of the focal length can stall every step. That needn't hold up the
   // values that have no effect on it, such as the distance to the image.
-  apart = free.filter(variable => not variable.affects_power(design.lens))
+  apart = free.filter(variable => not variable.affects_power(design))
   steps + adjust(edit design, apart, max_steps - steps)
 }
 
@@ -84,20 +84,23 @@ fn variables(marks: [Marks]) -> List<Variable> {
   found
 }
 
-// Amounts are measured against the pupil, so that damping treats any size of lens alike.
-fn Variable.change(self, edit lens: Lens, amount: F64) {
+// Amounts are measured against the pupil, so that damping treats any size of lens alike. A beam
+// that's narrower than f/10 is taken to be that wide, or damping would all but freeze each
+// thickness.
+fn Variable.change(self, design: Design, edit lens: Lens, amount: F64) {
+  size = max(lens.pupil, design.prescription.focal_length / 10.0)
   match self {
     :curvature(at) => {
-      lens.surfaces[at].radius = 1.0 / (lens.surfaces[at].curvature() + amount / lens.pupil)
+      lens.surfaces[at].radius = 1.0 / (lens.surfaces[at].curvature() + amount / size)
     }
-    :thickness(at) => lens.surfaces[at].thickness += amount * lens.pupil
+    :thickness(at) => lens.surfaces[at].thickness += amount * size
   }
 }
 
-fn Variable.affects_power(self, lens: Lens) -> Bool {
-  var changed = copy lens
-  @change(edit changed, 1.0)
-  paraxial.power(changed) != paraxial.power(lens)
+fn Variable.affects_power(self, design: Design) -> Bool {
+  var changed = copy design.lens
+  @change(design, edit changed, 1.0)
+  paraxial.power(changed) != paraxial.power(design.lens)
 }
 
 // Rounds to a nanometer before a lens is judged, so that it can be written down exactly.
@@ -138,7 +141,7 @@ fn slope(design: Design, lens: Lens, start: Reading, variable: Variable) -> Read
   // A ray that only just arrives may be lost by a nudge in one direction.
   for amount in [nudge, -nudge] {
     var nudged = copy lens
-    variable.change(edit nudged, amount)
+    variable.change(design, edit nudged, amount)
     change = (reading.read(design, nudged) else continue).plus(-1.0, start)
     return Reading {
       errors: change.errors.map(error => error / amount),
@@ -165,7 +168,7 @@ fn Model.propose(self, design: Design, damping: F64, focal_stride: F64) -> Lens?
     step = try @problem.solve(origin.errors, damping, @limits(origin, focal_stride))
     lens = @lens
     for at, variable in @variables {
-      variable.change(edit lens, step[at])
+      variable.change(design, edit lens, step[at])
       variable.round(edit lens)
     }
 
