@@ -195,7 +195,8 @@ fn Rough.text(self) -> Text {
 }
 
 // Tries each marked value by itself, with no slopes or damping, and returns a lens that's allowed
-// and is clearly sharper.
+// and is clearly sharper. The search aims at the very focal length, so its tolerance can't be
+// spent.
 fn overlooked(design: Design) -> Lens? {
   for at, marks in design.prescription.marks {
     for size in [0.01, 0.1, 1.0, 10.0] {
@@ -208,6 +209,7 @@ fn overlooked(design: Design) -> Lens? {
         if marks.thickness { moved.surfaces[at].thickness += amount }
         for lens in [bent, moved] {
           rival = Design(design.prescription, lens) catch _ { continue }
+          if rival.focal_error > design.focal_error { continue }
           if rival.improves_on(design) and rival.blur < 0.95 * design.blur { return lens }
         }
       }
