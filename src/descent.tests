@@ -70,6 +70,19 @@ test "two curves that can't part without changing the focal length don't stop th
   expect overlooked(design) is none
 }
 
+test "a descent that crawls along a limit still has steps left for focusing" {
+  var design = design_of("""
+    pupil 10
+    fields 3
+    surface flat* 1*  crown 5
+    surface flat* 0   air   8
+    surface flat* 4   crown 5
+    surface -50   50* air   8
+    """)
+  expect descend(edit design, 100) <= 100
+  expect overlooked(design) is none
+}
+
 test "a narrow beam is brought to its focus" {
   text = "pupil 1\nfields 0\nsurface 1500 3 crown 8\nsurface flat 100* air 8"
   expect descended(design_of(text, [colorless])).lens.surfaces[1].thickness.is_near(2998.0, 0.01)
