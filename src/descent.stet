@@ -11,11 +11,11 @@ import ./reading { Reading }
 pub fn descend(edit design: Design, max_steps: Int) -> Int {
   claim is_no_worse(old design, design)
 
+  // A limit that's in the way of the focal length can stall every step, or slow it to a crawl. That
+  // needn't hold up the values that have no effect on it, such as the distance to the image, so a
+  // tenth of the steps are kept for those.
   free = variables(design.prescription.marks)
-  steps = adjust(edit design, free, max_steps)
-
-  // A limit that's in the way of the focal length can stall every step. That needn't hold up the
-  // values that have no effect on it, such as the distance to the image.
+  steps = adjust(edit design, free, max_steps - max_steps / 10)
   apart = free.filter(variable => not variable.affects_power(design))
   steps + adjust(edit design, apart, max_steps - steps)
 }
