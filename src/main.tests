@@ -96,6 +96,19 @@ test "a design that can't be made is refused" with scenarios {
   })
 }
 
+test "a glass between two equal curves may be just as thin as its minimum" with scenarios {
+  text = """
+    pupil 10
+    fields 0
+    min-glass 2
+    surface 30    2   flint 12.7
+    surface 30    1   air   12.7
+    surface 60*   6   crown 12.7
+    surface -300* 97* air   12.7
+    """
+  with_lens(text, () => expect_true_results(text, "--steps 3"))
+}
+
 test "a mistake names its file" with scenarios {
   with_lens("pupil 0", () => {
     expect run_command(command)
