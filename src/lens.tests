@@ -44,3 +44,35 @@ test "the thinnest place agrees with a scan from center to rim" (front: Face, ba
   expect min(center, min(front_rim, back_rim)).is_near(thinnest, 1e-9)
   if not thinnest.is_near(1.0, 1e-9) { expect (lens.flaw() is none) == (thinnest > 1.0) }
 }
+
+type Side = Int where 1 <= it <= 9
+type Hundredths = Int where 0 <= it <= 300
+
+// These lengths are whole hundredths, since the radius, the aperture and the rim's distance from
+// the center of the sphere are the sides of a Pythagorean triangle.
+data Cap { short: Side, extra: Side, scale: Side }
+
+fn Cap.long(self) -> Int { @short + @extra }
+fn Cap.radius(self) -> Int { 10 * @scale * (@long() * @long() + @short * @short) }
+fn Cap.aperture(self) -> Int { 20 * @scale * @long() * @short }
+fn Cap.depth(self) -> Int { 20 * @scale * @short * @short }
+
+fn Cap.surface(self, sign: Int, thickness: F64, minimum: F64) -> Surface {
+  radius = F64(@radius()) / (100.0 * F64(sign))
+  Surface { radius, thickness, glass: crown, aperture: F64(@aperture()) / 100.0, minimum }
+}
+
+test "any lens that's exactly at its minimum is allowed, and none that's a nanometer under" (
+  cap: Cap,
+  least: Hundredths,
+) {
+  // Each face is the cap, bent either way, or is flat.
+  (front, back) = (each(-1, 0, 1), each(-1, 0, 1))
+  thickness = F64(least + max(front - back, 0) * cap.depth()) / 100.0
+  shortfall = each(0.0, 1e-6)
+  lens = lens_of([
+    cap.surface(front, thickness - shortfall, F64(least) / 100.0),
+    cap.surface(back, 1000.0, 0.0),
+  ])
+  expect (lens.flaw() is none) == (shortfall == 0.0)
+}
