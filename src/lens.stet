@@ -30,6 +30,9 @@ pub fn Surface.sag(self, height: F64) -> F64 {
   reach * sine / (1.0 + (1.0 - sine * sine).sqrt())
 }
 
+// Rounding could put a rim that's exactly at its minimum just under it, so each is given this much.
+const rim_allowance = 1e-10
+
 // Returns the thickness after a surface at the center, and at each of its two faces' apertures.
 // Between those it only rises or only falls, so the thinnest place is one of them.
 pub fn Lens.thicknesses(self, at: Int) -> [F64; 3] {
@@ -37,8 +40,8 @@ pub fn Lens.thicknesses(self, at: Int) -> [F64; 3] {
   back = @surfaces.get(at + 1) else Surface { ..front, radius: F64.infinity() }
   [
     front.thickness,
-    front.thickness + back.sag(front.aperture) - front.sag(front.aperture),
-    front.thickness + back.sag(back.aperture) - front.sag(back.aperture),
+    front.thickness + back.sag(front.aperture) - front.sag(front.aperture) + rim_allowance,
+    front.thickness + back.sag(back.aperture) - front.sag(back.aperture) + rim_allowance,
   ]
 }
 

@@ -102,7 +102,7 @@ test "a glass between two equal curves may be just as thin as its minimum" with 
     fields 0
     min-glass 2
     surface 30    2   flint 12.7
-    surface 30    1   air   12.7
+    surface 30    2   air   12.7
     surface 60*   6   crown 12.7
     surface -300* 97* air   12.7
     """

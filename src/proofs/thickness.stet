@@ -48,6 +48,7 @@ proof fn room_before_image(front: Surface, height: F64) {
   require front.thickness
       + Surface { ..front, radius: F64.infinity() }.sag(front.aperture)
       - front.sag(front.aperture)
+      + rim_allowance
     >= front.minimum
   claim leaves_room(front, image_plane, height)
 
@@ -77,8 +78,10 @@ proof fn flat_has_no_depth(flat: Surface, height: F64) {
 proof fn room_between(front: Surface, back: Surface, height: F64) {
   require front.is_ordinary(), back.is_ordinary(), height >= 0.0
   require front.thickness >= front.minimum
-  require front.thickness + back.sag(front.aperture) - front.sag(front.aperture) >= front.minimum
-  require front.thickness + back.sag(back.aperture) - front.sag(back.aperture) >= front.minimum
+  require front.thickness + back.sag(front.aperture) - front.sag(front.aperture) + rim_allowance
+    >= front.minimum
+  require front.thickness + back.sag(back.aperture) - front.sag(back.aperture) + rim_allowance
+    >= front.minimum
   claim leaves_room(front, back, height)
 
   sag_is_depth(front, front.aperture)
