@@ -248,6 +248,27 @@ test "the results are true of the two prescriptions" with scenarios {
   )
 }
 
+// The first lens forms an image in the gap, and the second relays it, so it ends up erect.
+const relay = """
+  pupil 5
+  fields 0 1
+  surface 52*  3   crown* 8
+  surface -52* 100 air    8
+  surface 26*  4   crown  8
+  surface -26* 48* air    8
+  """
+
+test "a lens that relays an image is sharpened, at a focal length under 0" with scenarios {
+  set_time_limit(120s)
+  (line, wanted) = each(("", "-60.419"), ("\nfocal-length -50", "-50.000"))
+  with_lens(relay + line, () => {
+    result = run_command(command)
+    expect result.exit_code == 0 and line_with(result.stdout, "Focal").last() == wanted
+    expect line_with(result.stdout, "Blur").last()?.to_float() is some(blur) and blur < 50.0
+    expect_true_results(relay + line, "--steps 8 --rounds 1")
+  })
+}
+
 type Bend = Int where -4 <= it <= 4
 type Small = Int where 0 <= it <= 3
 data Row { bend: Bend, gap: Small, aperture: Small, marks: [Bool; 3] }
