@@ -121,6 +121,12 @@ pub fn Model.focal_length(self) -> F64 {
   -tiny / (last.indexes[1] * @green(tiny, 0.0).direction.y)
 }
 
+// Returns how far behind the image the focus is.
+pub fn Model.focus_distance(self) -> F64 {
+  ray = @green(tiny, 0.0)
+  -ray.point.y / ray.direction.y
+}
+
 pub fn Model.ideal_height(self, degrees: F64) -> F64 {
   @green(@chief_height(tiny), tiny).point.y * degrees.to_radians().tan() / tiny.to_radians()
 }

@@ -1,3 +1,4 @@
+import ./model
 import ./samples { catalog, crown, flat, singlet_text, surface }
 
 fn problem_in(text: Str) -> Text {
@@ -62,3 +63,26 @@ expect problem_in("surface 9 1 air 5\nfields 0") == "there's no pupil line"
 expect problem_in("surface 9 1 air 5\npupil 1") == "there's no fields line"
 expect problem_in("surface 9 1 air 5 stop\n".repeat(2)) == "line 2: there's already a stop"
 expect problem_in(singlet_text.replace("-50", each("50", "flat"))).contains("focal-length line")
+
+type Bend = Int where -5 <= it <= 5
+type Gap = Int where 0 <= it <= 6
+
+// The model's real rays say where the focus is. These radii never put it at a surface or infinity.
+test "any lens that brings light to a focus keeps its own focal length" (
+  bends: [Bend; 2],
+  gap: Gap,
+) {
+  var text = "pupil 1\nfields 0\n"
+  for at, bend in bends {
+    text.add(
+      "surface {101.0 / (F64(bend) + 0.3)} 3 crown 5\nsurface flat {(1 - at) * 50 * gap} air 5\n"
+    )
+  }
+
+  traced = model.read(text, "crown,1.52,1.5,1.49")
+  if traced.focus_distance() > 0.0 {
+    expect parse(text, catalog).focal_length.is_near(traced.focal_length(), 1e-3)
+  } else if traced.focal_length() < 0.0 {
+    expect problem_in(text).contains("doesn't bring light to a focus")
+  }
+}
