@@ -34,6 +34,7 @@
   that it happens to gain are kept from then on. If no ray arrives at all, the design is refused.
 - The focal length is held to 0.01%. Reaching it comes before the blur, so a lens that starts at
   another focal length may end up blurrier.
+- A focal length under 0 is only for a lens that relays an image, and the result still does.
 - A swap has to keep the focal length too, so it usually needs a marked curve. It's kept only if it
   takes at least 0.5% off the blur, or helps to reach the focal length. Glasses are swapped one at a
   time, and never with air.

@@ -88,7 +88,7 @@ fn variables(marks: [Marks]) -> List<Variable> {
 // that's narrower than f/10 is taken to be that wide, or damping would all but freeze each
 // thickness.
 fn Variable.change(self, design: Design, edit lens: Lens, amount: F64) {
-  size = max(lens.pupil, design.prescription.focal_length / 10.0)
+  size = max(lens.pupil, design.prescription.focal_length.abs() / 10.0)
   match self {
     :curvature(at) => {
       lens.surfaces[at].radius = 1.0 / (lens.surfaces[at].curvature() + amount / size)

@@ -63,7 +63,7 @@ pub proof fn files_keep_the_rules(given: [u8], saved: [u8], design: Design) {
   prove wording.has_minimums(given, design.lens)
 }
 
-pub type Refusal = changes_locked_value | flawed(Flaw) | no_picture
+pub type Refusal = changes_locked_value | flawed(Flaw) | not_a_relay | no_picture
 
 pub fn Design.new(prescription: Prescription, take lens: Lens) -> Design {
   claim if succeeds { identical(result.prescription, prescription) }
@@ -71,6 +71,10 @@ pub fn Design.new(prescription: Prescription, take lens: Lens) -> Design {
 
   if not keeps_locked_values(prescription, lens) { fail Refusal.changes_locked_value }
   if lens.flaw() is some(flaw) { fail Refusal.flawed(flaw) }
+
+  // A lens that only spreads light can have such a focal length too.
+  if prescription.focal_length < 0.0 and not paraxial.is_relay(lens) { fail Refusal.not_a_relay }
+
   picture = photograph(lens)
   blur = picture.blur() else fail Refusal.no_picture
   if not (blur >= 0.0 and blur.is_finite()) { fail Refusal.no_picture }

@@ -98,6 +98,22 @@ test "the focal length is held, and one that's asked for comes before the blur" 
   expect asked.offer(lens) and asked.blur > held.blur
 }
 
+test "a relay can't be turned into a lens that only spreads light" {
+  var design = design_of("""
+    pupil 1
+    fields 0
+    focal-length -100
+    surface 25*   100 crown 8
+    surface flat* 40  air   8
+    surface 10*   6   crown 8
+    surface flat  40  air   8
+    """)
+  var lens = design.lens
+  lens.surfaces[0].radius = -50.0
+  lens.surfaces[2].radius = F64.infinity()
+  expect (1.0 / paraxial.power(lens)).is_near(-100.0, 1e-9) and not design.offer(lens)
+}
+
 test "the focal length may be off by 0.01%, and no more" {
   expect design_of("{singlet_text}\nfocal-length {each(99.991, 100.009)}").has_focal_length()
   expect not design_of("{singlet_text}\nfocal-length {each(99.989, 100.011)}").has_focal_length()

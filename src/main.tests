@@ -91,6 +91,10 @@ test "a design that can't be made is refused" with scenarios {
     write_file("in.lens", singlet_text.replace("-50", "-9"))
     expect run_command(command)
       == refusal("in.lens: surface 2: the radius has to be larger than the aperture")
+    write_file("in.lens", singlet_text.replace("-50", each("-50", "50")) + "\nfocal-length -100")
+    expect run_command(command) == refusal(
+      "in.lens: a focal length under 0 is only for a lens that relays an image, and this one doesn't"
+    )
     write_file("in.lens", singlet_text.replace("0 2", "20") + "\nsurface flat 1 air 1")
     expect run_command(command).stderr.contains("of 381 rays, 0 arrived, 381 were blocked and 0")
   })
@@ -264,7 +268,8 @@ test "a lens that relays an image is sharpened, at a focal length under 0" with 
   with_lens(relay + line, () => {
     result = run_command(command)
     expect result.exit_code == 0 and line_with(result.stdout, "Focal").last() == wanted
-    expect line_with(result.stdout, "Blur").last()?.to_float() is some(blur) and blur < 50.0
+    [.., before, after] = line_with(result.stdout, "Blur") else panic("the report has a blur")
+    expect model.number(after) < model.number(before) / 2.0
     expect_true_results(relay + line, "--steps 8 --rounds 1")
   })
 }

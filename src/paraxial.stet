@@ -21,6 +21,13 @@ pub fn power(lens: Lens) -> F64 {
   -carry(lens, Ray { height: 1.0, slope: 0.0 }, lens.surfaces.size).slope
 }
 
+// Says whether the lens forms an image within itself and focuses that again behind its last
+// surface. Its focal length is then under 0, like that of a lens that only spreads light.
+pub fn is_relay(lens: Lens) -> Bool {
+  last = carry(lens, Ray { height: 1.0, slope: 0.0 }, max(lens.surfaces.size - 1, 0))
+  power(lens) < 0.0 and last.height < 0.0
+}
+
 // Returns how far behind the first surface the stop appears to be, as seen from the scene.
 pub fn pupil_depth(lens: Lens) -> F64 {
   carry(lens, Ray { height: 0.0, slope: 1.0 }, lens.stop).height / scale_at_stop(lens)

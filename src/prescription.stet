@@ -100,7 +100,7 @@ fn Draft.read_line(edit self, words: [Str], catalog: [Glass]) {
     }
     "pupil" => set_once(edit @pupil, keyword, positive(only(values), keyword))
     "fields" => set_once(edit @fields, keyword, read_fields(values))
-    "focal-length" => set_once(edit @focal_length, keyword, positive(only(values), keyword))
+    "focal-length" => set_once(edit @focal_length, keyword, not_zero(only(values), keyword))
     "min-glass" => set_once(edit @min_glass, keyword, not_negative(only(values), keyword))
     "min-air" => set_once(edit @min_air, keyword, not_negative(only(values), keyword))
     else => fail bad("expected surface, pupil, fields, focal-length, min-glass or min-air")
@@ -192,6 +192,13 @@ fn positive(word: Str, what: Str) -> F64 {
   fail bad("{what} has to be a number over 0, and not \"{word}\"")
 }
 
+fn not_zero(word: Str, what: Str) -> F64 {
+  claim if succeeds { wording.number(word) == result }
+
+  if word.to_float() is some(number) and number != 0.0 { return number }
+  fail bad("{what} has to be a number other than 0, and not \"{word}\"")
+}
+
 fn not_negative(word: Str, what: Str) -> F64 {
   claim if succeeds { wording.number(word) == result }
 
@@ -216,6 +223,9 @@ fn Draft.minimum_of(self, row: Row) -> F64 {
 
 fn own_focal_length(lens: Lens) -> F64 {
   focal_length = 1.0 / paraxial.power(lens)
-  if focal_length.is_finite() and focal_length > 0.0 { return focal_length }
+  if focal_length.is_finite() and (focal_length > 0.0 or paraxial.is_relay(lens)) {
+    return focal_length
+  }
+
   fail bad("this lens doesn't bring light to a focus, so it needs a focal-length line to aim for")
 }

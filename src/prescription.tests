@@ -39,7 +39,7 @@ table Mistake | line: Str                            | message: Str {
   keyword     | "lens 5"                             | "expected surface, pupil"
   repeat      | "pupil 4"                            | "pupil is given twice"
   two_values  | "min-air 1 2"                        | "expected one number"
-  no_focus    | "focal-length 0"                     | "focal-length has to be a number over 0"
+  no_focus    | "focal-length 0"                     | "focal-length has to be a number other than 0"
   sideways    | "fields 0 90"                        | "expected one or more angles"
   short_row   | "surface 5 1 air"                    | "expected surface RADIUS"
   zero_radius | "surface 0 1 air 5"                  | "the radius has to be flat"

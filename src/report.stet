@@ -170,6 +170,8 @@ pub fn explain(refusal: Refusal, lens: Lens) -> Text {
       "surface {at + 1}: the {surface.glass.name} after it is {fixed(min(center, rim), 6).without_trailing_zeros()} mm thick"
         + " at the {place}, which is under its minimum of {surface.minimum} mm"
     }
+    :not_a_relay =>
+      "a focal length under 0 is only for a lens that relays an image, and this one doesn't"
     :no_picture => {
       picture = photograph(lens)
       tally = picture.tally()
