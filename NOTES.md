@@ -10,6 +10,13 @@
 - **May a step lose one ray and gain another?** No. Each ray that arrived has to arrive again.
 - **Is it losing a ray if none goes through the center of the stop any more?** Yes, since that beam
   is then aimed elsewhere. Such a step is refused, even if it's the only way to the focal length.
+- **Should a thickness have a maximum?** It has none, so a marked glass may grow very thick: the 8 mm
+  crown of a 400 mm telescope objective came back 334 mm thick. For now, lock it. A `max=` would
+  let it move within reason.
+- **Should a field that gets no light be an error?** It isn't. Its row shows that no ray arrived, but
+  the overall blur leaves it out, the search ignores it, and the run exits with 0.
+- **Should a glass be swapped if every curve is locked?** It all but never is, since that changes the
+  focal length. Letting the focal length go would allow it.
 
 ## Rules that must always hold
 1. Every ray that's launched is counted once: as arrived, blocked or totally reflected.
@@ -33,17 +40,18 @@
 - Rays that are lost at the start are reported, and the search doesn't try to win them back. Any
   that it happens to gain are kept from then on. If no ray arrives at all, the design is refused.
 - The focal length is held to 0.01%. Reaching it comes before the blur, so a lens that starts at
-  another focal length may end up blurrier.
+  another focal length may end up blurrier. If it's out of reach, the lens is still focused. The
+  search aims at the very focal length, and doesn't spend the 0.01% on sharpness.
 - A focal length under 0 is only for a lens that relays an image, and the result still does.
 - A swap has to keep the focal length too, so it usually needs a marked curve. It's kept only if it
   takes at least 0.5% off the blur, or helps to reach the focal length. Glasses are swapped one at a
   time, and never with air.
 - Apertures never change. Outside its aperture a surface is taken to be flat, and its radius has to
   be larger than its aperture.
-- A thickness has no maximum, so a marked glass may grow thick. Lock it if that matters.
-- Adjusted values are rounded to a nanometer, and stop about 0.01% of the pupil short of a limit.
+- Adjusted values are rounded to a nanometer, and stop about 0.01% of the pupil short of a limit,
+  where there's room to.
 - Distortion is the green chief ray's height against the paraxial one's, on the actual image plane.
 - Sensitivity is the worse of an error's two directions, after refocusing and with the apertures
   ignored. Tilts are in the plane of the fields.
 - Results replace those of an earlier run, but never an input. Each file is saved whole, and the two
-  are saved one after the other.
+  are saved one after the other, so a run that fails between them leaves the earlier diagrams.

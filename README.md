@@ -11,7 +11,8 @@ That takes the blur from 1,211 µm to 5.3 µm in a second or so. It saves `impro
 diagrams, `spots.svg`, in the `--out` folder. It prints what became of the rays, the blur in each
 field, the distortion, and the surfaces in order of their sensitivity to workshop errors.
 
-- `--steps N` limits each descent (500). With 0, the lens is only measured.
+- `--steps N` limits each descent (500), and a tenth of them are kept for focusing. With 0, the lens
+  is only measured.
 - `--rounds N` limits the passes through the catalog (10). With 0, no glass is swapped. A round
   takes about two minutes on four cores for 20 surfaces and 120 glasses.
 - It exits with 1 if the focal length wasn't reached, though the results are still saved, with 2
@@ -73,5 +74,7 @@ or a blur is worked out correctly, or how the report and the diagrams show it.
   field with no chief ray, which has examples only.
 - Reading the catalog and looking up a glass's indexes, keeping your comments and layout, refusing
   a mistake, and never replacing an input.
-- That a fair result passes the checks, and that the search finds a good lens. It finds a nearby
-  best, and another start may do better.
+- That a fair lens passes the checks, even if it's exactly at a minimum.
+- That the search finds a good lens. On generated lenses, no single marked value may be left that
+  could take 5% off the blur. It finds a nearby best, so another start, or running it again on the
+  result, may do better.
