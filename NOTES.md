@@ -1,23 +1,5 @@
 # Notes
 
-## Open questions about the spec
-- **What stops the blur from shrinking just because the picture does?** The spec doesn't say. The
-  focal length is held, at the prescription's `focal-length` or else at its starting value.
-- **Where is a glass's thickness measured?** Everywhere from its center to its rim, since a lens
-  with a knife edge can't be made either.
-- **What if the rough design is already too thin?** It's refused, with the surface named. It isn't
-  repaired.
-- **May a step lose one ray and gain another?** No. Each ray that arrived has to arrive again.
-- **Is it losing a ray if none goes through the center of the stop any more?** Yes, since that beam
-  is then aimed elsewhere. Such a step is refused, even if it's the only way to the focal length.
-- **Should a thickness have a maximum?** It has none, so a marked glass may grow very thick: the 8 mm
-  crown of a 400 mm telescope objective came back 334 mm thick. For now, lock it. A `max=` would
-  let it move within reason.
-- **Should a field that gets no light be an error?** It isn't. Its row shows that no ray arrived, but
-  the overall blur leaves it out, the search ignores it, and the run exits with 0.
-- **Should a glass be swapped if every curve is locked?** It all but never is, since that changes the
-  focal length. Letting the focal length go would allow it.
-
 ## Rules that must always hold
 1. Every ray that's launched is counted once: as arrived, blocked or totally reflected.
 2. Losing a ray never counts as an improvement.
@@ -25,6 +7,8 @@
 4. No glass is ever thinner than its minimum, and no two surfaces cross.
 5. If my lens had the focal length that I want, I get back one that still has it and is no blurrier.
 6. The prescription that I get is the very lens that the report describes.
+7. No thickness in the lens that I get is over its maximum.
+8. If the program adjusted my lens, light arrives in every field that I asked for.
 
 ## Other rules that a user would notice
 - The scene is at infinity, the image is flat, and there are no mirrors or aspheres.
@@ -33,19 +17,32 @@
 - A field's chief ray is the green one through the center of the stop, followed outward from the
   axis. If none is found, the beam heads for the same point on the axis as the widest one that was,
   or else for the paraxial pupil. Its rays are counted as usual, the report says that it's off
-  center, and the distortion there is "-". In a very steep lens, one may exist and not be found.
+  center, and the distortion there is "-".
 - Blur is the RMS distance of the rays that arrive from their field's center, over all fields and
   colors together. It's geometric, and ignores diffraction.
 - A ray that misses a surface, or is bent back toward the scene, counts as blocked.
 - Rays that are lost at the start are reported, and the search doesn't try to win them back. Any
-  that it happens to gain are kept from then on. If no ray arrives at all, the design is refused.
-- The focal length is held to 0.01%. Reaching it comes before the blur, so a lens that starts at
-  another focal length may end up blurrier. If it's out of reach, the lens is still focused. The
-  search aims at the very focal length, and doesn't spend the 0.01% on sharpness.
+  that it happens to gain are kept from then on.
+- No ray is traded for another: each one that arrived has to arrive again.
+- Losing a chief ray is losing a ray, since that beam is then aimed elsewhere. Such a step is
+  refused, even if it's the only way to the focal length.
+- A field is dark if none of its rays arrives, in any color. A lens with a dark field is refused,
+  with each such field named, unless it's only measured by `--steps 0`. Then a line under each table
+  says that the blur leaves that field out. If every field is dark, it's refused even then.
+- A minimum holds from the center out to the rim. A maximum is for the center only. A thickness may
+  be exactly at either.
+- A lens that starts too thin or too thick is refused, with the surface named, whether or not that
+  thickness is marked. It isn't repaired.
+- No step or swap goes over a maximum, even to reach the focal length. A thickness that's held by its
+  maximum doesn't hold up the other values, even if its minimum is the same.
+- The focal length is held to 0.01%, at the prescription's `focal-length` or else at its starting
+  value. Reaching it comes before the blur, so a lens that starts at another focal length may end up
+  blurrier. If it's out of reach, the lens is still focused. The search aims at the very focal
+  length, and doesn't spend the 0.01% on sharpness.
 - A focal length under 0 is only for a lens that relays an image, and the result still does.
-- A swap has to keep the focal length too, so it usually needs a marked curve. It's kept only if it
-  takes at least 0.5% off the blur, or helps to reach the focal length. Glasses are swapped one at a
-  time, and never with air.
+- The focal length is held through a glass swap too, so with every curve locked, a glass is all but
+  never swapped. A swap is kept only if it takes at least 0.5% off the blur, or helps to reach the
+  focal length. Glasses are swapped one at a time, and never with air.
 - Apertures never change. Outside its aperture a surface is taken to be flat, and its radius has to
   be larger than its aperture.
 - Adjusted values are rounded to a nanometer, and stop about 0.01% of the pupil short of a limit,

@@ -37,8 +37,9 @@ Surfaces are spherical, and are numbered from 1. A radius is positive if its cen
 image. The thickness and the glass are what follows the surface, and the last thickness ends at the
 image. The aperture is a distance from the axis, past which rays are blocked. Beams are aimed at the
 center of the `stop`, or else of the first surface. If no ray is found through it, a beam keeps the
-last aim that worked, and the report says so. `min=` sets one thickness's own minimum. A lens
-that forms an image within itself and relays it has a focal length under 0.
+last aim that worked, and the report says so. The aim may miss a chief ray that meets a surface very
+steeply, from about 58°. `min=` sets one thickness's own minimum. A lens that forms an image within
+itself and relays it has a focal length under 0.
 
 The catalog is a CSV with the columns `name`, `nF`, `nd` and `nC`: the indexes at 486.1, 587.6 and
 656.3 nm. The one in examples/ is only a sample, so take real figures from your glass maker.
