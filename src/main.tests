@@ -252,6 +252,15 @@ test "the results are true of the two prescriptions" with scenarios {
   )
 }
 
+test "a lens with a dark field is refused, and nothing is saved" with scenarios {
+  with_lens(triplet.replace("0 20 14", "0 35"), () => {
+    expect run_command("{command} --steps 8") == refusal(
+      "in.lens: no ray arrives at 35°. Run with --steps 0 to see where the rays are lost"
+    )
+    expect read_file("out/improved.lens") is none and read_file("out/spots.svg") is none
+  })
+}
+
 // The first lens forms an image in the gap, and the second relays it, so it ends up erect.
 const relay = """
   pupil 5
