@@ -4,6 +4,7 @@ import io
 import system
 import ./design { Design, is_no_worse }
 import ./glass { Glass }
+import ./picture { is_lit }
 import ./prescription
 import ./report
 import ./rewriting
@@ -95,6 +96,14 @@ fn run(options: Options) {
       or (path == options.lens_path() and any io.read_text(from, _) returned given {
         from == options.lens.path() and wording.honors(given, saved)
       })
+  }
+
+  // The lens that's saved has light in every field, unless it's the very one that was entered.
+  claim before io.save(path, saved, _) {
+    path == options.spots_path() or any rewriting.rewrite(_, lens, _) returned text {
+      saved == text.bytes
+        and (is_lit(lens) or any read_input(_) returned read { identical(lens, read.design.lens) })
+    }
   }
 
   // The report and the diagrams are of the lenses in those two files.

@@ -312,6 +312,44 @@ test "the results are true of any tame lens" (rows: [Row; 4], stop: Small, field
   with_lens("", () => expect_true_results(rough_text(rows, stop, field), "--steps 2 --rounds 1"))
 }
 
+// The narrower this window is, the fewer of the fields get through it, and some only just do.
+fn window_text(fields: [Small; 3], window: Small) -> Text {
+  """
+    pupil 4
+    fields {fields.map(field => "{2.9 * F64(field)}").join(" ")}
+    surface flat* 4   crown 10
+    surface -50*  40  air   10
+    surface flat  50* air   {1 + window}
+    """
+}
+
+test "a lens is sharpened just if the model finds light in each of its fields" (
+  fields: [Small; 3],
+  window: Small,
+) with scenarios {
+  set_time_limit(120s)
+  text = window_text(fields, window)
+  dark = model.read(text, glasses).dark_fields().map(degrees => "{degrees}°")
+  with_lens(text, () => {
+    result = run_command("{command} --steps 2")
+    if dark.is_empty() {
+      saved = read_file("out/improved.lens") else panic("the lens is saved")
+      expect result.exit_code == 0 and saved != text
+      expect model.read(saved, glasses).dark_fields() == []
+    } else {
+      expect result.exit_code == 2 and result.stdout == ""
+      expect read_file("out/improved.lens") is none and read_file("out/spots.svg") is none
+      expect result.stderr.contains(
+        if dark.size == fields.size {
+          "there's no picture to measure"
+        } else {
+          " at {dark.join(", ")}. Run with --steps 0 "
+        }
+      )
+    }
+  })
+}
+
 // The model's test above accepts any layout and any number of places, so this pins them.
 test "the whole report" with scenarios {
   with_lens(triplet, () => {

@@ -159,6 +159,15 @@ pub fn Model.beams(self) -> List<Beam> {
   })
 }
 
+pub fn Model.dark_fields(self) -> List<F64> {
+  var dark = List<F64>()
+  for at, beam in @beams() {
+    if beam.dots().is_empty() { dark.push(@fields[at]) }
+  }
+
+  dark
+}
+
 // Where a ray lands, from the middle of its spot.
 pub data Dot { color: Int, offset: Vec2<F64> }
 

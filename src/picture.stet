@@ -15,6 +15,15 @@ pub fn photograph(lens: Lens) -> Picture {
   Picture { fates: beams.launch(lens).map(launch => benches[Int(launch.color)].trace(launch.ray)) }
 }
 
+// Light arrives in every field that the lens has.
+pub spec fn is_lit(lens: Lens) -> Bool {
+  every field in 0..lens.fields.size { photograph(lens).has_light(field) }
+}
+
+spec fn Picture.has_light(self, field: Int) -> Bool {
+  any ray, fate in @fates { ray / rays_per_field == field and fate is :arrived(_) }
+}
+
 // Traces just the rays that arrived, through a changed lens with one bench for each color. It
 // ignores the apertures, so that the two blurs are over the same rays, and returns none if a ray is
 // lost anyway. `visit` is told where each ray meets each surface.
