@@ -4,7 +4,7 @@ import ./beams { centered_fields }
 import ./glass { air }
 import ./lens { Flaw, Lens, Surface }
 import ./paraxial
-import ./picture { Picture, photograph }
+import ./picture { Picture, is_lit, photograph }
 import ./prescription { Marks, Prescription }
 import ./wording
 
@@ -100,6 +100,18 @@ pub fn Design.offer(edit self, take lens: Lens) -> Bool {
 }
 
 pub fn Design.has_focal_length(self) -> Bool { @focal_error <= focal_tolerance }
+
+// Returns the angle of each field in which no ray arrives, in the order entered.
+pub fn Design.dark_fields(self) -> List<F64> {
+  claim result.is_empty() == is_lit(@lens)
+
+  var dark = List<F64>()
+  for field, degrees in @lens.fields {
+    if @picture.is_dark(field) { dark.push(degrees) }
+  }
+
+  dark
+}
 
 // Getting to the focal length comes first, and the blur only counts from then on. It also counts if
 // a step leaves the focal length just as it was, as it must when all that affects it is locked.

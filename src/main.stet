@@ -55,6 +55,12 @@ fn read_input(options: Options) -> Input {
     fail Failure.bad_input("{options.lens}: {report.explain(refusal, entered.lens)}")
   }
 
+  // The blur leaves a dark field out, so a search would sharpen the others at its expense.
+  dark = design.dark_fields()
+  if options.steps > 0 and not dark.is_empty() {
+    fail Failure.bad_input("{options.lens}: {report.explain_dark(dark)}")
+  }
+
   Input { catalog, text, design }
 }
 

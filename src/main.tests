@@ -31,7 +31,7 @@ test "the report accounts for every ray" with scenarios {
     surface flat 1 air   11
     """
   with_lens(text, () => {
-    result = run_command(command)
+    result = run_command("{command} --steps 0")
     expect result.exit_code == 0
     expect result.stdout.contains("""
       Before  launched  arrived  blocked  reflected  blur, µm
@@ -223,10 +223,10 @@ const triplet = """
   surface -18*  45*  air    7
   """
 
-// This has all three fates, a dark field, and rays that are about to be totally reflected.
+// This has all three fates, and rays that are about to be totally reflected.
 const lossy = """
   pupil 15.788
-  fields 0 3 60
+  fields 0 3
   surface flat 9  crown 10
   surface -12  5* air   10
   surface flat 1  air   7
@@ -250,6 +250,10 @@ test "the results are true of the two prescriptions" with scenarios {
       each("--steps 0", "--steps 8 --rounds 1"),
     ),
   )
+}
+
+test "the results are true of a lens that's measured with a dark field" with scenarios {
+  with_lens("", () => expect_true_results(lossy.replace("0 3", "0 3 60"), "--steps 0"))
 }
 
 test "a lens with a dark field is refused, and nothing is saved" with scenarios {

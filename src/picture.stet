@@ -58,6 +58,13 @@ pub fn Picture.spot(self, field: Int) -> Picture {
   Picture { fates: @fates[field * rays_per_field..(field + 1) * rays_per_field] }
 }
 
+// Says whether none of a field's rays arrives.
+pub fn Picture.is_dark(self, field: Int) -> Bool {
+  claim result == not @has_light(field)
+
+  @spot(field).fates.all(fate => fate is not :arrived(_))
+}
+
 pub data Tally { arrived: Int, blocked: Int, reflected: Int }
 
 pub fn Picture.tally(self) -> Tally {

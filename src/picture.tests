@@ -25,6 +25,13 @@ test "all three fates are counted" {
   expect photograph(lens).tally() == Tally { arrived: 3 * 61, blocked: 3 * 36, reflected: 3 * 30 }
 }
 
+test "any one ray is enough to light its field, and no other" {
+  arrived = photograph(cooke_triplet()).fates[0]
+  var picture = Picture { fates: List.filled(3 * 381, each(Fate.blocked(0), Fate.reflected(0))) }
+  picture.fates[381 + each(0..381)] = arrived
+  expect picture.is_dark(0) and not picture.is_dark(1) and picture.is_dark(2)
+}
+
 test "a dark field has no blur, and adds none" {
   lens = lens_of([surface(flat, 50.0), surface(flat, 5.0)], fields: [0.0, 45.0])
   picture = photograph(lens)

@@ -157,6 +157,12 @@ fn sensitivity_table(design: Design) -> Text {
     + "Each is the blur that's added, in µm, after refocusing. The errors are:\n{sizes.join(", ")}.\n"
 }
 
+// Explains why a lens with these dark fields can only be measured.
+pub fn explain_dark(fields: [F64]) -> Text {
+  angles = fields.map(degrees => "{degrees}°").join(", ")
+  "no ray arrives at {angles}. Run with --steps 0 to see where the rays are lost"
+}
+
 // Explains why a prescription can't be a starting point.
 pub fn explain(refusal: Refusal, lens: Lens) -> Text {
   match refusal {

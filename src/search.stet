@@ -22,10 +22,11 @@ pub fn improve(
   announce: fn(Int, Int, F64),
 ) -> Progress {
   claim is_no_worse(old design, design)
+  claim if effort.steps == 0 { identical(design, old design) }
+
+  if effort.steps == 0 { return Progress { steps: 0 } }
 
   var progress = Progress { steps: descent.descend(edit design, effort.steps) }
-  if effort.steps == 0 { return progress }
-
   for round in 0..effort.rounds {
     swaps_before = progress.swaps
     for at in 0..design.lens.surfaces.size {
