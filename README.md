@@ -17,6 +17,8 @@ field, the distortion, and the surfaces in order of their sensitivity to worksho
   takes about two minutes on four cores for 20 surfaces and 120 glasses.
 - It exits with 1 if the focal length wasn't reached, though the results are still saved, with 2
   for bad input, and with 3 if it can't write.
+- A lens with a dark field, in which no ray arrives, is bad input. `--steps 0` still measures it, and
+  shows where the rays are lost, so long as some field has light.
 
 ## The prescription
 Lengths are in millimeters. **A radius, thickness or glass with a `*` may change,** and the rest is
@@ -63,6 +65,7 @@ A proposed lens that fails one is dropped. A text that fails one stops the run b
   of at most 1 km. Beyond those, the rims are still checked, but only tests say that's enough.
 - Every ray that arrived through your lens arrives through the result, and no field loses its chief
   ray, which is the one through the center of the stop.
+- If your lens was adjusted at all, at least one ray arrives in each of your fields.
 - If your lens had the focal length that's wanted, the result has it too and is no blurrier.
 
 The proofs take the optics as given. They don't say that a ray's fate, a chief ray, a focal length

@@ -61,6 +61,10 @@ fn ray_lines(title: Str, lens: Model, beams: [Beam]) -> List<Text> {
     }
   }
 
+  for degrees in lens.dark_fields() {
+    lines.push("At {degrees}°, no ray arrives, so the blur leaves that field out.")
+  }
+
   lines
 }
 
@@ -83,7 +87,7 @@ fn distortion_lines(lens: Model) -> List<Text> {
     degrees = F64(fifths) * widest / 5.0
     ideal = lens.ideal_height(degrees)
     real = lens.real_height(degrees) else F64.nan()
-    lines.push("{degrees}° {ideal} {real} {(real - ideal) / ideal * 100.0}")
+    lines.push("{degrees.round_to(6)}° {ideal} {real} {(real - ideal) / ideal * 100.0}")
   }
 
   lines

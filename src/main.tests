@@ -70,6 +70,18 @@ test "a field with no chief ray is pointed out, and gets no distortion" with sce
   })
 }
 
+test "a dark field's line comes after the one about its aim" with scenarios {
+  with_lens(off_center_text.replace("30 stop", "2 stop"), () => {
+    expect run_command("{command} --steps 0").stdout.count("""
+      so the beam is off center.
+      At 10°, no ray arrives, so the blur leaves that field out.
+
+
+      """)
+      == 2
+  })
+}
+
 test "a lens that's dark because no beam could be aimed says so" with scenarios {
   // The stop is at the focus, so only light along the axis goes through its center.
   text = "pupil 4\nfields 10\nsurface flat 3 crown 10\nsurface -32 64 air 10\n"
@@ -79,7 +91,7 @@ test "a lens that's dark because no beam could be aimed says so" with scenarios 
     expect run_command(command)
       == refusal("{counts}, and none was found through the center of the stop")
     write_file("in.lens", "{text}surface flat 5 air 5")
-    expect run_command(command) == refusal(counts)
+    expect run_command(command + each("", " --steps 0")) == refusal(counts)
   })
 }
 
@@ -343,6 +355,7 @@ test "a lens is sharpened just if the model finds light in each of its fields" (
     } else {
       expect result.exit_code == 2 and result.stdout == ""
       expect read_file("out/improved.lens") is none and read_file("out/spots.svg") is none
+      if dark.size < fields.size { expect_true_results(text, "--steps 0") }
       expect result.stderr.contains(
         if dark.size == fields.size {
           "there's no picture to measure"
@@ -404,5 +417,93 @@ test "the whole report" with scenarios {
 
         """,
     }
+  })
+}
+
+const real_glasses = "name,nF,nd,nC\nN-BK7,1.52238,1.51680,1.51432\nF2,1.63208,1.62004,1.61503\n"
+
+fn with_real_lens(text: Str, scene: fn()) {
+  with_lens(text, () => {
+    write_file("glasses.csv", real_glasses)
+    scene()
+  })
+}
+
+const too_wide = """
+  pupil 10
+  fields 0 36 20 35
+  surface 25* 4* N-BK7* 8
+  surface -200* 5* air 8
+  surface -25* 1.5* F2* 5
+  surface 25* 5* air 5 stop
+  surface 100* 4* N-BK7* 7
+  surface -18* 45* air 7
+  """
+
+test "a refusal names every dark field, and no other" with scenarios {
+  (fields, dark) = each(("0 20 35", "35°"), ("0 36 20 35", "36°, 35°"), ("35.50 0", "35.5°"))
+  with_real_lens(too_wide.replace("0 36 20 35", fields), () => {
+    expect run_command(command + each("", " --steps 1", " --rounds 0")) == refusal(
+      "in.lens: no ray arrives at {dark}. Run with --steps 0 to see where the rays are lost"
+    )
+  })
+}
+
+test "the whole report of a lens that's measured with dark fields" with scenarios {
+  with_real_lens(too_wide, () => {
+    expect run_command("{command} --steps 0") == CommandResult {
+      exit_code: 0,
+      stdout: """
+        Took 0 steps, then tried 0 glass swaps and kept 0.
+
+                                     before    after
+        Focal length, mm             70.945   70.945
+        Blur (RMS spot radius), µm  1193.16  1193.16
+
+        Before  launched  arrived  blocked  reflected  blur, µm
+        0°           381      381        0          0   1183.05
+        36°          381        0      381          0         -
+        20°          381      321       60          0   1205.06
+        35°          381        0      381          0         -
+        all         1524      702      822          0   1193.16
+        Surface 1 blocks 552 rays.
+        Surface 5 blocks 228 rays.
+        Surface 6 blocks 42 rays.
+        At 36°, no ray arrives, so the blur leaves that field out.
+        At 35°, no ray arrives, so the blur leaves that field out.
+
+        After  launched  arrived  blocked  reflected  blur, µm
+        0°          381      381        0          0   1183.05
+        36°         381        0      381          0         -
+        20°         381      321       60          0   1205.06
+        35°         381        0      381          0         -
+        all        1524      702      822          0   1193.16
+        Surface 1 blocks 552 rays.
+        Surface 5 blocks 228 rays.
+        Surface 6 blocks 42 rays.
+        At 36°, no ray arrives, so the blur leaves that field out.
+        At 35°, no ray arrives, so the blur leaves that field out.
+
+        Distortion  ideal height, mm  real height, mm       %
+        7.2°                  6.3544           6.3476  -0.107
+        14.4°                12.9150          12.8581  -0.440
+        21.6°                19.9154          19.7112  -1.026
+        28.8°                27.6530          27.1359  -1.870
+        36°                  36.5456                -       -
+
+        Most sensitive  curve  thickness   tilt  index  together
+        surface 3       1.382      1.967  2.301  0.337     3.345
+        surface 4       0.986      0.270  1.752  0.000     2.029
+        surface 5       1.270      0.832  0.945  0.462     1.847
+        surface 2       1.025      0.458  1.004  0.000     1.506
+        surface 6       0.127      0.000  1.281  0.000     1.287
+        surface 1       0.140      0.331  1.141  0.341     1.244
+        Each is the blur that's added, in µm, after refocusing. The errors are:
+        curve ±0.002 mm deep at the rim, thickness ±0.05 mm, tilt ±0.05°, index ±0.0005.
+
+        """,
+    }
+
+    expect read_file("out/improved.lens") == too_wide and read_file("out/spots.svg") is not none
   })
 }

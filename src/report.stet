@@ -73,7 +73,7 @@ fn rays_and_blur(title: Str, design: Design) -> Text {
   }
 
   rows.push(tally_row("all", design.picture))
-  tabulate(rows) + losses(design) + missed_aims(design)
+  tabulate(rows) + losses(design) + missed_aims(design) + left_out(design)
 }
 
 fn tally_row(title: Str, picture: Picture) -> List<Text> {
@@ -118,6 +118,12 @@ fn missed_aims(design: Design) -> Text {
   }
 
   text
+}
+
+fn left_out(design: Design) -> Text {
+  design.dark_fields()
+    .map(degrees => "At {degrees}°, no ray arrives, so the blur leaves that field out.\n")
+    .join("")
 }
 
 fn distortion_table(lens: Lens) -> Text {
