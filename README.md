@@ -29,26 +29,32 @@ locked.
     focal-length  200      # optional: by default, it keeps the one that it has
     min-glass     2        # optional: 1 by default
     min-air       0.2      # optional: 0 by default
+    max-glass     12       # optional: no limit by default
 
     #        radius  thickness  glass   aperture
     surface  120*    6          N-BK7   16        stop
     surface  -90*    3*         F2*     16        min=2.5
-    surface  flat*   190*       air     16
+    surface  flat*   190*       air     16        max=195
 
 Surfaces are spherical, and are numbered from 1. A radius is positive if its center is toward the
 image. The thickness and the glass are what follows the surface, and the last thickness ends at the
 image. The aperture is a distance from the axis, past which rays are blocked. Beams are aimed at the
 center of the `stop`, or else of the first surface. If no ray is found through it, a beam keeps the
 last aim that worked, and the report says so. The aim may miss a chief ray that meets a surface very
-steeply, from about 58°. `min=` sets one thickness's own minimum. A lens that forms an image within
-itself and relays it has a focal length under 0.
+steeply, from about 58°. A lens that forms an image within itself and relays it has a focal length
+under 0.
+
+`min=` and `max=` set one thickness's own minimum and maximum, whether it's glass or air, in place of
+the settings above. They and `stop` may come in any order. A minimum holds from the center out to the
+rim, and a maximum is for the center only.
 
 The catalog is a CSV with the columns `name`, `nF`, `nd` and `nC`: the indexes at 486.1, 587.6 and
 656.3 nm. The one in examples/ is only a sample, so take real figures from your glass maker.
 
 ## What you can rely on
 **Proved,** for every run that gets as far as saving:
-- Your prescription is read as it's written: its numbers, glass names, marks, minimums and stop.
+- Your prescription is read as it's written: its numbers, glass names, marks, minimums, maximums
+  and stop.
 - There's one fate for each ray that's launched, and the counts of arrived, blocked and totally
   reflected rays are exact and add up.
 - Nothing is saved but `improved.lens` and `spots.svg`.
@@ -63,6 +69,7 @@ A proposed lens that fails one is dropped. A text that fails one stops the run b
   center, and to within 10 nm at every other distance from the axis. Away from the center, that's
   for radii of at least 0.1 mm, apertures of at most 1 m and 99.99% of the radius, and thicknesses
   of at most 1 km. Beyond those, the rims are still checked, but only tests say that's enough.
+- No thickness that's written in `improved.lens` is over its maximum in your file.
 - Every ray that arrived through your lens arrives through the result, and no field loses its chief
   ray, which is the one through the center of the stop.
 - If your lens was adjusted at all, at least one ray arrives in each of your fields.
@@ -78,7 +85,7 @@ or a blur is worked out correctly, or how the report and the diagrams show it.
   field with no chief ray, which has examples only.
 - Reading the catalog and looking up a glass's indexes, keeping your comments and layout, refusing
   a mistake, and never replacing an input.
-- That a fair lens passes the checks, even if it's exactly at a minimum.
+- That a fair lens passes the checks, even if it's exactly at a minimum or a maximum.
 - That the search finds a good lens. On generated lenses, no single marked value may be left that
   could take 5% off the blur. It finds a nearby best, so another start, or running it again on the
   result, may do better.

@@ -59,7 +59,7 @@ pub proof fn files_keep_the_rules(given: [u8], saved: [u8], design: Design) {
   require wording.keeps_locked_words(given, saved)
   claim wording.honors(given, saved)
 
-  // The design's lens is the one that `honors` asks for, since a variation keeps every minimum.
+  // The design's lens is the one that `honors` asks for, since a variation keeps every limit.
   prove wording.has_minimums(given, design.lens)
 }
 
@@ -174,4 +174,5 @@ fn differs_only_where_marked(entered: Surface, surface: Surface, marks: Marks) -
     and (marks.glass or surface.glass == entered.glass)
     and surface.aperture == entered.aperture
     and surface.minimum == entered.minimum
+    and surface.maximum == entered.maximum
 }

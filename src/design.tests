@@ -17,7 +17,7 @@ test "a sharper lens is taken, and a blurrier or equal one isn't" {
 test "no locked value may change, however slightly" {
   design = design_of(singlet_text.replace("flat*", "5000"))
   var lens = with_thickness(design, 1, 99.0)
-  match each(0..9) {
+  match each(0..10) {
     0 => lens.surfaces[0].radius = 5000.0.nextafter(0.0)
     1 => lens.surfaces[0].thickness = 4.0.nextafter(5.0)
     2 => lens.surfaces[0].glass = f2
@@ -26,6 +26,7 @@ test "no locked value may change, however slightly" {
     5 => lens.surfaces.truncate(1)
     6 => lens.pupil = 9.0
     7 => lens.fields = [0.0, 1.0]
+    8 => lens.surfaces[0].maximum = 5.0
     else => lens.stop = 1
   }
 
@@ -39,6 +40,17 @@ test "a sharper lens is refused if its glass is too thin at the rim" {
   expect not design.offer(lens)
   lens.surfaces[0].thickness = 2.02
   expect design.offer(lens)
+}
+
+test "a lens that's sharper, or nearer the focal length, is refused if it's over a maximum" {
+  var design = design_of(singlet_text.replace("100*  air    10", "90* air 10 max=95"))
+  expect not design.offer(with_thickness(design, 1, 95.000001))
+  expect design.offer(with_thickness(design, 1, 95.0))
+
+  var short =
+    design_of(singlet_text.replace("flat*  4.00", "50 4*") + "\nfocal-length 60\nmax-glass 8")
+  expect not short.offer(with_thickness(short, 0, 8.000001))
+  expect short.offer(with_thickness(short, 0, 8.0))
 }
 
 test "a lens that's sharper because it loses rays is refused" {

@@ -10,6 +10,7 @@ pub data Surface {
   glass: Glass,
   aperture: F64,  // A ray that's farther than this from the axis is blocked.
   minimum: F64,   // the least thickness, anywhere from the center to the rim
+  maximum: F64?,  // the most thickness, at the center
 }
 
 // A train of surfaces, and the light that it's meant to take in from a distant scene.
@@ -46,11 +47,15 @@ pub fn Lens.thicknesses(self, at: Int) -> [F64; 3] {
 }
 
 // A reason why a lens can't be made, with the position of the surface at fault.
-pub type Flaw = too_curved(Int) | too_thin(Int)
+pub type Flaw = too_thick(Int) | too_curved(Int) | too_thin(Int)
 
 pub fn Lens.flaw(self) -> Flaw? {
   claim (result is none) == @is_makeable()
   claim if result is none { @is_thick_everywhere() } by { three_places_are_enough(self) }
+
+  if @surfaces.find_where(surface => not surface.is_thin_enough()) is some(at) {
+    return :too_thick(at)
+  }
 
   if @surfaces.find_where(surface => not surface.spans_aperture()) is some(at) {
     return :too_curved(at)
@@ -67,6 +72,7 @@ pub spec fn Lens.is_makeable(self) -> Bool {
   every at, surface in @surfaces {
     surface.radius.abs() > surface.aperture
       and every thickness in @thicknesses(at) { thickness >= surface.minimum }
+      and if surface.maximum is some(maximum) { surface.thickness <= maximum }
   }
 }
 
@@ -87,6 +93,7 @@ const image_plane = Surface {
   glass: air,
   aperture: 0.0,
   minimum: 0.0,
+  maximum: none,
 }
 
 // The 10 nm allow for rounding.
@@ -121,8 +128,10 @@ spec fn cosine(curvature: F64, height: F64) -> F64 {
   (1.0 - (curvature * height) * (curvature * height)).sqrt()
 }
 
-// These two are worded so that a NaN fails them.
+// These three are worded so that a NaN fails them.
 fn Surface.spans_aperture(self) -> Bool { @radius.abs() > @aperture }
+
+fn Surface.is_thin_enough(self) -> Bool { @thickness <= (@maximum else return true) }
 
 fn Lens.is_thick_enough(self, at: Int) -> Bool {
   [center, front_rim, back_rim] = @thicknesses(at)

@@ -9,6 +9,16 @@ test "a glass may be exactly as thin as its minimum" {
   expect lens_of([surface(flat, 0.999, crown), surface(flat, 5.0)]).flaw() == :too_thin(0)
 }
 
+test "a thickness may be exactly at its maximum, which is only for the center" {
+  // Both of these are thicker at the rim.
+  var lens = lens_of([surface(-20.0, 4.0, crown), surface(20.0, 9.0), surface(15.0, 9.0)])
+  at = each(0, 1)
+  lens.surfaces[at].maximum = lens.surfaces[at].thickness
+  expect lens.flaw() is none
+  lens.surfaces[at].thickness = lens.surfaces[at].thickness.nextafter(10.0)
+  expect lens.flaw() == :too_thick(at)
+}
+
 test "a knife edge, crossed surfaces and an overfull sphere are flaws" {
   expect lens_of([surface(26.0, 2.9, crown), surface(flat, 5.0)]).flaw() == :too_thin(0)
   expect lens_of([surface(flat, 2.0, crown), surface(26.0, 1.9)]).flaw() == :too_thin(1)
@@ -59,7 +69,14 @@ fn Cap.depth(self) -> Int { 20 * @scale * @short * @short }
 
 fn Cap.surface(self, sign: Int, thickness: F64, minimum: F64) -> Surface {
   radius = F64(@radius()) / (100.0 * F64(sign))
-  Surface { radius, thickness, glass: crown, aperture: F64(@aperture()) / 100.0, minimum }
+  Surface {
+    radius,
+    thickness,
+    glass: crown,
+    aperture: F64(@aperture()) / 100.0,
+    minimum,
+    maximum: none,
+  }
 }
 
 test "any lens that's exactly at its minimum is allowed, and none that's a nanometer under" (

@@ -507,3 +507,82 @@ test "the whole report of a lens that's measured with dark fields" with scenario
     expect read_file("out/improved.lens") == too_wide and read_file("out/spots.svg") is not none
   })
 }
+
+const objective = """
+  pupil 60
+  fields 0 1
+  surface 240* 8* N-BK7 32
+  surface -180* 5* F2 32
+  surface -700* 390* air 32
+
+  """
+
+test "a lens that starts over a maximum is refused, whether it's marked or locked" with scenarios {
+  with_real_lens("{objective}max-glass 7.999", () => {
+    run = command + each("", " --steps 0")
+    expect run_command(run) == refusal(
+      "in.lens: surface 1: the N-BK7 after it is 8 mm thick, which is over its maximum of 7.999 mm"
+    )
+    write_file("in.lens", objective.replace("F2 32", "F2 32 max=4") + "max-glass 12")
+    expect run_command(run) == refusal(
+      "in.lens: surface 2: the F2 after it is 5 mm thick, which is over its maximum of 4 mm"
+    )
+    write_file("in.lens", objective.replace("390* air 32", "390 air 32 max=389"))
+    expect run_command(run) == refusal(
+      "in.lens: surface 3: the air after it is 390 mm thick, which is over its maximum of 389 mm"
+    )
+    expect read_file("out/improved.lens") is none
+  })
+}
+
+test "a maximum that's repeated or under 0 is refused" with scenarios {
+  with_real_lens(objective.replace("N-BK7 32", "N-BK7 32 max=10 max=12"), () => {
+    expect run_command(command) == refusal("in.lens: line 3: max is given twice")
+    write_file("in.lens", "max-glass -1\n{objective}")
+    expect run_command(command)
+      == refusal(`in.lens: line 1: max-glass has to be a number that's 0 or more, and not "-1"`)
+  })
+}
+
+test "the whole report of a lens that's exactly at its maximums" with scenarios {
+  text = "max-glass 5\n" + objective.replace("N-BK7 32", "N-BK7 32 max=8 stop min=2")
+  with_real_lens(text, () => {
+    expect run_command("{command} --steps 0") == CommandResult {
+      exit_code: 0,
+      stdout: """
+        Took 0 steps, then tried 0 glass swaps and kept 0.
+
+                                     before    after
+        Focal length, mm            406.890  406.890
+        Blur (RMS spot radius), µm   550.79   550.79
+
+        Before  launched  arrived  blocked  reflected  blur, µm
+        0°           381      381        0          0    555.28
+        1°           381      381        0          0    546.26
+        all          762      762        0          0    550.79
+
+        After  launched  arrived  blocked  reflected  blur, µm
+        0°          381      381        0          0    555.28
+        1°          381      381        0          0    546.26
+        all         762      762        0          0    550.79
+
+        Distortion  ideal height, mm  real height, mm      %
+        0.2°                  1.3846           1.3846  0.000
+        0.4°                  2.7692           2.7692  0.000
+        0.6°                  4.1539           4.1539  0.000
+        0.8°                  5.5388           5.5387  0.000
+        1°                    6.9237           6.9237  0.000
+
+        Most sensitive  curve  thickness   tilt  index  together
+        surface 3       0.242      0.000  0.198  0.000     0.313
+        surface 2       0.142      0.012  0.056  0.019     0.154
+        surface 1       0.106      0.013  0.071  0.003     0.128
+        Each is the blur that's added, in µm, after refocusing. The errors are:
+        curve ±0.002 mm deep at the rim, thickness ±0.05 mm, tilt ±0.05°, index ±0.0005.
+
+        """,
+    }
+
+    expect read_file("out/improved.lens") == text
+  })
+}

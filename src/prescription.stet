@@ -17,13 +17,14 @@ pub data BadPrescription { message: Text }
 
 const default_min_glass = 1.0
 
-// A `surface` line. Its minimum may come from a setting further down.
-data Row { surface: Surface, marks: Marks, minimum: F64?, is_stop: Bool }
+// A `surface` line. Its minimum and maximum may come from a setting further down.
+data Row { surface: Surface, marks: Marks, minimum: F64?, maximum: F64?, is_stop: Bool }
 
 spec fn Row.is_read_from(self, words: [[u8]]) -> Bool {
   wording.has_values(words, @surface)
     and wording.has_marks(words, @marks)
     and @minimum == wording.own_minimum(words[4..])
+    and @maximum == wording.own_maximum(words[4..])
     and @is_stop == wording.is_stop(words)
 }
 
@@ -35,6 +36,7 @@ data Draft {
   focal_length: F64? = none,
   min_glass: F64? = none,
   min_air: F64? = none,
+  max_glass: F64? = none,
 }
 
 spec fn Draft.is_read_from(self, lines: [[[u8]]]) -> Bool {
@@ -47,6 +49,7 @@ spec fn Draft.is_read_from(self, lines: [[[u8]]]) -> Bool {
     and @focal_length == setting(lines, "focal-length")
     and @min_glass == setting(lines, "min-glass")
     and @min_air == setting(lines, "min-air")
+    and @max_glass == setting(lines, "max-glass")
 }
 
 pub fn parse(text: Str, catalog: [Glass]) -> Prescription {
@@ -103,7 +106,9 @@ fn Draft.read_line(edit self, words: [Str], catalog: [Glass]) {
     "focal-length" => set_once(edit @focal_length, keyword, not_zero(only(values), keyword))
     "min-glass" => set_once(edit @min_glass, keyword, not_negative(only(values), keyword))
     "min-air" => set_once(edit @min_air, keyword, not_negative(only(values), keyword))
-    else => fail bad("expected surface, pupil, fields, focal-length, min-glass or min-air")
+    "max-glass" => set_once(edit @max_glass, keyword, not_negative(only(values), keyword))
+    else =>
+      fail bad("expected surface, pupil, fields, focal-length, min-glass, min-air or max-glass")
   }
 }
 
@@ -140,6 +145,7 @@ fn read_row(values: [Str], catalog: [Glass]) -> Row {
       glass: find_glass(glass.trim_suffix("*"), catalog),
       aperture: positive(aperture, "the aperture"),
       minimum: 0.0,
+      maximum: none,
     },
     marks: Marks {
       radius: radius.ends_with("*"),
@@ -147,6 +153,7 @@ fn read_row(values: [Str], catalog: [Glass]) -> Row {
       glass: glass.ends_with("*"),
     },
     minimum: none,
+    maximum: none,
     is_stop: false,
   }
 
@@ -156,14 +163,17 @@ fn read_row(values: [Str], catalog: [Glass]) -> Row {
   prove wording.has_marks(values, row.marks)
   for at, option in values[4..] {
     invariant row.minimum == wording.own_minimum(values[4..][..at])
+    invariant row.maximum == wording.own_maximum(values[4..][..at])
     invariant row.is_stop == values[4..][..at].has("stop")
 
     if option.strip_prefix("min=") is some(minimum) {
       set_once(edit row.minimum, "min", not_negative(minimum, "min"))
+    } else if option.strip_prefix("max=") is some(maximum) {
+      set_once(edit row.maximum, "max", not_negative(maximum, "max"))
     } else if option == "stop" {
       row.is_stop = true
     } else {
-      fail bad("expected stop or min=THICKNESS, and not \"{option}\"")
+      fail bad("expected stop, min=THICKNESS or max=THICKNESS, and not \"{option}\"")
     }
   }
 
@@ -209,7 +219,11 @@ fn not_negative(word: Str, what: Str) -> F64 {
 fn Draft.lens(self) -> Lens {
   if @rows.is_empty() { fail bad("there are no surface lines") }
   Lens {
-    surfaces: @rows.map(row => Surface { ..row.surface, minimum: @minimum_of(row) }),
+    surfaces: @rows.map(row => Surface {
+      ..row.surface,
+      minimum: @minimum_of(row),
+      maximum: @maximum_of(row),
+    }),
     stop: @rows.find_where(row => row.is_stop) else 0,
     pupil: @pupil else fail bad("there's no pupil line"),
     fields: @fields else fail bad("there's no fields line"),
@@ -219,6 +233,10 @@ fn Draft.lens(self) -> Lens {
 fn Draft.minimum_of(self, row: Row) -> F64 {
   if row.minimum is some(minimum) { return minimum }
   if row.surface.glass.is_air() { @min_air else 0.0 } else { @min_glass else default_min_glass }
+}
+
+fn Draft.maximum_of(self, row: Row) -> F64? {
+  row.maximum else if row.surface.glass.is_air() { none } else { @max_glass }
 }
 
 fn own_focal_length(lens: Lens) -> F64 {

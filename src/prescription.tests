@@ -35,6 +35,24 @@ test "a surface's own minimum wins over the settings, wherever they are" {
   expect prescription.focal_length == 75.0
 }
 
+test "max-glass caps each glass that has no maximum of its own, and no air" {
+  text = """
+    pupil 10
+    fields 0
+    surface 50 4 crown 10 {each("max=20 stop min=2", "min=2 max=20 stop", "stop min=2 max=20")}
+    surface 90 4 F2 10 max=5
+    surface 90 4 crown 10
+    surface flat 20 air 10
+    surface flat 0 air 10 max=0
+
+    """
+  expect parse(text, catalog).lens.surfaces.map(each => each.maximum)
+    == [20.0, 5.0, none, none, 0.0]
+  capped = parse("{text}max-glass 8", catalog).lens
+  expect capped.surfaces.map(each => each.maximum) == [20.0, 5.0, 8.0, none, 0.0]
+  expect capped.surfaces[0].minimum == 2.0
+}
+
 table Mistake | line: Str                            | message: Str {
   keyword     | "lens 5"                             | "expected surface, pupil"
   repeat      | "pupil 4"                            | "pupil is given twice"
@@ -49,8 +67,14 @@ table Mistake | line: Str                            | message: Str {
   unknown     | "surface flat 1 BK8 5"               | `"BK8" isn't in the catalog`
   free_air    | "surface flat 1 air* 5"              | "air can't be swapped"
   free_rim    | "surface flat 1 air 5*"              | "the aperture has to be"
-  option      | "surface flat 1 air 5 top"           | "expected stop or min="
+  option      | "surface flat 1 air 5 top"           | "expected stop, min=THICKNESS or max="
   minimums    | "surface flat 1 air 5 min=1 min=0.5" | "min is given twice"
+  maximums    | "surface flat 1 air 5 max=2 max=2"   | "max is given twice"
+  no_maximum  | "surface flat 1 air 5 max="          | "max has to be a number that's 0 or more"
+  free_cap    | "surface flat 1 air 5 max=2*"        | "max has to be a number that's 0 or more"
+  under_zero  | "surface flat 1 air 5 max=-1"        | "max has to be a number that's 0 or more"
+  endless     | "max-glass inf"                      | "max-glass has to be a number that's 0 or more"
+  two_caps    | "max-glass 1 2"                      | "expected one number"
 }
 
 test "a mistake is reported with its line" {
@@ -58,6 +82,7 @@ test "a mistake is reported with its line" {
   expect problem_in("{singlet_text}\n{mistake.line}").starts_with("line 5: {mistake.message}")
 }
 
+expect problem_in("max-glass 9\n".repeat(2)) == "line 2: max-glass is given twice"
 expect problem_in("") == "there are no surface lines"
 expect problem_in("surface 9 1 air 5\nfields 0") == "there's no pupil line"
 expect problem_in("surface 9 1 air 5\npupil 1") == "there's no fields line"

@@ -173,6 +173,12 @@ pub fn explain_dark(fields: [F64]) -> Text {
 pub fn explain(refusal: Refusal, lens: Lens) -> Text {
   match refusal {
     :changes_locked_value => panic("a prescription's own lens has its locked values")
+    :flawed(:too_thick(at)) => {
+      surface = lens.surfaces[at]
+      maximum = surface.maximum else panic("only a thickness with a maximum is too thick")
+      "surface {at + 1}: the {surface.glass.name} after it is {surface.thickness} mm thick,"
+        + " which is over its maximum of {maximum} mm"
+    }
     :flawed(:too_curved(at)) => "surface {at + 1}: the radius has to be larger than the aperture"
     :flawed(:too_thin(at)) => {
       surface = lens.surfaces[at]

@@ -26,7 +26,9 @@ pub spec fn describes(text: [u8], lens: Lens) -> Bool {
   rows = entries(lines, "surface")
   rows.size == lens.surfaces.size
     and (every at, surface in lens.surfaces {
-      has_values(rows[at], surface) and surface.minimum == minimum(lines, rows[at])
+      has_values(rows[at], surface)
+        and surface.minimum == minimum(lines, rows[at])
+        and surface.maximum == maximum(lines, rows[at])
     })
     and lens.stop == (rows.find_where(row => is_stop(row)) else 0)
     and setting(lines, "pupil") == lens.pupil
@@ -85,6 +87,16 @@ pub spec fn own_minimum(options: [[u8]]) -> F64? {
   number(option[4..])
 }
 
+pub spec fn maximum(lines: [[[u8]]], row: [[u8]]) -> F64? {
+  if row.size >= 4 and own_maximum(row[4..]) is some(own) { return own }
+  if row.size > 2 and unmarked(row[2]) == "air" { none } else { setting(lines, "max-glass") }
+}
+
+pub spec fn own_maximum(options: [[u8]]) -> F64? {
+  option = try options.filter(word => word.starts_with("max=")).last()
+  number(option[4..])
+}
+
 // The two texts have the same words in the same places, except that one marked word may stand for
 // another.
 pub spec fn keeps_locked_words(given: [u8], saved: [u8]) -> Bool {
@@ -100,10 +112,13 @@ pub spec fn keeps_locked_line(given: [[u8]], saved: [[u8]]) -> Bool {
 }
 
 // What a designer relies on in the file that they get, against the file that they gave: no locked
-// word has changed, and the lens that it describes keeps the minimums that they wrote.
+// word has changed, and the lens that it describes keeps the minimums and maximums that they wrote.
 pub spec fn honors(given: [u8], saved: [u8]) -> Bool {
   keeps_locked_words(given, saved) and any lens: Lens {
-    describes(saved, lens) and has_minimums(given, lens) and lens.is_thick_everywhere()
+    describes(saved, lens)
+      and has_minimums(given, lens)
+      and lens.is_thick_everywhere()
+      and is_within_maximums(given, lens)
   }
 }
 
@@ -111,4 +126,11 @@ pub spec fn has_minimums(text: [u8], lens: Lens) -> Bool {
   rows = entries(worded(text), "surface")
   rows.size == lens.surfaces.size
     and every at, surface in lens.surfaces { surface.minimum == minimum(worded(text), rows[at]) }
+}
+
+pub spec fn is_within_maximums(text: [u8], lens: Lens) -> Bool {
+  rows = entries(worded(text), "surface")
+  rows.size == lens.surfaces.size and every at, surface in lens.surfaces {
+    if maximum(worded(text), rows[at]) is some(most) { surface.thickness <= most }
+  }
 }
