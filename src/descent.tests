@@ -120,6 +120,28 @@ test "glass that would be better thinner stops at its minimum" {
   expect 3.0 <= design.lens.surfaces[2].thickness < 3.01
 }
 
+test "a thickness that would be better longer stops at its maximum" {
+  text = singlet_text.replace("*", "").replace("100  air    10", "60* air 10 max=80")
+  expect 79.99 < descended(design_of(text)).lens.surfaces[1].thickness <= 80.0
+}
+
+test "a focal length that a maximum puts out of reach doesn't stop the focusing" {
+  design = descended(design_of("""
+    pupil 10
+    fields 0
+    focal-length 110
+    surface 100  4*  crown 8 max={each(4, 6)}
+    surface -100 60* air   8
+    """))
+  expect not design.has_focal_length() and design.blur < 0.1 and overlooked(design) is none
+}
+
+test "a maximum that's far away changes nothing" {
+  text = singlet_text.replace("pupil 10", "pupil 0.5").replace("4.00", "4*")
+  capped = descended(design_of("{text}\nmax-glass {each("1e6", "1e15", "1.7e308")}"))
+  expect capped.blur == descended(design_of(text)).blur
+}
+
 test "a gap stops just before a ray would be lost" {
   // The focus is about 100 mm from the lens, but the tilted beam leaves the window before that.
   design = descended(design_of("""

@@ -535,6 +535,18 @@ test "a lens that starts over a maximum is refused, whether it's marked or locke
   })
 }
 
+test "a telescope objective is sharpened within its max-glass" with scenarios {
+  text = objective.replace("0 1", "0 0.5 1") + "focal-length 400\nmin-glass 2\nmax-glass 12\n"
+  with_real_lens(text, () => {
+    result = run_command(command)
+    expect result.exit_code == 0
+    expect line_with(result.stdout, "Blur").last() is some(blur) and model.number(blur) < 11.3
+    saved = read_file("out/improved.lens") else panic("the lens is saved")
+    expect model.read(saved, real_glasses).faces[..2].all(face => face.thickness <= 12.0)
+    expect saved.ends_with("\nmax-glass 12\n")
+  })
+}
+
 test "a maximum that's repeated or under 0 is refused" with scenarios {
   with_real_lens(objective.replace("N-BK7 32", "N-BK7 32 max=10 max=12"), () => {
     expect run_command(command) == refusal("in.lens: line 3: max is given twice")

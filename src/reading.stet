@@ -11,8 +11,8 @@ import ./design { Design }
 pub data Reading {
   // These are each ray's x and y error, scaled so that their squares add up to 1 at the design.
   errors: List<F64>,
-  // These are how far the lens is from being too thin, being too curved or blocking a ray, as
-  // fractions of the pupil. A negative one has gone too far.
+  // These are how far the lens is from being too thin, too thick or too curved, or from blocking a
+  // ray, as fractions of the pupil. A negative one has gone too far.
   margins: List<F64>,
   focal_error: F64,  // This is positive if the lens is too strong.
 }
@@ -56,6 +56,10 @@ fn shape_margins(lens: Lens) -> List<F64> {
     for thickness in lens.thicknesses(at) {
       margins.push((thickness - surface.minimum) / lens.pupil)
     }
+
+    // A maximum that's too far off to measure is as good as none.
+    headroom = ((surface.maximum else F64.infinity()) - surface.thickness) / lens.pupil
+    if headroom.is_finite() { margins.push(headroom) }
 
     margins.push(1.0 - surface.aperture * surface.curvature())
     margins.push(1.0 + surface.aperture * surface.curvature())

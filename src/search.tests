@@ -40,6 +40,12 @@ test "a glass is swapped even if its surface is just as wide as the beam" {
   expect glass_names(design) == ["fluorite", "air"]
 }
 
+test "a glass that's at its maximum is swapped, and stays within it" {
+  var design = design_of(singlet_text.replace("4.00  crown", "2.1* crown*") + "\nmax-glass 2.1")
+  _ = improve_quietly(edit design, [crown, sk16], plenty)
+  expect glass_names(design) == ["N-SK16", "air"] and design.lens.surfaces[0].thickness <= 2.1
+}
+
 test "a swap has to take 0.5% off the blur" {
   // This far from the focus, the blur is in proportion to the distance from it.
   at_200 = design_of(singlet_text.replace("100*", "200*"))
