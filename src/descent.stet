@@ -103,6 +103,16 @@ fn Variable.affects_power(self, design: Design) -> Bool {
   paraxial.power(changed) != paraxial.power(design.lens)
 }
 
+// Says whether this is a thickness that's at its maximum, and that a proposal leaves there but
+// doesn't keep within its limits.
+fn Variable.is_overrun(self, lens: Lens, proposal: Lens) -> Bool {
+  :thickness(at) = self else return false
+  maximum = lens.surfaces[at].maximum else return false
+  proposed = proposal.surfaces[at].thickness
+  is_held = min(lens.surfaces[at].thickness, proposed) >= maximum - 2.0 * cushion * lens.pupil
+  is_held and (proposed > maximum or not proposal.is_thick_enough(at))
+}
+
 // Rounds to a nanometer before a lens is judged, so that it can be written down exactly.
 fn Variable.round(self, edit lens: Lens) {
   match self {
@@ -172,11 +182,29 @@ fn Model.propose(self, design: Design, damping: F64, focal_stride: F64) -> Lens?
       variable.round(edit lens)
     }
 
+    // A thickness at its maximum may have no room to back off. Then rounding, or a compromise
+    // between limits, could overrun it in even the most cautious step, so it sits this one out.
+    overrun = @variables.filter(variable => variable.is_overrun(@lens, lens))
+    if not overrun.is_empty() {
+      return @without(overrun).propose(design, damping, focal_stride)
+    }
+
     origin = try reading.read(design, lens)
     for at, each in @slopes { origin = origin.plus(-step[at], each) }
   }
 
   lens
+}
+
+fn Model.without(self, locked: [Variable]) -> Model {
+  var variables = List<Variable>(), slopes = List<Reading>()
+  for at, variable in @variables {
+    if locked.has(variable) { continue }
+    variables.push(variable)
+    slopes.push(@slopes[at])
+  }
+
+  Model { ..self, variables, problem: Problem(slopes.map(each => each.errors)), slopes }
 }
 
 fn Model.limits(self, origin: Reading, focal_stride: F64) -> List<Limit> {
@@ -200,11 +228,12 @@ fn Model.limits(self, origin: Reading, focal_stride: F64) -> List<Limit> {
   limits
 }
 
+const cushion = 1e-4
+
 // Steps are aimed a little short of each limit, so that they don't land just past it. A lens that
 // starts closer than that may have no way to back off, so it only has to get no closer. Returns the
 // least margin, and a little more to try for.
 fn margin_to_keep(margin: F64) -> (F64, F64) {
-  cushion = 1e-4
   if margin < 0.0 or margin >= cushion { return (cushion, 0.0) }
   (margin, min(cushion - margin, margin + cushion / 100.0))
 }

@@ -1,4 +1,5 @@
 import ./glass { Glass }
+import ./model
 import ./paraxial
 import ./samples { design_of, f2, singlet_text }
 
@@ -182,6 +183,57 @@ test "marking a curve that has no room to move costs nothing" {
   expect descended(design_of(text.replace("flat ", "flat*"))).blur < 1.01 * locked.blur
 }
 
+test "a thickness whose minimum is its maximum, or nearly, holds up nothing else" {
+  // The glass is at its maximum too, and has to get thinner to bring the focus to the image.
+  (least, most) = each(("90", "90"), ("90.0000004", "90.0000004"), ("90.0000006", "90.0000007"))
+  text = """
+    pupil {each(10.0, 0.02)}
+    fields 0
+    surface 50   20* crown 8 max=20
+    surface flat {most}* air 8 min={least} max={most}
+    """
+  design = descended(design_of(text, [colorless]))
+  expect design.lens.surfaces[0].thickness.is_near(15.0, 0.5)
+}
+
+test "a thickness can leave its maximum while another is held at its own" {
+  design = descended(design_of("""
+    pupil 10
+    fields 3
+    focal-length 80
+    surface flat* 3.1234567* air   5 min=3.1234467 max=3.1234568
+    surface flat  4          crown 5
+    surface -50   100*       air   8 max=100
+    """))
+  expect design.lens.surfaces[2].thickness < 99.0 and overlooked(design) is none
+}
+
+test "a glass leaves its maximum for a focal length that's past its minimum" {
+  design = descended(design_of("""
+    pupil {each(10.0, 0.02)}
+    fields 3
+    focal-length 80
+    surface 100  4*   crown 8 max=4
+    surface -100 100* air   8
+    """))
+  expect design.lens.surfaces[0].thickness < 2.0
+}
+
+test "a thickness at its maximum costs nothing where the limits around it conflict" {
+  // Backing the first surface's rim away from the beam would take a thicker window.
+  (start, most) = each(("1.018", "1.018"), ("1.0", "1.001"))
+  text = """
+    pupil 10
+    fields 3
+    surface flat*   {start}* crown 5 max={most}
+    surface flat    0*       air   8
+    surface {each("flat", "flat*")} 4* crown 5
+    surface -45.44* 80.488   air   8
+    """
+  locked = descended(design_of(text.replace("{start}*", start)))
+  expect descended(design_of(text)).blur < 1.01 * locked.blur
+}
+
 // Each of these starts right at a limit: an aperture, a minimum or a neighbor.
 table Front | rows: Str {
   bare      | ""
@@ -259,4 +311,74 @@ test "a descent never ends while one marked value could make it clearly sharper"
   var design = design_of(rough.text())
   _ = descend(edit design, 500)
   expect overlooked(design) is none
+}
+
+// How far a thickness's minimum and maximum are from where it starts.
+table Cap | below: F64? | above: F64? {
+  absent  | none        | none
+  pinned  | 0.0         | 0.0
+  narrow  | 1e-5        | 1e-7
+  reached | none        | 0.0
+  close   | none        | 0.5
+}
+
+// Makes each thickness a little longer, with more places than it would be rounded to, and caps it.
+fn with_caps(text: Str, caps: [Cap; 5]) -> Text {
+  var capped = "", at = 0
+  for line in text.lines() {
+    ["surface", radius, word, glass, aperture] = line.words().list() else {
+      capped.add("{line}\n")
+      continue
+    }
+
+    thickness = model.number(word.trim_suffix("*")) + 0.1234567
+    mark = if word.ends_with("*") { "*" } else { "" }
+    capped.add("surface {radius} {thickness}{mark} {glass} {aperture}")
+
+    // A curved glass is thinner at its rim, so it can't start at its minimum.
+    if caps[at].below is some(below) and (glass == "air" or thickness < 2.0) {
+      capped.add(" min={thickness - below}")
+    }
+
+    if caps[at].above is some(above) { capped.add(" max={thickness + above}") }
+    capped.add("\n")
+    at += 1
+  }
+
+  capped
+}
+
+// Takes out the maximums, and locks each thickness that ended at its own in this lens.
+fn with_locks(text: Str, ended: Lens) -> Text {
+  var lines = text.lines().map(line => "{line.cut_text(" max=").0}")
+  for at, edit line in lines[lines.size - ended.surfaces.size..] {
+    surface = ended.surfaces[at]
+    if surface.maximum is some(maximum) and surface.thickness > maximum - 0.01 {
+      line = line.replace("* {surface.glass.name}", " {surface.glass.name}")
+    }
+  }
+
+  lines.join("\n")
+}
+
+test "no maximum is passed, or keeps another value from making the lens clearly sharper" (
+  rough: Rough,
+  caps: [Cap; 5],
+) {
+  set_time_limit(120s)
+  text = with_caps(rough.text(), caps)
+  var design = design_of(text)
+  _ = descend(edit design, 500)
+  for at, surface in design.lens.surfaces {
+    above = caps[at].above else continue
+    expect surface.thickness <= design.prescription.lens.surfaces[at].thickness + above
+  }
+
+  // A rim's minimum that puts the focal length out of reach can leave a value short, though rarely.
+  // Then it has to do so in a lens with no maximum too.
+  if overlooked(design) is not none {
+    var locked = design_of(with_locks(text, design.lens))
+    _ = descend(edit locked, 500)
+    expect not design.has_focal_length() and overlooked(locked) is not none
+  }
 }

@@ -133,7 +133,7 @@ fn Surface.spans_aperture(self) -> Bool { @radius.abs() > @aperture }
 
 fn Surface.is_thin_enough(self) -> Bool { @thickness <= (@maximum else return true) }
 
-fn Lens.is_thick_enough(self, at: Int) -> Bool {
+pub fn Lens.is_thick_enough(self, at: Int) -> Bool {
   [center, front_rim, back_rim] = @thicknesses(at)
   minimum = @surfaces[at].minimum
   center >= minimum and front_rim >= minimum and back_rim >= minimum

@@ -41,9 +41,10 @@ test "a glass is swapped even if its surface is just as wide as the beam" {
 }
 
 test "a glass that's at its maximum is swapped, and stays within it" {
-  var design = design_of(singlet_text.replace("4.00  crown", "2.1* crown*") + "\nmax-glass 2.1")
+  text = singlet_text.replace("4.00  crown", "2.1* crown*") + "\nmax-glass 2.1"
+  var design = design_of(text + each("", "\nsurface flat 1e-7* air 10 min=1e-7 max=1e-7"))
   _ = improve_quietly(edit design, [crown, sk16], plenty)
-  expect glass_names(design) == ["N-SK16", "air"] and design.lens.surfaces[0].thickness <= 2.1
+  expect glass_names(design)[0] == "N-SK16" and design.lens.surfaces[0].thickness <= 2.1
 }
 
 test "a swap has to take 0.5% off the blur" {
