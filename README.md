@@ -88,4 +88,6 @@ or a blur is worked out correctly, or how the report and the diagrams show it.
 - That a fair lens passes the checks, even if it's exactly at a minimum or a maximum.
 - That the search finds a good lens. On generated lenses, no single marked value may be left that
   could take 5% off the blur. It finds a nearby best, so another start, or running it again on the
-  result, may do better.
+  result, may do better. Rarely, if a rim's minimum puts the focal length out of reach, a value that
+  barely affects the focal length is left short of its best.
+- That a thickness at its maximum holds up the other values no more than locking it would.

@@ -14,3 +14,9 @@ done | sed '10s/$/ stop/' >> large.lens
 "$PROGRAM" large.lens --catalog glasses.csv --out best --rounds 1 > report
 awk '/^Blur/ { is_sharp = $NF < 3 } END { exit !is_sharp }' report
 test "$(grep -c '^all  *1905  *1905  *0  *0 ' report)" = 2
+
+# With every glass capped, it's still as sharp.
+{ cat large.lens; echo 'max-glass 6'; } > capped.lens
+"$PROGRAM" capped.lens --catalog glasses.csv --out capped --rounds 1 > report
+awk '/^Blur/ { is_sharp = $NF < 3 } END { exit !is_sharp }' report
+awk '/^surface/ && $4 != "air" && $3 + 0 > 6 { exit 1 }' capped/improved.lens
