@@ -1,14 +1,21 @@
 # Notes
 
+## Open questions
+- If the focal length is out of reach anyway, should a missed requirement be met at the price of
+  ending farther from it? For now it is: the focal length comes first only where it can be reached.
+
 ## Rules that must always hold
 1. Every ray that's launched is counted once: as arrived, blocked or totally reflected.
 2. Losing a ray never counts as an improvement.
 3. A value that I didn't mark stays exactly as I entered it.
 4. No glass is ever thinner than its minimum, and no two surfaces cross.
-5. If my lens had the focal length that I want, I get back one that still has it and is no blurrier.
+5. If my lens had the focal length that I want, I get back one that still has it, and it's blurrier
+   only if it meets a requirement that mine missed.
 6. The prescription that I get is the very lens that the report describes.
 7. No thickness in the lens that I get is over its maximum.
 8. If the program adjusted my lens, light arrives in every field that I asked for.
+9. A requirement that my lens met is met by the lens that I get, and exit 0 means that every one is
+   met.
 
 ## Other rules that a user would notice
 - The scene is at infinity, the image is flat, and there are no mirrors or aspheres.
@@ -21,8 +28,8 @@
 - Blur is the RMS distance of the rays that arrive from their field's center, over all fields and
   colors together. It's geometric, and ignores diffraction.
 - A ray that misses a surface, or is bent back toward the scene, counts as blocked.
-- Rays that are lost at the start are reported, and the search doesn't try to win them back. Any
-  that it happens to gain are kept from then on.
+- Rays that are lost at the start are reported, and the search only tries to win them back for a
+  requirement. Any that it gains are kept from then on, unless it drops that whole attempt.
 - No ray is traded for another: each one that arrived has to arrive again.
 - Losing a chief ray is losing a ray, since that beam is then aimed elsewhere. Such a step is
   refused, even if it's the only way to the focal length.
@@ -42,7 +49,16 @@
 - A focal length under 0 is only for a lens that relays an image, and the result still does.
 - The focal length is held through a glass swap too, so with every curve locked, a glass is all but
   never swapped. A swap is kept only if it takes at least 0.5% off the blur, or helps to reach the
-  focal length. Glasses are swapped one at a time, and never with air.
+  focal length or to meet a missed requirement. Glasses are swapped one at a time, and never with
+  air.
+- A lens that starts outside a requirement isn't refused. It's brought inside, even at a cost in
+  blur, and then sharpened there.
+- A requirement that the entered lens meets is never given up, even for the focal length. Where
+  others conflict, the focal length comes first, then length, distortion and light.
+- A requirement that's out of reach is given up, with any swaps that were made for it, and the lens
+  is sharpened under the others.
+- A figure that's exactly at its limit meets it, and is judged before it's rounded for the report.
+  The length is added up in decimal, so 8.1 + 5.2 + 390.1 is just 403.4.
 - Apertures never change. Outside its aperture a surface is taken to be flat, and its radius has to
   be larger than its aperture.
 - Adjusted values are rounded to a nanometer, and stop about 0.01% of the pupil short of a limit,
