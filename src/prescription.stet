@@ -2,6 +2,7 @@
 import ./glass { Glass, air }
 import ./lens { Lens, Surface }
 import ./paraxial
+import ./requirements { Requirement }
 import ./wording { entries, setting, worded }
 
 // Which of a surface's values may change.
@@ -9,8 +10,9 @@ pub data Marks { radius: Bool, thickness: Bool, glass: Bool }
 
 pub type Prescription {
   pub readonly lens: Lens,
-  pub readonly marks: List<Marks>,  // one for each surface
-  pub readonly focal_length: F64,   // the one to hold
+  pub readonly marks: List<Marks>,               // one for each surface
+  pub readonly focal_length: F64,                // the one to hold
+  pub readonly requirements: List<Requirement>,  // those that are given, in order of priority
 }
 
 pub data BadPrescription { message: Text }
@@ -37,6 +39,9 @@ data Draft {
   min_glass: F64? = none,
   min_air: F64? = none,
   max_glass: F64? = none,
+  max_length: F64? = none,
+  max_distortion: F64? = none,
+  min_light: F64? = none,
 }
 
 spec fn Draft.is_read_from(self, lines: [[[u8]]]) -> Bool {
@@ -76,6 +81,7 @@ pub fn parse(text: Str, catalog: [Glass]) -> Prescription {
     lens,
     marks: draft.rows.map(row => row.marks),
     focal_length: draft.focal_length else own_focal_length(lens),
+    requirements: draft.requirements(),
   }
 }
 
@@ -107,8 +113,13 @@ fn Draft.read_line(edit self, words: [Str], catalog: [Glass]) {
     "min-glass" => set_once(edit @min_glass, keyword, not_negative(only(values), keyword))
     "min-air" => set_once(edit @min_air, keyword, not_negative(only(values), keyword))
     "max-glass" => set_once(edit @max_glass, keyword, not_negative(only(values), keyword))
-    else =>
-      fail bad("expected surface, pupil, fields, focal-length, min-glass, min-air or max-glass")
+    "max-length" => set_once(edit @max_length, keyword, not_negative(only(values), keyword))
+    "max-distortion" => set_once(edit @max_distortion, keyword, not_negative(only(values), keyword))
+    "min-light" => set_once(edit @min_light, keyword, percentage(only(values), keyword))
+    else => fail bad(
+      "expected surface, pupil, fields, focal-length, min-glass, min-air, max-glass, max-length,"
+        + " max-distortion or min-light"
+    )
   }
 }
 
@@ -214,6 +225,21 @@ fn not_negative(word: Str, what: Str) -> F64 {
 
   if word.to_float() is some(number) and number >= 0.0 { return number }
   fail bad("{what} has to be a number that's 0 or more, and not \"{word}\"")
+}
+
+fn percentage(word: Str, what: Str) -> F64 {
+  claim if succeeds { wording.number(word) == result }
+
+  if word.to_float() is some(number) and 0.0 <= number <= 100.0 { return number }
+  fail bad("{what} has to be a number from 0 to 100, and not \"{word}\"")
+}
+
+fn Draft.requirements(self) -> List<Requirement> {
+  var given = List<Requirement>()
+  if @max_length is some(limit) { given.push(Requirement { kind: :length, limit }) }
+  if @max_distortion is some(limit) { given.push(Requirement { kind: :distortion, limit }) }
+  if @min_light is some(limit) { given.push(Requirement { kind: :light, limit }) }
+  given
 }
 
 fn Draft.lens(self) -> Lens {

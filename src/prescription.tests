@@ -53,6 +53,24 @@ test "max-glass caps each glass that has no maximum of its own, and no air" {
   expect capped.surfaces[0].minimum == 2.0
 }
 
+test "the requirements are listed by priority, however they're written" {
+  expect parse(singlet_text, catalog).requirements == []
+  text = "min-light 100\n{singlet_text}\nmax-distortion 0\nmax-length 1e2"
+  expect parse(text, catalog).requirements == [
+    Requirement { kind: :length, limit: 100.0 },
+    Requirement { kind: :distortion, limit: 0.0 },
+    Requirement { kind: :light, limit: 100.0 },
+  ]
+}
+
+test "a requirement takes one number that's 0 or more, once" {
+  keyword = each("max-length", "max-distortion", "min-light")
+  expect problem_in("{keyword} 9\n".repeat(2)) == "line 2: {keyword} is given twice"
+  expect problem_in(keyword + each("", " 1 2")) == "line 1: expected one number"
+  expect problem_in("{keyword} {each("-1", "5*", "5%", "inf", "nan")}")
+    .starts_with("line 1: {keyword} has to be a number ")
+}
+
 table Mistake | line: Str                            | message: Str {
   keyword     | "lens 5"                             | "expected surface, pupil"
   repeat      | "pupil 4"                            | "pupil is given twice"
@@ -74,6 +92,7 @@ table Mistake | line: Str                            | message: Str {
   free_cap    | "surface flat 1 air 5 max=2*"        | "max has to be a number that's 0 or more"
   under_zero  | "surface flat 1 air 5 max=-1"        | "max has to be a number that's 0 or more"
   endless     | "max-glass inf"                      | "max-glass has to be a number that's 0 or more"
+  too_bright  | "min-light 100.5"                    | "min-light has to be a number from 0 to 100"
   two_caps    | "max-glass 1 2"                      | "expected one number"
 }
 
