@@ -6,6 +6,7 @@ import ./lens { Flaw, Lens, Surface }
 import ./paraxial
 import ./picture { Picture, is_lit, photograph }
 import ./prescription { Marks, Prescription }
+import ./requirements { Requirement }
 import ./wording
 
 // The focal length is held to 0.01%.
@@ -17,6 +18,7 @@ pub type Design {
   pub readonly lens: Lens,
   pub readonly picture: Picture,
   pub readonly is_centered: List<Bool>,  // for each field, whether a chief ray was found
+  pub readonly is_met: List<Bool>,       // for each of the prescription's requirements
   pub readonly blur: F64,
   pub readonly focal_error: F64,  // as a fraction of the power that's wanted
 }
@@ -82,6 +84,7 @@ pub fn Design.new(prescription: Prescription, take lens: Lens) -> Design {
     prescription,
     focal_error: focal_error(prescription, lens),
     is_centered: centered_fields(lens),
+    is_met: prescription.requirements.map(requirement => requirement.is_met(lens, picture)),
     lens,
     picture,
     blur,
@@ -100,6 +103,15 @@ pub fn Design.offer(edit self, take lens: Lens) -> Bool {
 }
 
 pub fn Design.has_focal_length(self) -> Bool { @focal_error <= focal_tolerance }
+
+pub fn Design.missed(self) -> List<Requirement> {
+  var missed = List<Requirement>()
+  for at, requirement in @prescription.requirements {
+    if not @is_met[at] { missed.push(requirement) }
+  }
+
+  missed
+}
 
 // Returns the angle of each field in which no ray arrives, in the order entered.
 pub fn Design.dark_fields(self) -> List<F64> {

@@ -35,12 +35,26 @@ pub fn expect_report(report: Str, given: Model, saved: Model) {
   lines.push("before after")
   lines.push("Focal length, mm {given.focal_length()} {saved.focal_length()}")
   lines.push("Blur (RMS spot radius), µm {blur(before) * 1e3} {blur(after) * 1e3}")
+  lines += requirement_lines(given, saved)
   lines += ray_lines("Before", given, before) + ray_lines("After", saved, after)
   lines += distortion_lines(saved) + sensitivity_lines(saved, after, ranked_surfaces(report))
 
   // The first line counts the search's steps, which the model knows nothing about.
   (_, some(figures)) = report.cut('\n') else panic("the report has several lines")
   expect_lines(figures, lines)
+}
+
+fn requirement_lines(given: Model, saved: Model) -> List<Text> {
+  if given.limits.is_empty() { return [] }
+
+  var lines: List<Text> = ["Requirement limit before after met"]
+  after = saved.verdicts()
+  for at, before in given.verdicts() {
+    met = if after[at].is_met { "yes" } else { "no" }
+    lines.push("{before.keyword} {before.limit} {before.figure} {after[at].figure} {met}")
+  }
+
+  lines
 }
 
 fn ray_lines(title: Str, lens: Model, beams: [Beam]) -> List<Text> {

@@ -32,7 +32,7 @@ fn Options.lens_path(self) -> Path { "{@out.path()}/improved.lens" }
 fn Options.spots_path(self) -> Path { "{@out.path()}/spots.svg" }
 
 // A run can also fail with an `io.Error`, if it can't write its results.
-type Failure = bad_input(Text) | missed_focal_length(F64)
+type Failure = bad_input(Text) | missed(Text)
 
 fn read_text(path: Path) -> Text {
   io.read_text(path) catch e { fail Failure.bad_input("{e.unquoted()}") }
@@ -131,8 +131,8 @@ fn run(options: Options) {
   io.save(options.lens_path(), improved)
   io.save(options.spots_path(), spots.draw(input.design, best))
   io.with_stdout(add => add(report.describe(input.design, best, progress)))
-  if not best.has_focal_length() {
-    fail Failure.missed_focal_length(best.prescription.focal_length)
+  if not best.has_focal_length() or not best.missed().is_empty() {
+    fail Failure.missed(report.explain_missed(best))
   }
 }
 
@@ -144,8 +144,7 @@ fn main() -> u8 {
   options = cli.read<Options>("sharpen") catch e { return cli.report(e) }
   run(options) catch e {
     return match e {
-      Failure(:missed_focal_length(wanted)) =>
-        report_error(1, "the lens didn't reach a focal length of {wanted} mm")
+      Failure(:missed(message)) => report_error(1, message)
       Failure(:bad_input(message)) => report_error(2, message)
       io.Error(error) => report_error(3, "{error.unquoted()}")
     }

@@ -206,15 +206,19 @@ test "a missed focal length and a folder that can't be made have their own codes
 }
 
 // Sharpens a lens, and checks all that comes out against the file that went in.
-fn expect_true_results(given: Str, options: Str) {
+fn expect_true_results(given: Str, options: Str, catalog: Str = glasses) {
   write_file("in.lens", given)
   result = run_command("{command} {options}")
-  expect result.exit_code == 0 or result.stderr.contains("didn't reach a focal length")
   saved = read_file("out/improved.lens") else panic("the lens is saved")
 
   // Adjusted values are rounded to a nanometer.
   expect saved.words().all(word => (word.trim_suffix("*").cut('.').1 else "").size <= 6)
-  (before, after) = (model.read(given, glasses), model.read(saved, glasses))
+  (before, after) = (model.read(given, catalog), model.read(saved, catalog))
+  verdicts = after.verdicts()
+  expect verdicts.all(each => result.stderr.contains(each.keyword) == not each.is_met)
+  is_short =
+    verdicts.any(each => not each.is_met) or result.stderr.contains("didn't reach a focal length")
+  expect result.exit_code == if is_short { 1 } else { 0 }
   figures.expect_report(result.stdout, before, after)
   diagrams.expect_diagrams(
     read_file("out/spots.svg") else panic("the spots are saved"),
@@ -596,5 +600,183 @@ test "the whole report of a lens that's exactly at its maximums" with scenarios 
     }
 
     expect read_file("out/improved.lens") == text
+  })
+}
+
+// Returns the rough triplet with these lines in place of its fields.
+fn triplet_with(lines: Str) -> Text { too_wide.replace("fields 0 36 20 35", lines) }
+
+test "the whole report of a lens that meets its requirements" with scenarios {
+  text = triplet_with("fields 0 14 20\nmin-light 80\nmax-distortion 1\nmax-length 70")
+  with_real_lens(text, () => {
+    expect run_command("{command} --steps 0") == CommandResult {
+      exit_code: 0,
+      stdout: """
+        Took 0 steps, then tried 0 glass swaps and kept 0.
+
+                                     before    after
+        Focal length, mm             70.945   70.945
+        Blur (RMS spot radius), µm  1211.46  1211.46
+
+        Requirement      limit  before   after  met
+        max-length      70.000  64.500  64.500  yes
+        max-distortion   1.000   0.872   0.872  yes
+        min-light       80.000  84.252  84.252  yes
+
+        Before  launched  arrived  blocked  reflected  blur, µm
+        0°           381      381        0          0   1183.05
+        14°          381      381        0          0   1244.47
+        20°          381      321       60          0   1205.06
+        all         1143     1083       60          0   1211.46
+        Surface 1 blocks 27 rays.
+        Surface 6 blocks 33 rays.
+
+        After  launched  arrived  blocked  reflected  blur, µm
+        0°          381      381        0          0   1183.05
+        14°         381      381        0          0   1244.47
+        20°         381      321       60          0   1205.06
+        all        1143     1083       60          0   1211.46
+        Surface 1 blocks 27 rays.
+        Surface 6 blocks 33 rays.
+
+        Distortion  ideal height, mm  real height, mm       %
+        4°                    3.5174           3.5162  -0.033
+        8°                    7.0693           7.0599  -0.133
+        12°                  10.6917          10.6593  -0.303
+        16°                  14.4235          14.3445  -0.547
+        20°                  18.3079          18.1483  -0.872
+
+        Most sensitive  curve  thickness   tilt  index  together
+        surface 3       1.138      1.654  2.056  0.294     2.889
+        surface 4       0.899      0.195  1.692  0.000     1.926
+        surface 5       1.080      0.681  0.929  0.393     1.627
+        surface 2       0.854      0.358  0.918  0.000     1.304
+        surface 1       0.138      0.288  1.062  0.298     1.148
+        surface 6       0.106      0.000  1.119  0.000     1.124
+        Each is the blur that's added, in µm, after refocusing. The errors are:
+        curve ±0.002 mm deep at the rim, thickness ±0.05 mm, tilt ±0.05°, index ±0.0005.
+
+        """,
+    }
+
+    expect read_file("out/improved.lens") == text
+  })
+}
+
+// The rest of the report is checked against the model.
+fn expect_requirements(text: Str, options: Str, rows: Str, message: Str) {
+  expect_true_results(text, options, real_glasses)
+  result = run_command("{command} {options}")
+  expect result.stdout.contains("\n\n{rows}\n\nBefore ") and result.stderr == message
+}
+
+test "each missed requirement is named, and is judged before it's rounded" with scenarios {
+  text = triplet_with("fields 0 20 14\nmax-length 60\nmax-distortion 1\nmin-light 84.252")
+  rows = """
+    Requirement      limit  before   after  met
+    max-length      60.000  64.500  64.500   no
+    max-distortion   1.000   0.872   0.872  yes
+    min-light       84.252  84.252  84.252   no
+    """
+  with_real_lens("", () => {
+    expect_requirements(
+      text,
+      "--steps 0",
+      rows,
+      "sharpen: the lens didn't meet max-length 60, and didn't meet min-light 84.252\n",
+    )
+  })
+}
+
+test "a lens that's exactly at each limit meets it" with scenarios {
+  text = """
+    pupil 60
+    fields 0
+    max-length 403.4
+    max-distortion 0
+    min-light 100
+    surface 240* 8.1* N-BK7 32
+    surface -180* 5.2* F2 32
+    surface -700* 390.1* air 32
+    """
+  rows = """
+    Requirement       limit   before    after  met
+    max-length      403.400  403.400  403.400  yes
+    max-distortion    0.000    0.000    0.000  yes
+    min-light       100.000  100.000  100.000  yes
+    """
+  with_real_lens("", () => { expect_requirements(text, "--steps 0", rows, "") })
+}
+
+test "a distortion with a row missing isn't met" with scenarios {
+  text = triplet_with("fields 0 20 36\nmax-distortion 50\nmin-light 0")
+  rows = """
+    Requirement      limit  before  after  met
+    max-distortion  50.000       -      -   no
+    min-light        0.000   0.000  0.000  yes
+    """
+  with_real_lens("", () => {
+    expect_requirements(
+      text,
+      "--steps 0",
+      rows,
+      "sharpen: the lens didn't meet max-distortion 50\n",
+    )
+  })
+}
+
+test "a locked lens that's too long is still saved" with scenarios {
+  text = triplet_with("fields 0 14 20\nmax-length 64.499").replace("*", "")
+  rows = """
+    Requirement   limit  before   after  met
+    max-length   64.499  64.500  64.500   no
+    """
+  with_real_lens("", () => {
+    expect_requirements(text, "", rows, "sharpen: the lens didn't meet max-length 64.499\n")
+  })
+}
+
+test "the distortion may be largest short of the edge" with scenarios {
+  text = """
+    pupil 10
+    fields 0 15
+    max-distortion 0.015
+    surface 16.233035* 6.956442* N-LAK9* 8
+    surface 28.290045* 1.798695* air 8
+    surface -28.438882* 1.201* N-SF5* 5 min=1.2
+    surface 17.787621* 1.546028* air 5 stop
+    surface 34.375264* 2.746961* N-LAF21* 7
+    surface -24.399136* 41.388393* air 7
+    """
+  with_lens(text, () => {
+    write_file(
+      "glasses.csv",
+      """
+        name,nF,nd,nC
+        N-LAK9,1.69979,1.69100,1.68716
+        N-SF5,1.68750,1.67271,1.66664
+        N-LAF21,1.79960,1.78800,1.78301
+        """,
+    )
+    result = run_command("{command} --steps 0")
+    expect result.exit_code == 1 and result.stderr.contains("max-distortion")
+    expect result.stdout.contains("\nmax-distortion  0.015   0.018  0.018   no\n")
+    expect result.stdout.contains("\n15°                  13.3333          13.3323  -0.007\n")
+  })
+}
+
+test "a missed focal length is named along with a missed requirement" with scenarios {
+  with_lens("{triplet}\nmax-length 60\nmin-light 50", () => {
+    expect run_command("{command} --steps 0").stderr
+      == "sharpen: the lens didn't reach a focal length of 50 mm, and didn't meet max-length 60\n"
+  })
+}
+
+test "a requirement that's repeated or out of range is refused" with scenarios {
+  with_real_lens(triplet_with("fields 0 14 20\nmin-light 100.5"), () => {
+    expect run_command(command)
+      == refusal(`in.lens: line 3: min-light has to be a number from 0 to 100, and not "100.5"`)
+    write_file("in.lens", triplet_with("fields 0 14 20\nmax-length 60\nmax-length 70"))
+    expect run_command(command) == refusal("in.lens: line 4: max-length is given twice")
   })
 }

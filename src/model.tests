@@ -12,11 +12,19 @@ pub data Face {
   tilt: F64 = 0.0,  // in radians
 }
 
-pub data Model { faces: List<Face>, stop: Int, pupil: F64, fields: List<F64> }
+pub data Model {
+  faces: List<Face>,
+  stop: Int,
+  pupil: F64,
+  fields: List<F64>,
+  limits: Map<Text, F64> = Map(),  // by each requirement's keyword
+}
 
 pub fn number(word: Str) -> F64 {
   if word == "flat" { F64.infinity() } else { word.to_float() else panic("expected a number") }
 }
+
+const keywords: List<Text> = ["max-length", "max-distortion", "min-light"]
 
 // The catalog's columns have to be name, nF, nd and nC.
 pub fn read(prescription: Str, catalog: Str) -> Model {
@@ -26,6 +34,7 @@ pub fn read(prescription: Str, catalog: Str) -> Model {
     match words {
       ["pupil", diameter] => model.pupil = number(diameter)
       ["fields", ..] => model.fields = words[1..].map(word => number(word))
+      [keyword, limit] if keywords.has(keyword) => model.limits[keyword] = number(limit)
       ["surface", radius, thickness, glass, aperture, ..] => {
         if words.has("stop") { model.stop = model.faces.size }
         row = catalog.lines().first_where(each => each.starts_with("{glass},")) else "air,1,1,1"
@@ -166,6 +175,42 @@ pub fn Model.dark_fields(self) -> List<F64> {
   }
 
   dark
+}
+
+// A figure that can't be measured is NaN.
+pub data Verdict { keyword: Text, limit: F64, figure: F64, is_met: Bool }
+
+pub fn Model.verdicts(self) -> List<Verdict> {
+  keywords.filter_map(keyword => {
+    limit = try @limits.get(keyword)
+    figure = match keyword {
+      "max-length" => @faces.sum(face => face.thickness).round_to(9)
+      "max-distortion" => @distortion()
+      else => @light()
+    }
+
+    is_met = if keyword.starts_with("max") { figure <= limit } else { figure >= limit }
+    Verdict { keyword, limit, figure, is_met }
+  })
+}
+
+fn Model.distortion(self) -> F64 {
+  var largest = 0.0
+  widest = @fields.max() else panic("a lens has a field")
+  if widest == 0.0 { return 0.0 }
+  for fifths in 1..=5 {
+    degrees = F64(fifths) * widest / 5.0
+    real = @real_height(degrees) else return F64.nan()
+    ideal = @ideal_height(degrees)
+    largest = max(largest, ((real - ideal) / ideal * 100.0).abs())
+  }
+
+  largest
+}
+
+fn Model.light(self) -> F64 {
+  fewest = @beams().map(beam => beam.dots().size).min() else panic("a lens has a field")
+  F64(fewest) / 381.0 * 100.0
 }
 
 // Where a ray lands, from the middle of its spot.

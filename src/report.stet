@@ -12,7 +12,7 @@ import ./sensitivity { Error }
 pub fn describe(before: Design, after: Design, progress: Progress) -> Text {
   [
     work_done(progress, before.lens, after.lens),
-    summary(before, after),
+    summary(before, after) + requirements_table(before, after),
     rays_and_blur("Before", before),
     rays_and_blur("After", after),
     distortion_table(after.lens),
@@ -65,6 +65,24 @@ fn summary(before: Design, after: Design) -> Text {
 }
 
 fn focal_length(design: Design) -> Text { fixed(1.0 / paraxial.power(design.lens), 3) }
+
+// This starts with the blank line that sets it apart, and is empty if no requirement is given.
+fn requirements_table(before: Design, after: Design) -> Text {
+  if after.prescription.requirements.is_empty() { return "" }
+
+  var rows: List<List<Text>> = [["Requirement", "limit", "before", "after", "met"]]
+  for at, requirement in after.prescription.requirements {
+    rows.push([
+      requirement.kind.keyword,
+      fixed(requirement.limit, 3),
+      fixed(requirement.kind.figure(before.lens, before.picture), 3),
+      fixed(requirement.kind.figure(after.lens, after.picture), 3),
+      if after.is_met[at] { "yes" } else { "no" },
+    ])
+  }
+
+  "\n{tabulate(rows)}"
+}
 
 fn rays_and_blur(title: Str, design: Design) -> Text {
   var rows: List<List<Text>> = [[title, "launched", "arrived", "blocked", "reflected", "blur, µm"]]
@@ -161,6 +179,16 @@ fn sensitivity_table(design: Design) -> Text {
   sizes = Error.all.map(error => "{error.name} ±{error.size}{error.unit}")
   tabulate(rows)
     + "Each is the blur that's added, in µm, after refocusing. The errors are:\n{sizes.join(", ")}.\n"
+}
+
+// Names all that a lens was meant to do and doesn't.
+pub fn explain_missed(design: Design) -> Text {
+  var misses = design.missed().map(each => "didn't meet {each.kind.keyword} {each.limit}")
+  if not design.has_focal_length() {
+    misses.insert(0, "didn't reach a focal length of {design.prescription.focal_length} mm")
+  }
+
+  "the lens {misses.join(", and ")}"
 }
 
 // Explains why a lens with these dark fields can only be measured.
