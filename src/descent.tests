@@ -1,7 +1,7 @@
 import ./glass { Glass }
 import ./model
 import ./paraxial
-import ./samples { design_of, f2, singlet_text }
+import ./samples { bk7, design_of, f2, singlet_text, triplet_text }
 
 const colorless = Glass { name: "crown", blue: 1.5, green: 1.5, red: 1.5 }
 
@@ -25,7 +25,6 @@ test "flat plates are bent to the focal length that's asked for" {
 }
 
 test "a triplet that starts out diverging still reaches its focal length" {
-  bk7 = Glass { name: "N-BK7", blue: 1.52238, green: 1.5168, red: 1.51432 }
   text = """
     pupil 10
     fields 0 14 20
@@ -232,6 +231,33 @@ test "a thickness at its maximum costs nothing where the limits around it confli
     """
   locked = descended(design_of(text.replace("{start}*", start)))
   expect descended(design_of(text)).blur < 1.01 * locked.blur
+}
+
+test "a descent slides along a length that the lens starts right at" {
+  // At this focal length, the triplet would rather be 80 mm long.
+  design = descended(design_of(triplet_text.replace("focal-length 50", "max-length 64.5")))
+  expect design.is_met == [true] and design.has_focal_length() and design.blur < 0.1
+  expect design.lens.surfaces.sum(surface => surface.thickness) > 64.49
+}
+
+test "a descent slides along a distortion that the lens meets" {
+  text = """
+    pupil 4
+    fields 0 15 25
+    surface flat  1*   air   4 stop
+    surface flat* 4    crown 14
+    surface -50*  100* air   15
+
+    """
+  held = descended(design_of("{text}max-distortion 2"))
+  expect not Design(held.prescription, descended(design_of(text)).lens).is_met[0]
+  expect held.is_met == [true] and overlooked(held) is none
+}
+
+test "a requirement that's far away changes nothing" {
+  text = singlet_text.replace("pupil 10", "pupil 0.5")
+  line = each("max-length 1.7e308", "max-length 1e6", "max-distortion 1e308", "min-light 0")
+  expect descended(design_of("{text}\n{line}")).lens == descended(design_of(text)).lens
 }
 
 // Each of these starts right at a limit: an aperture, a minimum or a neighbor.

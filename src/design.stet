@@ -125,13 +125,21 @@ pub fn Design.dark_fields(self) -> List<F64> {
   dark
 }
 
+// Says whether this has all that an earlier design has: its rays, its chief rays and the
+// requirements that it meets. A beam that loses its chief ray is aimed elsewhere, so the rays that
+// arrive aren't the same ones.
+pub fn Design.keeps_up_with(self, earlier: Design) -> Bool {
+  keeps_rays(earlier.picture, @picture)
+    and keeps_each(earlier.is_centered, @is_centered)
+    and keeps_each(earlier.is_met, @is_met)
+}
+
 // Getting to the focal length comes first, and the blur only counts from then on. It also counts if
 // a step leaves the focal length just as it was, as it must when all that affects it is locked.
 pub fn Design.improves_on(self, earlier: Design) -> Bool {
   claim if result and identical(@prescription, earlier.prescription) { is_no_worse(earlier, self) }
 
-  if not keeps_rays(earlier.picture, @picture) { return false }
-  if not keeps_chief_rays(earlier.is_centered, @is_centered) { return false }
+  if not @keeps_up_with(earlier) { return false }
   is_sharper = @blur < earlier.blur
   if earlier.has_focal_length() { return @has_focal_length() and is_sharper }
   @focal_error < earlier.focal_error or (@focal_error == earlier.focal_error and is_sharper)
@@ -148,6 +156,10 @@ pub spec fn is_no_worse(earlier: Design, later: Design) -> Bool {
     and (every field, was_centered in earlier.is_centered {
       if was_centered { later.is_centered[field] }
     })
+    and later.is_met.size == earlier.is_met.size
+    and (every at, was_met in earlier.is_met {
+      if was_met { later.is_met[at] }
+    })
     and if earlier.has_focal_length() { later.has_focal_length() and later.blur <= earlier.blur }
 }
 
@@ -157,10 +169,8 @@ pub fn keeps_rays(earlier: Picture, later: Picture) -> Bool {
   }
 }
 
-// A beam that loses its chief ray is aimed elsewhere, so the rays that arrive aren't the same ones.
-fn keeps_chief_rays(earlier: [Bool], later: [Bool]) -> Bool {
-  later.size == earlier.size
-    and every field, is_centered in earlier { not is_centered or later[field] }
+fn keeps_each(earlier: [Bool], later: [Bool]) -> Bool {
+  later.size == earlier.size and every at, was_so in earlier { not was_so or later[at] }
 }
 
 fn focal_error(prescription: Prescription, lens: Lens) -> F64 {

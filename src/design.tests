@@ -134,3 +134,16 @@ test "the focal length may be off by 0.01%, and no more" {
 expect design_of(
   "{singlet_text}\nsurface flat 1 air 1e-9".replace("0 2", "2")
 ) fails Refusal.no_picture
+
+test "a requirement that's met isn't given up for the blur or the focal length" {
+  var short = design_of(singlet_text.replace("100*", "90*") + "\nmax-length 95.1")
+  expect not short.offer(with_thickness(short, 1, 91.100001))
+  expect short.offer(with_thickness(short, 1, 91.1))
+
+  var weak = design_of("{singlet_text}\nfocal-length 80\nmax-distortion 0.01")
+  var lens = copy weak.lens
+  lens.surfaces[1].radius = -40.0
+  lens.surfaces[1].thickness = 1.0
+  expect weak.is_met == [true] and Design(weak.prescription, lens).has_focal_length()
+  expect not weak.offer(lens)
+}

@@ -13,14 +13,16 @@ pub fn Sample.percent(self) -> F64? { 100.0 * ((try @real_height) / @ideal_heigh
 
 const sample_count = 5
 
-// Returns samples in equal steps out to the widest field, or none at all if that's on the axis.
-pub fn measure(lens: Lens) -> List<Sample> {
+// Returns angles in equal steps out to the widest field, or none at all if that's on the axis.
+pub fn angles(lens: Lens) -> List<F64> {
   widest = lens.fields.max() else panic("a lens has a field")
   if widest == 0.0 { return [] }
+  List.filled_by(sample_count, at => widest * F64(at + 1) / F64(sample_count))
+}
 
+pub fn measure(lens: Lens) -> List<Sample> {
   bench = Bench(lens, :green)
-  List.filled_by(sample_count, at => {
-    degrees = widest * F64(at + 1) / F64(sample_count)
+  angles(lens).map(degrees => {
     fate = beams.chief_ray(lens, degrees).map(ray => bench.trace(ray))
     Sample {
       degrees,

@@ -1,6 +1,7 @@
 // Turns a lens into numbers that change smoothly with it, for least squares to work on.
 import ./beams { Launch }
 import ./glass { Color }
+import ./leeway
 import ./lens { Lens }
 import ./paraxial
 import ./picture { Picture }
@@ -12,7 +13,8 @@ pub data Reading {
   // These are each ray's x and y error, scaled so that their squares add up to 1 at the design.
   errors: List<F64>,
   // These are how far the lens is from being too thin, too thick or too curved, or from blocking a
-  // ray, as fractions of the pupil. A negative one has gone too far.
+  // ray, as fractions of the pupil, and from missing a requirement that the design meets. A
+  // negative one has gone too far.
   margins: List<F64>,
   focal_error: F64,  // This is positive if the lens is too strong.
 }
@@ -40,6 +42,10 @@ pub fn read(design: Design, lens: Lens) -> Reading? {
   var margins = shape_margins(lens)
   for at, reach in reaches {
     margins.push((lens.surfaces[at % surface_count].aperture - reach.sqrt()) / lens.pupil)
+  }
+
+  for at, requirement in design.prescription.requirements {
+    if design.is_met[at] { margins += leeway.margins(requirement, lens) }
   }
 
   if not margins.all(margin => margin.is_finite()) { return none }

@@ -17,6 +17,7 @@ pub fn lens_of(surfaces: List<Surface>, pupil: F64 = 10.0, fields: List<F64> = [
 }
 
 pub const sk16 = Glass { name: "N-SK16", blue: 1.62756, green: 1.62041, red: 1.61727 }
+pub const bk7 = Glass { name: "N-BK7", blue: 1.52238, green: 1.5168, red: 1.51432 }
 pub const f2 = Glass { name: "F2", blue: 1.63208, green: 1.62004, red: 1.61503 }
 
 // The textbook 50 mm f/5 Cooke triplet.
@@ -36,7 +37,7 @@ pub fn cooke_triplet() -> Lens {
   }
 }
 
-pub const catalog: List<Glass> = [crown, sk16, f2]
+pub const catalog: List<Glass> = [crown, sk16, f2, bk7]
 
 pub const singlet_text = """
   pupil 10
@@ -52,6 +53,21 @@ pub const off_center_text = """
   surface 42*  20  crown 25
   surface -37* 20* air   25
   surface flat 5*  air   30 stop
+  """
+
+// This is examples/triplet.lens, which is 64.5 mm long and has 0.872% of distortion.
+pub const triplet_text = """
+  pupil 10
+  fields 0 14 20
+  focal-length 50
+  min-air 0.2
+  surface 25*   4*   N-BK7* 8
+  surface -200* 5*   air    8
+  surface -25*  1.5* F2*    5 min=1.2
+  surface 25*   5*   air    5 stop
+  surface 100*  4*   N-BK7* 7
+  surface -18*  45*  air    7
+
   """
 
 pub fn design_of(text: Str, glasses: [Glass] = catalog) -> Design {

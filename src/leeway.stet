@@ -1,0 +1,66 @@
+// How far a lens is inside a requirement, as margins that change smoothly with it. A negative one
+// has gone too far, and a NaN can't be measured. These only steer the search, and judge nothing.
+import ./beams
+import ./distortion { Sample }
+import ./lens { Lens }
+import ./paraxial
+import ./rays { Bench, Ray }
+import ./requirements { Requirement }
+
+pub fn margins(requirement: Requirement, lens: Lens) -> List<F64> {
+  match requirement.kind {
+    :length => length_margins(requirement.limit, lens)
+    :distortion => distortion_margins(requirement.limit, lens)
+    :light => []  // Every ray that arrives is kept anyway.
+  }
+}
+
+fn length_margins(limit: F64, lens: Lens) -> List<F64> {
+  headroom = (limit - lens.surfaces.sum(surface => surface.thickness)) / lens.pupil
+
+  // A limit that's too far off to measure is as good as none.
+  if headroom.is_finite() { [headroom] } else { [] }
+}
+
+// Each row has to be within the limit either way, and its chief ray has to arrive.
+fn distortion_margins(limit: F64, lens: Lens) -> List<F64> {
+  // The margins are fractions of the limit, so that a tight one is approached just as closely.
+  unit = max(limit, 0.01)
+  bench = Bench(lens, :green)
+  var found = List<F64>()
+  for degrees in distortion.angles(lens) {
+    course = if beams.chief_ray(lens, degrees) is some(chief) {
+      follow(lens, bench, chief)
+    } else {
+      Course.unknown(lens)
+    }
+
+    ideal_height = paraxial.image_height(lens, degrees)
+    percent = Sample { degrees, ideal_height, real_height: course.height }.percent() else F64.nan()
+    found += [(limit - percent) / unit, (limit + percent) / unit]
+    found += course.clearances
+  }
+
+  found
+}
+
+// Where a ray would go if nothing blocked it.
+data Course {
+  clearances: List<F64>,  // from each aperture, as a fraction of the pupil
+  height: F64?,           // on the image
+}
+
+fn Course.unknown(lens: Lens) -> Course {
+  Course { clearances: List.filled(lens.surfaces.size, F64.nan()), height: none }
+}
+
+fn follow(lens: Lens, bench: Bench, ray: Ray) -> Course {
+  var course = Course.unknown(lens)
+  fate = bench.trace_with(ray, (at, point) => {
+    course.clearances[at] = (lens.surfaces[at].aperture - point.xy().length()) / lens.pupil
+    true
+  })
+
+  if fate is :arrived(landing) { course.height = landing.point.y }
+  course
+}
