@@ -1,10 +1,14 @@
 // Adjusts the marked curves and gaps by damped least squares.
+part pursuit
+
+import math
 import parallel
 import ./design { Design, is_no_worse, keeps_rays }
 import ./least_squares { Limit, Problem }
 import ./lens { Lens }
 import ./paraxial
 import ./prescription { Marks }
+import ./pull { Pull }
 import ./reading { Reading }
 
 // Takes up to `max_steps` steps, and returns how many it took.
@@ -132,6 +136,7 @@ fn Variable.round(self, edit lens: Lens) {
 type Model {
   lens: Lens,
   variables: List<Variable>,
+  pull: Pull?,
   start: Reading,
   slopes: List<Reading>,
   problem: Problem,
@@ -139,20 +144,28 @@ type Model {
 
 const nudge = 1e-7
 
-fn Model.of(design: Design, lens: Lens, free: [Variable]) -> Model? {
-  start = try reading.read(design, lens)
-  slopes =
-    parallel.map(free, variable => slope(design, lens, start, variable)).filter_map(each => each)
+fn Model.of(design: Design, lens: Lens, free: [Variable], pull: Pull? = none) -> Model? {
+  start = try reading.read(design, lens, pull)
+  slopes = parallel
+    .map(free, variable => slope(design, lens, pull, start, variable))
+    .filter_map(each => each)
   if slopes.size < free.size { return none }
-  Model { lens, variables: free, start, problem: Problem(slopes.map(each => each.errors)), slopes }
+  Model {
+    lens,
+    variables: free,
+    pull,
+    start,
+    problem: Problem(slopes.map(each => each.errors)),
+    slopes,
+  }
 }
 
-fn slope(design: Design, lens: Lens, start: Reading, variable: Variable) -> Reading? {
+fn slope(design: Design, lens: Lens, pull: Pull?, start: Reading, variable: Variable) -> Reading? {
   // A ray that only just arrives may be lost by a nudge in one direction.
   for amount in [nudge, -nudge] {
     var nudged = copy lens
     variable.change(design, edit nudged, amount)
-    change = (reading.read(design, nudged) else continue).plus(-1.0, start)
+    change = (reading.read(design, nudged, pull) else continue).plus(-1.0, start)
     return Reading {
       errors: change.errors.map(error => error / amount),
       margins: change.margins.map(margin => without_noise(margin) / amount),
@@ -168,10 +181,10 @@ fn without_noise(change: F64) -> F64 {
   if change.abs() < 1e-12 { 0.0 } else { change }
 }
 
-// Proposes a lens whose focal error is smaller by `focal_stride`. Nothing is linear, so a step
-// lands beside where it was aimed. It's aimed again a few times to allow for that, which lets it
-// follow a curved valley or limit much farther.
-fn Model.propose(self, design: Design, damping: F64, focal_stride: F64) -> Lens? {
+// Proposes a lens whose focal error is smaller by `focal_stride`, or is anything if that's none.
+// Nothing is linear, so a step lands beside where it was aimed. It's aimed again a few times to
+// allow for that, which lets it follow a curved valley or limit much farther.
+fn Model.propose(self, design: Design, damping: F64, focal_stride: F64?) -> Lens? {
   var origin = copy @start
   var lens = copy @lens
   for _ in 0..5 {
@@ -189,7 +202,7 @@ fn Model.propose(self, design: Design, damping: F64, focal_stride: F64) -> Lens?
       return @without(overrun).propose(design, damping, focal_stride)
     }
 
-    origin = try reading.read(design, lens)
+    origin = try reading.read(design, lens, @pull)
     for at, each in @slopes { origin = origin.plus(-step[at], each) }
   }
 
@@ -207,7 +220,7 @@ fn Model.without(self, locked: [Variable]) -> Model {
   Model { ..self, variables, problem: Problem(slopes.map(each => each.errors)), slopes }
 }
 
-fn Model.limits(self, origin: Reading, focal_stride: F64) -> List<Limit> {
+fn Model.limits(self, origin: Reading, focal_stride: F64?) -> List<Limit> {
   var limits = List.filled_by(origin.margins.size, at => {
     (least, spare) = margin_to_keep(@start.margins[at])
     Limit {
@@ -217,7 +230,7 @@ fn Model.limits(self, origin: Reading, focal_stride: F64) -> List<Limit> {
     }
   })
 
-  focal_change = @start.focal_error - focal_stride - origin.focal_error
+  focal_change = @start.focal_error - (focal_stride else return limits) - origin.focal_error
   for sign in [1.0, -1.0] {
     limits.push(Limit {
       gradient: @slopes.map(each => sign * each.focal_error),

@@ -104,13 +104,24 @@ pub fn Design.offer(edit self, take lens: Lens) -> Bool {
 
 pub fn Design.has_focal_length(self) -> Bool { @focal_error <= focal_tolerance }
 
-pub fn Design.missed(self) -> List<Requirement> {
-  var missed = List<Requirement>()
+pub fn Design.met(self) -> List<Requirement> { @requirements_where(is_met: true) }
+pub fn Design.missed(self) -> List<Requirement> { @requirements_where(is_met: false) }
+
+fn Design.requirements_where(self, is_met: Bool) -> List<Requirement> {
+  var found = List<Requirement>()
   for at, requirement in @prescription.requirements {
-    if not @is_met[at] { missed.push(requirement) }
+    if @is_met[at] == is_met { found.push(requirement) }
   }
 
-  missed
+  found
+}
+
+// Returns the same lens under other requirements, for a search to work on. What it finds still has
+// to be offered to the design that has them all.
+pub fn Design.under(self, requirements: [Requirement]) -> Design {
+  Design(@prescription.with_requirements(requirements), @lens) catch _ {
+    panic("no requirement keeps a lens from being allowed")
+  }
 }
 
 // Returns the angle of each field in which no ray arrives, in the order entered.
@@ -136,13 +147,17 @@ pub fn Design.keeps_up_with(self, earlier: Design) -> Bool {
 
 // Getting to the focal length comes first, and the blur only counts from then on. It also counts if
 // a step leaves the focal length just as it was, as it must when all that affects it is locked.
+// Meeting one more requirement is worth any blur, but not the focal length once that's reached.
 pub fn Design.improves_on(self, earlier: Design) -> Bool {
   claim if result and identical(@prescription, earlier.prescription) { is_no_worse(earlier, self) }
 
   if not @keeps_up_with(earlier) { return false }
   is_sharper = @blur < earlier.blur
-  if earlier.has_focal_length() { return @has_focal_length() and is_sharper }
-  @focal_error < earlier.focal_error or (@focal_error == earlier.focal_error and is_sharper)
+  meets_more = any at, is_met in @is_met { is_met and not earlier.is_met[at] }
+  if earlier.has_focal_length() { return @has_focal_length() and (is_sharper or meets_more) }
+  meets_more
+    or @focal_error < earlier.focal_error
+    or (@focal_error == earlier.focal_error and is_sharper)
 }
 
 // What a designer relies on after any number of steps.
@@ -160,7 +175,11 @@ pub spec fn is_no_worse(earlier: Design, later: Design) -> Bool {
     and (every at, was_met in earlier.is_met {
       if was_met { later.is_met[at] }
     })
-    and if earlier.has_focal_length() { later.has_focal_length() and later.blur <= earlier.blur }
+    and if earlier.has_focal_length() {
+      later.has_focal_length()
+        and (later.blur <= earlier.blur
+          or any at, is_met in later.is_met { is_met and not earlier.is_met[at] })
+    }
 }
 
 pub fn keeps_rays(earlier: Picture, later: Picture) -> Bool {

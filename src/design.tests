@@ -147,3 +147,13 @@ test "a requirement that's met isn't given up for the blur or the focal length" 
   expect weak.is_met == [true] and Design(weak.prescription, lens).has_focal_length()
   expect not weak.offer(lens)
 }
+
+test "a blurrier lens is taken if it meets one more requirement, and keeps the focal length" {
+  var design = design_of("{singlet_text}\nmax-length 94")
+  expect not design.offer(with_thickness(design, 1, 90.000001))
+  var lens = with_thickness(design, 1, 90.0)
+  lens.surfaces[1].radius = -45.5
+  expect not design.offer(lens)
+  expect design.offer(with_thickness(design, 1, 90.0))
+  expect not design.offer(with_thickness(design, 1, 89.0))
+}

@@ -15,6 +15,10 @@ pub type Prescription {
   pub readonly requirements: List<Requirement>,  // those that are given, in order of priority
 }
 
+pub fn Prescription.with_requirements(self, requirements: [Requirement]) -> Prescription {
+  Prescription { ..self, requirements }
+}
+
 pub data BadPrescription { message: Text }
 
 const default_min_glass = 1.0

@@ -5,12 +5,14 @@ import ./leeway
 import ./lens { Lens }
 import ./paraxial
 import ./picture { Picture }
+import ./pull { Pull }
 import ./rays { Bench }
 import ./design { Design }
 
 // Readings of two lenses for the same design line up, item by item.
 pub data Reading {
   // These are each ray's x and y error, scaled so that their squares add up to 1 at the design.
+  // With a pull, its errors follow, and count toward that sum.
   errors: List<F64>,
   // These are how far the lens is from being too thin, too thick or too curved, or from blocking a
   // ray, as fractions of the pupil, and from missing a requirement that the design meets. A
@@ -30,7 +32,7 @@ fn zone(launch: Launch) -> Int {
 // Reads a variation of a design's lens. It follows just the rays that arrive in the design, and
 // ignores the apertures, so no error ever drops out of the sum. Returns none if one of those rays
 // misses a surface or is totally reflected, or if a surface is too curved to measure.
-pub fn read(design: Design, lens: Lens) -> Reading? {
+pub fn read(design: Design, lens: Lens, pull: Pull?) -> Reading? {
   surface_count = lens.surfaces.size
   var reaches = List.filled(lens.fields.size * zone_count * surface_count, 0.0)
   benches = Color.all.map(color => Bench(lens, color))
@@ -49,8 +51,10 @@ pub fn read(design: Design, lens: Lens) -> Reading? {
   }
 
   if not margins.all(margin => margin.is_finite()) { return none }
+  var errors = scaled_errors(picture, pull?.blur_unit else design.blur)
+  if pull is some(given) { errors += try given.errors(design, lens) }
   Reading {
-    errors: scaled_errors(picture, design.blur),
+    errors,
     margins,
     focal_error: paraxial.power(lens) * design.prescription.focal_length - 1.0,
   }

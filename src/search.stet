@@ -1,13 +1,15 @@
-// The whole search: a descent, and then rounds of trying other glasses.
+// The whole search: a descent, a pursuit of each requirement that's missed, and then rounds of
+// trying other glasses.
 import parallel
-import ./descent
+import ./descent { Manner }
 import ./design { Design, is_no_worse }
 import ./glass { Glass }
 import ./lens { Lens }
+import ./requirements { Requirement }
 
 pub data Effort { steps: Size, rounds: Size }
 
-// The steps are those of the first descent, and don't include the ones that trials take.
+// The steps and swaps are those that led to the result, without the steps that trials take.
 pub data Progress { steps: Int, trials: Int = 0, swaps: Int = 0 }
 
 // Every glass gets a few steps to show its promise, and only the best get a full descent.
@@ -26,7 +28,77 @@ pub fn improve(
 
   if effort.steps == 0 { return Progress { steps: 0 } }
 
-  var progress = Progress { steps: descent.descend(edit design, effort.steps) }
+  var best = meet_requirements(design, effort)
+  swap_glasses(edit best.design, edit best.progress, catalog, effort, announce)
+  _ = design.offer(best.design.lens)
+  best.progress
+}
+
+// A lens under just the requirements that it's being held to, and the work that led to it.
+data Attempt { design: Design, progress: Progress }
+
+// Returns the best lens that's found under as many of the requirements as are in reach.
+fn meet_requirements(entered: Design, effort: Effort) -> Attempt {
+  untouched = Attempt { design: entered, progress: Progress { steps: 0 } }
+  var held = entered.met()
+  var best = untouched.under(held).descended(effort)
+
+  // Where a pursuit ends depends on where it starts, so each is tried from every lens so far.
+  var starts: List<Attempt> = [untouched, best]
+
+  // The way to a better lens may lead outside a requirement and back.
+  if not held.is_empty() {
+    starts.push(untouched.under([]).descended(effort))
+    if best_within(held, starts[2..], effort) is some(found)
+        and rank(found.design) < rank(best.design) {
+      best = found
+    }
+  }
+
+  for requirement in entered.missed() {
+    found = best_within(copy held + [requirement], starts, effort) else continue
+    if best.design.has_focal_length() and not found.design.has_focal_length() { continue }
+    held.push(requirement)
+    starts.push(found)
+    best = found
+  }
+
+  best
+}
+
+// Returns the best lens that meets all of these requirements, from any start and in any manner.
+fn best_within(wanted: [Requirement], starts: [Attempt], effort: Effort) -> Attempt? {
+  var plans = List<(Attempt, Manner)>()
+  for start in starts {
+    for manner in Manner.all { plans.push((start.under(wanted), manner)) }
+  }
+
+  found = parallel.map(plans, ((start, manner)) => start.pursued(manner, effort))
+  found.filter(each => each.design.missed().is_empty()).min_by(each => rank(each.design))
+}
+
+fn Attempt.under(self, requirements: [Requirement]) -> Attempt {
+  Attempt { ..self, design: @design.under(requirements) }
+}
+
+fn Attempt.descended(take self, effort: Effort) -> Attempt {
+  @progress.steps += descent.descend(edit @design, effort.steps)
+  self
+}
+
+// Pursues what's missed, and sharpens the lens if that works.
+fn Attempt.pursued(take self, manner: Manner, effort: Effort) -> Attempt {
+  @progress.steps += descent.pursue(edit @design, manner, effort.steps)
+  if @design.missed().is_empty() { @descended(effort) } else { self }
+}
+
+fn swap_glasses(
+  edit design: Design,
+  edit progress: Progress,
+  catalog: [Glass],
+  effort: Effort,
+  announce: fn(Int, Int, F64),
+) {
   for round in 0..effort.rounds {
     swaps_before = progress.swaps
     for at in 0..design.lens.surfaces.size {
@@ -41,8 +113,6 @@ pub fn improve(
 
     if progress.swaps == swaps_before { break }
   }
-
-  progress
 }
 
 // Returns the best lens that has one of these glasses after this surface, if it's worth the change.

@@ -1,7 +1,7 @@
 import ./glass { air }
 import ./paraxial
 import ./picture { photograph }
-import ./samples { crown, design_of, f2, singlet_text, sk16 }
+import ./samples { crown, design_of, f2, singlet_text, sk16, triplet_text }
 
 const fluorite = Glass { name: "fluorite", blue: 1.437, green: 1.434, red: 1.432 }
 const glasses: List<Glass> = [crown, f2, fluorite, sk16]
@@ -66,6 +66,77 @@ test "a doublet of one glass becomes an achromat" {
   _ = improve_quietly(edit design, [sk16, f2], plenty)
   expect glass_names(design) == ["N-SK16", "F2", "air"]
   expect design.blur < 0.005 and start.blur > 0.02
+}
+
+// Searches with the glasses that the lens has.
+fn searched(text: Str) -> Design {
+  var design = design_of(text)
+  _ = improve_quietly(edit design, [], Effort { steps: 500, rounds: 0 })
+  design
+}
+
+test "a lens that's too long is shortened, and then sharpened" {
+  set_time_limit(120s)
+  (limit, blur) = each((54, 0.025), (45, 0.05))
+  design = searched("{triplet_text}max-length {limit}")
+  expect design.is_met == [true] and design.has_focal_length() and design.blur < blur
+}
+
+test "a sharp lens is made blurrier to straighten its lines" {
+  set_time_limit(120s)
+  sharp = searched(triplet_text)
+  var design = sharp.under([Requirement { kind: :distortion, limit: 0.01 }])
+  _ = improve_quietly(edit design, [], plenty)
+  expect design.is_met == [true] and design.has_focal_length()
+  expect sharp.blur < design.blur < 1.1 * sharp.blur
+}
+
+test "a requirement that's out of reach leaves the lens as it would be without it" {
+  set_time_limit(120s)
+  (line, other) = each(("max-length 3", ""), ("max-distortion 0", "max-length 54"))
+  expect searched("{triplet_text}{other}\n{line}").lens == searched(triplet_text + other).lens
+}
+
+// A thicker glass is the only way to a longer focal length.
+const thick = """
+  pupil 10
+  fields 0
+  surface 100  4*  crown 8
+  surface -100 90 air   8
+
+  """
+
+test "the focal length comes before a missed length, but after one that's met" {
+  missed = searched("{thick}focal-length 103\nmax-length 93")
+  expect missed.has_focal_length() and missed.is_met == [false]
+  met = searched("{thick}focal-length 103\nmax-length 100")
+  expect not met.has_focal_length() and met.is_met == [true]
+  expect met.lens.surfaces[0].thickness > 9.99
+}
+
+test "a length is met if the focal length is out of reach anyway" {
+  design = searched("{thick.replace("crown 8", "crown 8 max=9")}focal-length 103\nmax-length 93")
+  expect design.is_met == [true] and design.lens.surfaces[0].thickness > 2.99
+}
+
+test "the length comes before the distortion, unless that was met to begin with" {
+  // Distortion falls as the image moves back, from 0.68% at 50 mm to 0.61% at 100 mm.
+  text = singlet_text.replace("*", "").replace("0 2", "20") + "\nmax-length 54\nmax-distortion 0.63"
+  expect searched(text.replace("100 ", "60* ")).is_met == [true, false]
+  expect searched(text.replace("100 ", "100* ")).is_met == [false, true]
+  expect searched(text.replace("100 ", "60* ").replace("54", "3")).is_met == [false, true]
+}
+
+test "a chief ray that's blocked is won back for its distortion" {
+  design = searched("""
+    pupil 10
+    fields 0 10
+    max-distortion 5
+    surface flat 40* air   6 stop
+    surface flat 4   crown 5
+    surface -50  99* air   8
+    """)
+  expect design.is_met == [true] and design.blur < 0.2
 }
 
 type Bend = Int where -8 <= it <= 8

@@ -1,0 +1,24 @@
+#!/bin/sh
+# Holds the examples to requirements, with glass swaps and without.
+set -eu
+cp "$(dirname "$0")"/../examples/* .
+
+# Sharpens a lens, and checks its exit code, and that its blur is under a limit in micrometers.
+expect_search() {
+  code=0
+  "$PROGRAM" "$1.lens" --catalog glasses.csv --out "$1" --rounds "$rounds" > report || code=$?
+  test "$code" = "$2"
+  awk -v limit="$3" '/^Blur/ { is_sharp = $NF < limit } END { exit !is_sharp }' report
+}
+
+{ cat triplet.lens; echo 'max-length 54'; } > short.lens
+{ cat triplet.lens; echo 'max-length 3'; } > hopeless.lens
+
+for rounds in 0 10; do
+  expect_search short 0 25
+  expect_search wide 0 75
+done
+
+rounds=10
+expect_search hopeless 1 5.5
+grep -q '^Focal length.* 50.000$' report
