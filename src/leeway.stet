@@ -2,16 +2,19 @@
 // has gone too far, and a NaN can't be measured. These only steer the search, and judge nothing.
 import ./beams
 import ./distortion { Sample }
+import ./glass { Color }
 import ./lens { Lens }
 import ./paraxial
 import ./rays { Bench, Ray }
 import ./requirements { Requirement }
 
-pub fn margins(requirement: Requirement, lens: Lens) -> List<F64> {
+// `strays` are the lost rays that are wanted back. Those that arrive are kept anyway, so the light
+// needs no margins for them.
+pub fn margins(requirement: Requirement, lens: Lens, strays: [Int] = []) -> List<F64> {
   match requirement.kind {
     :length => length_margins(requirement.limit, lens)
     :distortion => distortion_margins(requirement.limit, lens)
-    :light => []  // Every ray that arrives is kept anyway.
+    :light => clearances(lens, strays).join([])
   }
 }
 
@@ -44,21 +47,31 @@ fn distortion_margins(limit: F64, lens: Lens) -> List<F64> {
   found
 }
 
+// Returns the margins by which each of these rays arrives. They're named as in `beams.launch`.
+pub fn clearances(lens: Lens, rays: [Int]) -> List<List<F64>> {
+  if rays.is_empty() { return [] }
+
+  launches = beams.launch(lens)
+  benches = Color.all.map(color => Bench(lens, color))
+  rays.map(ray => follow(lens, benches[Int(launches[ray].color)], launches[ray].ray).clearances)
+}
+
 // Where a ray would go if nothing blocked it.
 data Course {
-  clearances: List<F64>,  // from each aperture, as a fraction of the pupil
-  height: F64?,           // on the image
+  // Each surface has two: from its aperture, as a fraction of the pupil, and from total reflection.
+  clearances: List<F64>,
+  height: F64?,  // on the image
 }
 
 fn Course.unknown(lens: Lens) -> Course {
-  Course { clearances: List.filled(lens.surfaces.size, F64.nan()), height: none }
+  Course { clearances: List.filled(2 * lens.surfaces.size, F64.nan()), height: none }
 }
 
 fn follow(lens: Lens, bench: Bench, ray: Ray) -> Course {
   var course = Course.unknown(lens)
-  fate = bench.trace_with(ray, (at, point) => {
-    course.clearances[at] = (lens.surfaces[at].aperture - point.xy().length()) / lens.pupil
-    true
+  fate = bench.survey(ray, (at, point, sine) => {
+    course.clearances[2 * at] = (lens.surfaces[at].aperture - point.xy().length()) / lens.pupil
+    course.clearances[2 * at + 1] = 1.0 - sine
   })
 
   if fate is :arrived(landing) { course.height = landing.point.y }

@@ -56,10 +56,25 @@ pub fn Bench.trace(self, ray: Ray) -> Fate {
 // Traces a ray with `lets_through` in place of the apertures. That's given each surface's position,
 // and the point where the ray meets it.
 pub fn Bench.trace_with(self, ray: Ray, lets_through: fn(Int, Vec3<F64>) -> Bool) -> Fate {
+  @walk(ray, (at, point, _) => lets_through(at, point))
+}
+
+// Traces a ray that nothing blocks. At each surface, `visit` is also told the sine of the angle at
+// which the ray has to leave it. Over 1, it's totally reflected.
+pub fn Bench.survey(self, ray: Ray, visit: fn(Int, Vec3<F64>, F64)) -> Fate {
+  @walk(ray, (at, point, direction) => {
+    face = @faces[at]
+    visit(at, point, face.index_ratio * face.normal(point).cross(direction).length())
+    true
+  })
+}
+
+// `lets_through` is also given the direction in which the ray comes to the surface.
+fn Bench.walk(self, ray: Ray, lets_through: fn(Int, Vec3<F64>, Vec3<F64>) -> Bool) -> Fate {
   var position = ray.position, direction = ray.direction
   for at, face in @faces {
     point = face.intersect(position, direction) else return :blocked(at)
-    if not lets_through(at, point) { return :blocked(at) }
+    if not lets_through(at, point, direction) { return :blocked(at) }
     direction = face.refract(point, direction) else return :reflected(at)
 
     // A ray that's bent back toward the scene ends in the barrel.

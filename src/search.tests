@@ -1,6 +1,6 @@
 import ./glass { air }
 import ./paraxial
-import ./picture { photograph }
+import ./picture { Tally, photograph }
 import ./samples { crown, design_of, f2, singlet_text, sk16, triplet_text }
 
 const fluorite = Glass { name: "fluorite", blue: 1.437, green: 1.434, red: 1.432 }
@@ -137,6 +137,55 @@ test "a chief ray that's blocked is won back for its distortion" {
     surface -50  99* air   8
     """)
   expect design.is_met == [true] and design.blur < 0.2
+}
+
+test "lost rays are won back, and no more of them than it takes" {
+  set_time_limit(120s)
+  design = searched(triplet_text.replace("0 14 20", "0 20 28") + "min-light 95")
+  expect design.is_met == [true] and design.has_focal_length() and design.blur < 0.042
+  expect design.picture.tally().blocked > 0
+}
+
+test "rays that are totally reflected are won back" {
+  text = """
+    pupil 18
+    fields 0
+    surface flat* 9   crown 10
+    surface -13*  22* air   10
+
+    """
+  expect design_of(text).picture.tally() is Tally { blocked: 0, reflected: 108, .. }
+  design = searched("{text}min-light 100")
+  expect design.is_met == [true] and design.has_focal_length()
+}
+
+test "light is won even if the rays that arrive have no blur" {
+  text = """
+    pupil 10
+    fields 0
+    min-light 100
+    surface flat 4  crown 10
+    surface -50  5* air   10
+    surface flat 1  air   0.5
+    """
+  expect design_of(text).blur == 0.0 and searched(text).is_met == [true]
+}
+
+test "the length comes before the light, unless that was met to begin with" {
+  // The beam only fits through the window from 40 mm behind the lens.
+  text = """
+    pupil 10
+    fields 0
+    max-length 30
+    min-light 100
+    surface flat 4   crown 10
+    surface -50  35* air   10
+    surface flat 1   air   3
+    """
+  expect searched(text.replace("35*", "50*")).is_met == [false, true]
+  expect searched(text.replace("length 30", "length 5.5").replace("35*", "1*")).is_met
+    == [true, false]
+  expect searched(text.replace("length 30", "length 3")).is_met == [false, true]
 }
 
 type Bend = Int where -8 <= it <= 8

@@ -12,10 +12,12 @@ expect_search() {
 }
 
 { cat triplet.lens; echo 'max-length 54'; } > short.lens
+{ sed 's/^fields.*/fields 0 20 28/' triplet.lens; echo 'min-light 95'; } > dim.lens
 { cat triplet.lens; echo 'max-length 3'; } > hopeless.lens
 
 for rounds in 0 10; do
   expect_search short 0 25
+  expect_search dim 0 42
   expect_search wide 0 75
 done
 
