@@ -104,6 +104,7 @@ pub fn Design.offer(edit self, take lens: Lens) -> Bool {
 
 pub fn Design.has_focal_length(self) -> Bool { @focal_error <= focal_tolerance }
 
+pub fn Design.meets_all(self) -> Bool { not @is_met.has(false) }
 pub fn Design.met(self) -> List<Requirement> { @requirements_where(is_met: true) }
 pub fn Design.missed(self) -> List<Requirement> { @requirements_where(is_met: false) }
 

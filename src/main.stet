@@ -131,7 +131,7 @@ fn run(options: Options) {
   io.save(options.lens_path(), improved)
   io.save(options.spots_path(), spots.draw(input.design, best))
   io.with_stdout(add => add(report.describe(input.design, best, progress)))
-  if not best.has_focal_length() or not best.missed().is_empty() {
+  if not best.has_focal_length() or not best.meets_all() {
     fail Failure.missed(report.explain_missed(best))
   }
 }

@@ -18,15 +18,15 @@ const most_urgency = 1e4
 pub fn pursue(edit design: Design, manner: Manner, max_steps: Int) -> Int {
   free = variables(design.prescription.marks)
   var urgency = manner.urgency, damping = 1.0, slow_steps = 0, steps = 0
-  while steps < max_steps and slow_steps < 5 and not design.missed().is_empty() {
+  while steps < max_steps and slow_steps < 5 and not design.meets_all() {
     earlier = pull.shortfall(design)
     focal_error = design.focal_error
     is_utmost = urgency == most_urgency
     if take_pulled_step(edit design, free, Pull(design, urgency), manner, edit damping) {
       steps += 1
-      is_slow = not pull.shortfall(design).is_under(earlier, 1e-3)
-        and focal_error - design.focal_error < 1e-4
-      slow_steps = if is_slow and is_utmost { slow_steps + 1 } else { 0 }
+      is_nearer = pull.shortfall(design).is_under(earlier, 1e-3)
+        or (manner.holds_focal_length and focal_error - design.focal_error > 1e-4)
+      slow_steps = if is_utmost and not is_nearer { slow_steps + 1 } else { 0 }
     } else if is_utmost {
       break
     } else {

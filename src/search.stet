@@ -5,6 +5,7 @@ import ./descent { Manner }
 import ./design { Design, is_no_worse }
 import ./glass { Glass }
 import ./lens { Lens }
+import ./pull { Shortfall }
 import ./requirements { Requirement }
 
 pub data Effort { steps: Size, rounds: Size }
@@ -28,18 +29,23 @@ pub fn improve(
 
   if effort.steps == 0 { return Progress { steps: 0 } }
 
-  var best = meet_requirements(design, effort)
-  swap_glasses(edit best.design, edit best.progress, catalog, effort, announce)
+  var trials = 0
+  var best = meet_requirements(design, effort, (edit attempt) => {
+    trials += attempt.swap_glasses(catalog, effort, announce)
+  })
+
+  trials += best.swap_glasses(catalog, effort, announce)
   _ = design.offer(best.design.lens)
-  best.progress
+  Progress { steps: best.steps, trials, swaps: best.swaps }
 }
 
 // A lens under just the requirements that it's being held to, and the work that led to it.
-data Attempt { design: Design, progress: Progress }
+data Attempt { design: Design, steps: Int = 0, swaps: Int = 0 }
 
-// Returns the best lens that's found under as many of the requirements as are in reach.
-fn meet_requirements(entered: Design, effort: Effort) -> Attempt {
-  untouched = Attempt { design: entered, progress: Progress { steps: 0 } }
+// Returns the best lens that's found under as many of the requirements as are in reach. Glasses are
+// only swapped here for what the curves and gaps can't do.
+fn meet_requirements(entered: Design, effort: Effort, swap_glasses: fn(edit Attempt)) -> Attempt {
+  untouched = Attempt { design: entered }
   var held = entered.met()
   var best = untouched.under(held).descended(effort)
 
@@ -49,32 +55,55 @@ fn meet_requirements(entered: Design, effort: Effort) -> Attempt {
   // The way to a better lens may lead outside a requirement and back.
   if not held.is_empty() {
     starts.push(untouched.under([]).descended(effort))
-    if best_within(held, starts[2..], effort) is some(found)
-        and rank(found.design) < rank(best.design) {
+    found = nearest_to(held, starts[2..], effort)
+    if found.design.meets_all() and rank(found.design) < rank(best.design) {
+      starts.push(found)
       best = found
     }
   }
 
+  // The focal length comes first, so it gets the first use of the catalog.
+  if not best.design.has_focal_length() and not entered.meets_all() {
+    swap_glasses(edit best)
+    starts.push(best)
+  }
+
   for requirement in entered.missed() {
-    found = best_within(copy held + [requirement], starts, effort) else continue
-    if best.design.has_focal_length() and not found.design.has_focal_length() { continue }
-    held.push(requirement)
-    starts.push(found)
-    best = found
+    var found = nearest_to(copy held + [requirement], starts, effort)
+    if not found.design.meets_all() { swap_glasses(edit found) }
+    if found.design.meets_all() {
+      held.push(requirement)
+      starts.push(found)
+      best = found
+    }
   }
 
   best
 }
 
-// Returns the best lens that meets all of these requirements, from any start and in any manner.
-fn best_within(wanted: [Requirement], starts: [Attempt], effort: Effort) -> Attempt? {
+// Pursues these requirements from each start and in each manner, and returns the best outcome.
+fn nearest_to(wanted: [Requirement], starts: [Attempt], effort: Effort) -> Attempt {
   var plans = List<(Attempt, Manner)>()
-  for start in starts {
-    for manner in Manner.all { plans.push((start.under(wanted), manner)) }
+  for start in starts.map(each => each.under(wanted)) {
+    for manner in Manner.all {
+      plans.push((start, manner))
+      if start.design.meets_all() { break }  // There's nothing to pursue.
+    }
   }
 
-  found = parallel.map(plans, ((start, manner)) => start.pursued(manner, effort))
-  found.filter(each => each.design.missed().is_empty()).min_by(each => rank(each.design))
+  outcomes = parallel.map(plans, ((start, manner)) => {
+    var outcome = copy start
+    outcome.steps += work_on(edit outcome.design, manner, effort.steps)
+    outcome
+  })
+
+  outcomes.min_by(each => rank(each.design)) else panic("there's always a start")
+}
+
+// Pursues what's missed, and sharpens the lens if that works. Returns how many steps it took.
+fn work_on(edit design: Design, manner: Manner, max_steps: Int) -> Int {
+  steps = descent.pursue(edit design, manner, max_steps)
+  if design.meets_all() { steps + descent.descend(edit design, max_steps) } else { steps }
 }
 
 fn Attempt.under(self, requirements: [Requirement]) -> Attempt {
@@ -82,41 +111,39 @@ fn Attempt.under(self, requirements: [Requirement]) -> Attempt {
 }
 
 fn Attempt.descended(take self, effort: Effort) -> Attempt {
-  @progress.steps += descent.descend(edit @design, effort.steps)
+  @steps += descent.descend(edit @design, effort.steps)
   self
 }
 
-// Pursues what's missed, and sharpens the lens if that works.
-fn Attempt.pursued(take self, manner: Manner, effort: Effort) -> Attempt {
-  @progress.steps += descent.pursue(edit @design, manner, effort.steps)
-  if @design.missed().is_empty() { @descended(effort) } else { self }
-}
-
-fn swap_glasses(
-  edit design: Design,
-  edit progress: Progress,
+// Returns how many glasses it tried.
+fn Attempt.swap_glasses(
+  edit self,
   catalog: [Glass],
   effort: Effort,
   announce: fn(Int, Int, F64),
-) {
+) -> Int {
+  var trials = 0
   for round in 0..effort.rounds {
-    swaps_before = progress.swaps
-    for at in 0..design.lens.surfaces.size {
-      if not design.prescription.marks[at].glass { continue }
-      announce(round, at, design.blur)
-      others = catalog.filter(glass => glass != design.lens.surfaces[at].glass)
-      progress.trials += others.size
-      if best_swap(design, at, others, effort.steps) is some(lens) and design.offer(lens) {
-        progress.swaps += 1
+    swaps_before = @swaps
+    for at in 0..@design.lens.surfaces.size {
+      if not @design.prescription.marks[at].glass { continue }
+      announce(round, at, @design.blur)
+      others = catalog.filter(glass => glass != @design.lens.surfaces[at].glass)
+      trials += others.size
+      if best_swap(@design, at, others, effort.steps) is some(swapped) {
+        @design = swapped
+        @swaps += 1
       }
     }
 
-    if progress.swaps == swaps_before { break }
+    if @swaps == swaps_before { break }
   }
+
+  trials
 }
 
 // Returns the best lens that has one of these glasses after this surface, if it's worth the change.
-fn best_swap(design: Design, at: Int, glasses: [Glass], max_steps: Int) -> Lens? {
+fn best_swap(design: Design, at: Int, glasses: [Glass], max_steps: Int) -> Design? {
   var screened = parallel.map(glasses, glass => screen(design, at, glass)).filter_map(each => each)
   screened.sort_by(trial => trial.rank)
   finalists = parallel.map(screened.first_items(finalist_count), trial => {
@@ -124,35 +151,61 @@ fn best_swap(design: Design, at: Int, glasses: [Glass], max_steps: Int) -> Lens?
       panic("it was allowed before")
     }
 
-    _ = descent.descend(edit finalist, max_steps)
+    _ = work_on(edit finalist, swap_manner(design), max_steps)
     finalist
   })
 
-  finalists.filter(each => is_worthwhile(design, each)).min_by(each => rank(each))?.lens
+  finalists.filter(each => is_worthwhile(design, each)).min_by(each => rank(each))
 }
 
 // Only the lens is kept, since a large catalog's pictures would take a lot of memory.
-data Trial { lens: Lens, rank: (F64, F64) }
+data Trial { lens: Lens, rank: Rank }
 
 fn screen(design: Design, at: Int, glass: Glass) -> Trial? {
   var swapped = copy design.lens
   swapped.surfaces[at].glass = glass
   var trial = try (descent.refit(design, with_same_powers(design, swapped))
     else descent.refit(design, swapped))
-  _ = descent.descend(edit trial, screening_steps)
+  _ = work_on(edit trial, swap_manner(design), screening_steps)
   Trial { lens: trial.lens, rank: rank(trial) }
 }
 
-// Lower is better.
-fn rank(design: Design) -> (F64, F64) {
-  (if design.has_focal_length() { 0.0 } else { design.focal_error }, design.blur)
+fn swap_manner(design: Design) -> Manner {
+  if design.has_focal_length() { :firm } else { :loose }
+}
+
+// Lower is better, and each field only counts if the earlier ones are equal.
+data Rank {
+  misses_focal_length: Bool,
+  misses: List<Bool>,  // for each requirement
+  shortfall: Shortfall,
+  focal_error: F64,
+  blur: F64,
+}
+
+Rank is Ordered
+
+fn rank(design: Design) -> Rank {
+  Rank {
+    misses_focal_length: not design.has_focal_length(),
+    misses: design.is_met.map(is_met => not is_met),
+    shortfall: pull.shortfall(design),
+    focal_error: if design.has_focal_length() { 0.0 } else { design.focal_error },
+    blur: design.blur,
+  }
 }
 
 // A swap has to gain more than a descent may have left unfinished, or two glasses that are alike
-// would keep replacing each other.
+// would keep replacing each other. While a requirement is missed, it's only that which counts.
 fn is_worthwhile(design: Design, swapped: Design) -> Bool {
-  swapped.improves_on(design)
-    and (not design.has_focal_length() or swapped.blur < 0.995 * design.blur)
+  if design.meets_all() {
+    return swapped.improves_on(design)
+      and (not design.has_focal_length() or swapped.blur < 0.995 * design.blur)
+  }
+
+  swapped.keeps_up_with(design)
+    and (swapped.has_focal_length() or not design.has_focal_length())
+    and pull.shortfall(swapped).is_under(pull.shortfall(design), 0.005)
 }
 
 // Rescales each marked curve between glass and air to bend light as much as it does in the design,

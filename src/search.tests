@@ -188,6 +188,56 @@ test "the length comes before the light, unless that was met to begin with" {
   expect searched(text.replace("length 30", "length 3")).is_met == [false, true]
 }
 
+// A denser glass keeps the tilted beam nearer the axis, and so within the last rim, but F2
+// disperses far more than fluorite does.
+fn blocks(rim: F64) -> Design {
+  design_of(
+    """
+      pupil 10
+      fields 0 10
+      min-light 100
+      surface flat  20   fluorite* 12
+      surface flat  20   fluorite* 12
+      surface -200* 460* air       {rim}
+      """,
+    glasses,
+  )
+}
+
+test "glasses are swapped to meet a requirement, though neither swap is enough or is sharper" {
+  set_time_limit(120s)
+  (rim, swaps) = each((9.7, 1), (9.4, 2))
+  var design = blocks(rim), unswapped = blocks(rim)
+  _ = improve_quietly(edit unswapped, [], plenty)
+  progress = improve_quietly(edit design, [fluorite, f2], plenty)
+  expect unswapped.is_met == [false] and design.is_met == [true] and design.has_focal_length()
+  expect progress.swaps == swaps and glass_names(design).count(name => name == "F2") == swaps
+  expect design.blur > unswapped.blur
+}
+
+test "the swaps for a requirement that's out of reach are undone" {
+  var design = blocks(9.0)
+  expect improve_quietly(edit design, [fluorite, f2], plenty).swaps == 0
+  expect design.is_met == [false] and glass_names(design) == ["fluorite", "fluorite", "air"]
+}
+
+test "a sharper glass isn't taken if it would miss a requirement" {
+  text = singlet_text
+    .replace("crown", "crown*")
+    .replace("flat*", "flat")
+    .replace("100*", "100")
+    .replace("0 2", "0 5")
+  expect glass_after(text) == "fluorite"
+  expect glass_after("{text}\nmax-distortion 0.036") == "crown"
+}
+
+fn glass_after(text: Str) -> Text {
+  var design = design_of(text)
+  _ = improve_quietly(edit design, [crown, fluorite], plenty)
+  expect design.meets_all()
+  design.lens.surfaces[0].glass.name
+}
+
 type Bend = Int where -8 <= it <= 8
 type Small = Int where 0 <= it <= 3
 data Row { bend: Bend, gap: Small, aperture: Small, marks: [Bool; 3] }
