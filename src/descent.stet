@@ -91,8 +91,11 @@ fn variables(marks: [Marks]) -> List<Variable> {
 // Amounts are measured against the pupil, so that damping treats any size of lens alike. A beam
 // that's narrower than f/10 is taken to be that wide, or damping would all but freeze each
 // thickness.
-fn Variable.change(self, design: Design, edit lens: Lens, amount: F64) {
-  size = max(lens.pupil, design.prescription.focal_length.abs() / 10.0)
+fn usual_size(design: Design) -> F64 {
+  max(design.lens.pupil, design.prescription.focal_length.abs() / 10.0)
+}
+
+fn Variable.change(self, size: F64, edit lens: Lens, amount: F64) {
   match self {
     :curvature(at) => {
       lens.surfaces[at].radius = 1.0 / (lens.surfaces[at].curvature() + amount / size)
@@ -103,7 +106,7 @@ fn Variable.change(self, design: Design, edit lens: Lens, amount: F64) {
 
 fn Variable.affects_power(self, design: Design) -> Bool {
   var changed = copy design.lens
-  @change(design, edit changed, 1.0)
+  @change(usual_size(design), edit changed, 1.0)
   paraxial.power(changed) != paraxial.power(design.lens)
 }
 
@@ -136,6 +139,7 @@ fn Variable.round(self, edit lens: Lens) {
 type Model {
   lens: Lens,
   variables: List<Variable>,
+  size: F64,  // what the variables are measured against
   pull: Pull?,
   start: Reading,
   slopes: List<Reading>,
@@ -144,15 +148,23 @@ type Model {
 
 const nudge = 1e-7
 
-fn Model.of(design: Design, lens: Lens, free: [Variable], pull: Pull? = none) -> Model? {
+fn Model.of(
+  design: Design,
+  lens: Lens,
+  free: [Variable],
+  pull: Pull? = none,
+  stretch: F64 = 1.0,
+) -> Model? {
+  size = stretch * usual_size(design)
   start = try reading.read(design, lens, pull)
   slopes = parallel
-    .map(free, variable => slope(design, lens, pull, start, variable))
+    .map(free, variable => slope(design, lens, size, pull, start, variable))
     .filter_map(each => each)
   if slopes.size < free.size { return none }
   Model {
     lens,
     variables: free,
+    size,
     pull,
     start,
     problem: Problem(slopes.map(each => each.errors)),
@@ -160,11 +172,18 @@ fn Model.of(design: Design, lens: Lens, free: [Variable], pull: Pull? = none) ->
   }
 }
 
-fn slope(design: Design, lens: Lens, pull: Pull?, start: Reading, variable: Variable) -> Reading? {
+fn slope(
+  design: Design,
+  lens: Lens,
+  size: F64,
+  pull: Pull?,
+  start: Reading,
+  variable: Variable,
+) -> Reading? {
   // A ray that only just arrives may be lost by a nudge in one direction.
   for amount in [nudge, -nudge] {
     var nudged = copy lens
-    variable.change(design, edit nudged, amount)
+    variable.change(size, edit nudged, amount)
     change = (reading.read(design, nudged, pull) else continue).plus(-1.0, start)
     return Reading {
       errors: change.errors.map(error => error / amount),
@@ -191,7 +210,7 @@ fn Model.propose(self, design: Design, damping: F64, focal_stride: F64?) -> Lens
     step = try @problem.solve(origin.errors, damping, @limits(origin, focal_stride))
     lens = @lens
     for at, variable in @variables {
-      variable.change(design, edit lens, step[at])
+      variable.change(@size, edit lens, step[at])
       variable.round(edit lens)
     }
 

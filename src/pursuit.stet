@@ -2,12 +2,14 @@
 // only for a copy of a design that can be thrown away.
 part of descent
 
-// A gentle pursuit lets the blur choose the way, and a firm one gets there in fewer steps. If the
-// focal length is let go, a descent has to bring it back.
-pub table Manner | urgency: F64 | holds_focal_length: Bool {
-  gentle         | 0.03         | true
-  firm           | 100.0        | true
-  loose          | 1.0          | false
+// Each can reach a lens that the others miss. A gentle pursuit lets the blur choose the way, and a
+// firm one gets there in fewer steps. A stretch makes it move the gaps sooner than the curves. If
+// the focal length is let go, a descent has to bring it back.
+pub table Manner | urgency: F64 | holds_focal_length: Bool | stretch: F64 {
+  gentle         | 0.03         | true                     | 1.0
+  firm           | 100.0        | true                     | 1.0
+  by_gaps        | 100.0        | true                     | 30.0
+  loose          | 1.0          | false                    | 1.0
 }
 
 // By now the blur has all but no say.
@@ -48,7 +50,7 @@ fn take_pulled_step(
   manner: Manner,
   edit damping: F64,
 ) -> Bool {
-  model = Model.of(design, design.lens, free, pull) else return false
+  model = Model.of(design, design.lens, free, pull, manner.stretch) else return false
   var focal_stride = if manner.holds_focal_length { some(model.start.focal_error) } else { none }
   for _ in 0..20 {
     if model.propose(design, damping, focal_stride) is some(lens)

@@ -127,6 +127,19 @@ test "the length comes before the distortion, unless that was met to begin with"
   expect searched(text.replace("100 ", "60* ").replace("54", "3")).is_met == [false, true]
 }
 
+test "a distortion that bending the glass can't reach is met by moving the gaps" {
+  set_time_limit(120s)
+  design = searched("""
+    pupil 8
+    fields 0 30
+    max-distortion 2.8
+    surface flat 15*  air   4.2 stop
+    surface -35* 4    N-BK7 11
+    surface -22* 100* air   12
+    """)
+  expect design.is_met == [true] and design.has_focal_length()
+}
+
 test "a chief ray that's blocked is won back for its distortion" {
   design = searched("""
     pupil 10
