@@ -120,7 +120,7 @@ fn Design.requirements_where(self, is_met: Bool) -> List<Requirement> {
 // Returns the same lens under other requirements, for a search to work on. What it finds still has
 // to be offered to the design that has them all.
 pub fn Design.under(self, requirements: [Requirement]) -> Design {
-  Design(@prescription.with_requirements(requirements), @lens) catch _ {
+  Design(@prescription.with_requirements(requirements), copy @lens) catch _ {
     panic("no requirement keeps a lens from being allowed")
   }
 }

@@ -16,7 +16,7 @@ pub type Prescription {
 }
 
 pub fn Prescription.with_requirements(self, requirements: [Requirement]) -> Prescription {
-  Prescription { ..self, requirements }
+  Prescription { ..copy self, requirements }
 }
 
 pub data BadPrescription { message: Text }

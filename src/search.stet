@@ -47,42 +47,55 @@ data Attempt { design: Design, steps: Int = 0, swaps: Int = 0 }
 fn meet_requirements(entered: Design, effort: Effort, swap_glasses: fn(edit Attempt)) -> Attempt {
   untouched = Attempt { design: entered }
   var held = entered.met()
-  var best = untouched.under(held).descended(effort)
+
+  // The way to a good lens may lead outside a requirement and back, so the first descent has none.
+  var best = untouched.under([]).descended(effort).under(held)
 
   // Where a pursuit ends depends on where it starts, so each is tried from every lens so far.
   var starts: List<Attempt> = [untouched, best]
-
-  // The way to a better lens may lead outside a requirement and back.
-  if not held.is_empty() {
-    starts.push(untouched.under([]).descended(effort))
-    found = nearest_to(held, starts[2..], effort)
-    if found.design.meets_all() and rank(found.design) < rank(best.design) {
-      starts.push(found)
-      best = found
-    }
+  if not best.design.meets_all() {
+    best = nearest_to(held, held, starts, effort)
+    starts.push(best)
   }
 
   // The focal length comes first, so it gets the first use of the catalog.
   if not best.design.has_focal_length() and not entered.meets_all() {
     swap_glasses(edit best)
-    starts.push(best)
+    if best.swaps > 0 { starts.push(best) }
   }
 
   for requirement in entered.missed() {
-    var found = nearest_to(copy held + [requirement], starts, effort)
-    if not found.design.meets_all() { swap_glasses(edit found) }
+    wanted = copy held + [requirement]
+    var found = best.under(wanted)
+    if not found.design.meets_all() {
+      found = nearest_to(wanted, held, starts, effort)
+      if not found.design.meets_all() { swap_glasses(edit found) }
+    }
+
     if found.design.meets_all() {
       held.push(requirement)
-      starts.push(found)
-      best = found
+    } else if found.design.has_focal_length() and not best.design.has_focal_length() {
+      // The requirement is out of reach, but the focal length has turned out not to be.
+      found = found.under(held).descended(effort)
+    } else {
+      continue
     }
+
+    if found.design.lens != best.design.lens { starts.push(found) }
+    best = found
   }
 
   best
 }
 
-// Pursues these requirements from each start and in each manner, and returns the best outcome.
-fn nearest_to(wanted: [Requirement], starts: [Attempt], effort: Effort) -> Attempt {
+// Pursues what's wanted from each start and in each manner, and returns the best outcome that meets
+// the part of it that's held. One of the starts has to meet that already.
+fn nearest_to(
+  wanted: [Requirement],
+  held: [Requirement],
+  starts: [Attempt],
+  effort: Effort,
+) -> Attempt {
   var plans = List<(Attempt, Manner)>()
   for start in starts.map(each => each.under(wanted)) {
     for manner in Manner.all {
@@ -97,7 +110,10 @@ fn nearest_to(wanted: [Requirement], starts: [Attempt], effort: Effort) -> Attem
     outcome
   })
 
-  outcomes.min_by(each => rank(each.design)) else panic("there's always a start")
+  outcomes
+      .filter(each => not each.design.missed().any(missed => held.has(missed)))
+      .min_by(each => rank(each.design))
+    else panic("no step gives up a requirement that's met")
 }
 
 // Pursues what's missed, and sharpens the lens if that works. Returns how many steps it took.

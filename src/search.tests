@@ -119,6 +119,21 @@ test "a length is met if the focal length is out of reach anyway" {
   expect design.is_met == [true] and design.lens.surfaces[0].thickness > 2.99
 }
 
+test "a length that keeps the focal length out of reach doesn't stop the light being won" {
+  // The beam only fits through the window from 40 mm behind the lens.
+  design = searched("""
+    pupil 10
+    fields 0
+    focal-length 120
+    max-length 60
+    min-light 100
+    surface 100  4*  crown 8
+    surface -100 20* air   8
+    surface flat 1   air   3
+    """)
+  expect design.is_met == [true, true] and not design.has_focal_length()
+}
+
 test "the length comes before the distortion, unless that was met to begin with" {
   // Distortion falls as the image moves back, from 0.68% at 50 mm to 0.61% at 100 mm.
   text = singlet_text.replace("*", "").replace("0 2", "20") + "\nmax-length 54\nmax-distortion 0.63"
