@@ -60,6 +60,12 @@ pub fn centered_fields(lens: Lens) -> List<Bool> {
   lens.fields.map(degrees => chief_ray(lens, degrees) is not none)
 }
 
+// Returns how far the middle of a beam at this angle passes from the center of the stop, or NaN if
+// it doesn't get there.
+pub fn aim_error(lens: Lens, degrees: F64) -> F64 {
+  (height_at(Bench(lens, :green), lens.stop, aim_at_stop(lens, degrees).ray) else F64.nan()).abs()
+}
+
 // The middle of a beam. If no chief ray is found, it heads for the same point as the widest one
 // that was, so that the beam's rays are still launched and counted.
 data Aim { ray: Ray, is_chief: Bool }

@@ -25,18 +25,18 @@ fn length_margins(limit: F64, lens: Lens) -> List<F64> {
   if headroom.is_finite() { [headroom] } else { [] }
 }
 
-// Each row has to be within the limit either way, and its chief ray has to arrive.
+// Each row has to be within the limit either way, and its chief ray has to be found and to arrive.
 fn distortion_margins(limit: F64, lens: Lens) -> List<F64> {
   // The margins are fractions of the limit, so that a tight one is approached just as closely.
   unit = max(limit, 0.01)
   bench = Bench(lens, :green)
   var found = List<F64>()
   for degrees in distortion.angles(lens) {
-    course = if beams.chief_ray(lens, degrees) is some(chief) {
-      follow(lens, bench, chief)
-    } else {
-      Course.unknown(lens)
-    }
+    chief = beams.chief_ray(lens, degrees)
+    course = chief.map(ray => follow(lens, bench, ray)) else Course.unknown(lens)
+
+    // A chief ray that's found gives no warning of being lost, so its margin is just a wide one.
+    found.push(if chief is none { -beams.aim_error(lens, degrees) / lens.pupil } else { 1.0 })
 
     ideal_height = paraxial.image_height(lens, degrees)
     percent = Sample { degrees, ideal_height, real_height: course.height }.percent() else F64.nan()

@@ -1,7 +1,7 @@
 import ./glass { air }
 import ./paraxial
 import ./picture { Tally, photograph }
-import ./samples { crown, design_of, f2, singlet_text, sk16, triplet_text }
+import ./samples { crown, design_of, f2, off_center_text, singlet_text, sk16, triplet_text }
 
 const fluorite = Glass { name: "fluorite", blue: 1.437, green: 1.434, red: 1.432 }
 const glasses: List<Glass> = [crown, f2, fluorite, sk16]
@@ -165,6 +165,13 @@ test "a chief ray that's blocked is won back for its distortion" {
     surface -50  99* air   8
     """)
   expect design.is_met == [true] and design.blur < 0.2
+}
+
+test "a chief ray that isn't found is won for its distortion" {
+  set_time_limit(120s)
+  text = "{off_center_text}\nmax-distortion 50"
+  expect design_of(text).is_centered == [true, false]
+  expect searched(text).is_met == [true]
 }
 
 test "lost rays are won back, and no more of them than it takes" {
