@@ -6,7 +6,7 @@ import ./lens { Flaw, Lens, Surface }
 import ./paraxial
 import ./picture { Picture, is_lit, photograph }
 import ./prescription { Marks, Prescription }
-import ./requirements { Requirement }
+import ./requirements { Requirement, satisfies }
 import ./wording
 
 // The focal length is held to 0.01%.
@@ -27,6 +27,10 @@ pub type Design {
   claim @lens.is_thick_everywhere()
   claim identical(@picture, photograph(@lens))
   claim @is_centered == centered_fields(@lens)
+  claim @is_met.size == @prescription.requirements.size
+  claim every at, wanted in @prescription.requirements {
+    @is_met[at] == satisfies(@lens, wanted.kind, wanted.limit)
+  }
   claim identical(@picture.blur(), some(@blur)) and @blur >= 0.0
   claim identical(@focal_error, focal_error(@prescription, @lens))
 
@@ -153,8 +157,12 @@ pub fn Design.improves_on(self, earlier: Design) -> Bool {
   claim if result and identical(@prescription, earlier.prescription) { is_no_worse(earlier, self) }
 
   if not @keeps_up_with(earlier) { return false }
+  prove every ray, fate in earlier.picture.fates {
+    if fate is :arrived(_) { @picture.fates[ray] is :arrived(_) }
+  }
+
   is_sharper = @blur < earlier.blur
-  meets_more = any at, is_met in @is_met { is_met and not earlier.is_met[at] }
+  meets_more = gains_any(earlier.is_met, @is_met)
   if earlier.has_focal_length() { return @has_focal_length() and (is_sharper or meets_more) }
   meets_more
     or @focal_error < earlier.focal_error
@@ -189,7 +197,22 @@ pub fn keeps_rays(earlier: Picture, later: Picture) -> Bool {
   }
 }
 
+fn gains_any(earlier: [Bool], later: [Bool]) -> Bool {
+  require later.size == earlier.size
+  claim if result {
+    any at, is_so in later { is_so and not earlier[at] }
+  }
+
+  any at, is_so in later { is_so and not earlier[at] }
+}
+
 fn keeps_each(earlier: [Bool], later: [Bool]) -> Bool {
+  claim if result {
+    later.size == earlier.size and every at, was_so in earlier {
+      if was_so { later[at] }
+    }
+  }
+
   later.size == earlier.size and every at, was_so in earlier { not was_so or later[at] }
 }
 

@@ -86,7 +86,9 @@ fn announce(round: Int, at: Int, blur: F64) {
 spec fn are_the_two_files(options: Options, entered: Design, found: Design) -> Bool {
   is_no_worse(entered, found)
     and (any io.read_text(path, _) returned given {
-      path == options.lens.path() and wording.describes(given, entered.lens)
+      path == options.lens.path()
+        and wording.describes(given, entered.lens)
+        and wording.lists(given, entered.prescription.requirements)
     })
     and any io.save(path, saved, _) returned _ {
       path == options.lens_path() and wording.describes(saved, found.lens)
@@ -120,6 +122,13 @@ fn run(options: Options) {
       and any report.describe(_, _, _) returned text { io.printed() == text.bytes }
   }
 
+  // A run only succeeds if the lens that it reports does all that the file asks.
+  claim if succeeds {
+    any report.describe(_, found, _) returned _ {
+      found.has_focal_length() and every is_met in found.is_met { is_met }
+    }
+  }
+
   input = read_input(options)
   prepare_output(options, [options.lens_path(), options.spots_path()])
 
@@ -141,6 +150,8 @@ fn report_error(exit_code: u8, message: Str) -> u8 {
 }
 
 fn main() -> u8 {
+  claim if result == 0 and run called { run returned _ }
+
   options = cli.read<Options>("sharpen") catch e { return cli.report(e) }
   run(options) catch e {
     return match e {

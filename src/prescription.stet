@@ -59,10 +59,14 @@ spec fn Draft.is_read_from(self, lines: [[[u8]]]) -> Bool {
     and @min_glass == setting(lines, "min-glass")
     and @min_air == setting(lines, "min-air")
     and @max_glass == setting(lines, "max-glass")
+    and identical(@max_length, setting(lines, "max-length"))
+    and identical(@max_distortion, setting(lines, "max-distortion"))
+    and identical(@min_light, setting(lines, "min-light"))
 }
 
 pub fn parse(text: Str, catalog: [Glass]) -> Prescription {
   claim if succeeds { wording.describes(text, result.lens) }
+  claim if succeeds { wording.lists(text, result.requirements) }
   spec rows = entries(worded(text), "surface")
   claim if succeeds {
     result.marks.size == rows.size

@@ -2,6 +2,7 @@
 // shares nothing with the code that reads or writes them, so keep it that way.
 import ./lens { Lens, Surface }
 import ./prescription { Marks }
+import ./requirements { Kind, Requirement }
 
 pub spec fn words_on(line: [u8]) -> [[u8]] {
   (if line.starts_with("\u{feff}") { line[3..] } else { line }).cut('#').0.word_list()
@@ -133,4 +134,20 @@ pub spec fn is_within_maximums(text: [u8], lens: Lens) -> Bool {
   rows.size == lens.surfaces.size and every at, surface in lens.surfaces {
     if maximum(worded(text), rows[at]) is some(most) { surface.thickness <= most }
   }
+}
+
+spec fn limit(text: [u8], kind: Kind) -> F64? {
+  match kind {
+    :length => setting(worded(text), "max-length")
+    :distortion => setting(worded(text), "max-distortion")
+    :light => setting(worded(text), "min-light")
+  }
+}
+
+// These are the requirements that are written, and no others.
+pub spec fn lists(text: [u8], wanted: [Requirement]) -> Bool {
+  (every each in wanted { identical(limit(text, each.kind), some(each.limit)) })
+    and every kind: Kind {
+      limit(text, kind) is none or any each in wanted { each.kind == kind }
+    }
 }
