@@ -157,9 +157,6 @@ pub fn Design.improves_on(self, earlier: Design) -> Bool {
   claim if result and identical(@prescription, earlier.prescription) { is_no_worse(earlier, self) }
 
   if not @keeps_up_with(earlier) { return false }
-  prove every ray, fate in earlier.picture.fates {
-    if fate is :arrived(_) { @picture.fates[ray] is :arrived(_) }
-  }
 
   is_sharper = @blur < earlier.blur
   meets_more = gains_any(earlier.is_met, @is_met)

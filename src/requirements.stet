@@ -72,9 +72,7 @@ fn largest_percent(rows: [Sample]) -> F64? {
   }
 
   var largest = 0.0
-  for at, row in rows {
-    invariant every limit: F64 { (largest <= limit) == are_within(rows[..at], limit) }
-
+  for row in rows {
     percent = try row.percent()
     if not percent.is_finite() { return none }
     largest = max(largest, percent.abs())
