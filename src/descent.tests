@@ -1,6 +1,7 @@
 import ./glass { Glass }
 import ./model
 import ./paraxial
+import ./requirements { Kind, Requirement }
 import ./samples { bk7, design_of, f2, singlet_text, triplet_text }
 
 const colorless = Glass { name: "crown", blue: 1.5, green: 1.5, red: 1.5 }
@@ -337,6 +338,19 @@ test "a descent never ends while one marked value could make it clearly sharper"
   var design = design_of(rough.text())
   _ = descend(edit design, 500)
   expect overlooked(design) is none
+}
+
+test "a requirement that a lens is right at doesn't keep a value from making it clearly sharper" (
+  rough: Rough,
+  is_length: Bool,
+) {
+  set_time_limit(120s)
+  start = design_of(rough.text())
+  kind = if is_length { Kind.length } else { Kind.distortion }
+  limit = kind.figure(start.lens, start.picture) else panic("each chief ray arrives")
+  var design = start.under([Requirement { kind, limit }])
+  _ = descend(edit design, 500)
+  expect design.meets_all() and overlooked(design) is none
 }
 
 // How far a thickness's minimum and maximum are from where it starts.

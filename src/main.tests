@@ -780,3 +780,50 @@ test "a requirement that's repeated or out of range is refused" with scenarios {
     expect run_command(command) == refusal("in.lens: line 4: max-length is given twice")
   })
 }
+
+// Where a limit is set, as a multiple of the entered lens's figure for a maximum.
+table Demand | times: F64? {
+  absent     | none
+  loose      | 1.5
+  close      | 1.001
+  missed     | 0.9
+  hopeless   | 0.01
+}
+
+fn with_demands(text: Str, demands: [Demand; 3]) -> Text {
+  var demanding = "{text}"
+  measured = model.read("{text}max-length 0\nmax-distortion 0\nmin-light 0", glasses)
+  for at, verdict in measured.verdicts() {
+    times = demands[at].times else continue
+    figure = if verdict.figure.is_nan() { 1.0 } else { verdict.figure + 1e-4 }
+    limit = if verdict.keyword == "min-light" { min(figure / times, 100.0) } else { figure * times }
+    demanding.add("{verdict.keyword} {limit.to_fixed(6)}\n")
+  }
+
+  demanding
+}
+
+test "any tame lens keeps what it met, and is only blurrier if it meets more" (
+  rows: [Row; 4],
+  field: Small,
+  demands: [Demand; 3],
+) with scenarios {
+  set_time_limit(120s)
+  var text = rough_text(rows, 1, field)
+  own = model.read(text, glasses).focal_length()
+  has_focal_length = 0.0 < own < 1e4
+  if has_focal_length { text = text.replace("focal-length 60\n", "") }
+  text = with_demands(text, demands)
+  with_lens("", () => {
+    expect_true_results(text, "--steps 2 --rounds 0")
+    saved = read_file("out/improved.lens") else panic("the lens is saved")
+    (before, after) = (model.read(text, glasses), model.read(saved, glasses))
+    [was_met, is_met] = [before, after].map(lens => lens.verdicts().map(each => each.is_met))
+      else panic("there are two lenses")
+    expect every at, was_so in was_met { is_met[at] or not was_so }
+    if has_focal_length {
+      expect (own / after.focal_length()).is_near(1.0, 1.001e-4)
+      expect is_met != was_met or model.blur(after.beams()) <= model.blur(before.beams()) + 1e-12
+    }
+  })
+}
