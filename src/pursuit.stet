@@ -26,7 +26,7 @@ pub fn pursue(edit design: Design, manner: Manner, max_steps: Int) -> Int {
     is_utmost = urgency == most_urgency
     if take_pulled_step(edit design, free, Pull(design, urgency), manner, edit damping) {
       steps += 1
-      is_nearer = pull.shortfall(design).is_under(earlier, 1e-3)
+      is_nearer = pull.shortfall(design).is_under(earlier, 5e-3)
         or (manner.holds_focal_length and focal_error - design.focal_error > 1e-4)
       slow_steps = if is_utmost and not is_nearer { slow_steps + 1 } else { 0 }
     } else if is_utmost {

@@ -1,5 +1,5 @@
-// The whole search: a descent, a pursuit of each requirement that's missed, and then rounds of
-// trying other glasses.
+// The whole search: a descent, and then rounds of trying other glasses. If that misses any
+// requirements, each is pursued in turn, and the glasses are tried again.
 import parallel
 import ./descent { Manner }
 import ./design { Design, is_no_worse }
@@ -30,11 +30,10 @@ pub fn improve(
   if effort.steps == 0 { return Progress { steps: 0 } }
 
   var trials = 0
-  var best = meet_requirements(design, effort, (edit attempt) => {
+  best = find_best(design, effort, (edit attempt) => {
     trials += attempt.swap_glasses(catalog, effort, announce)
   })
 
-  trials += best.swap_glasses(catalog, effort, announce)
   _ = design.offer(best.design.lens)
   Progress { steps: best.steps, trials, swaps: best.swaps }
 }
@@ -42,29 +41,28 @@ pub fn improve(
 // A lens under just the requirements that it's being held to, and the work that led to it.
 data Attempt { design: Design, steps: Int = 0, swaps: Int = 0 }
 
-// Returns the best lens that's found under as many of the requirements as are in reach. Glasses are
-// only swapped here for what the curves and gaps can't do.
-fn meet_requirements(entered: Design, effort: Effort, swap_glasses: fn(edit Attempt)) -> Attempt {
+// Returns the best lens that's found under as many of the requirements as are in reach.
+fn find_best(entered: Design, effort: Effort, swap_glasses: fn(edit Attempt)) -> Attempt {
+  // The way to a good lens may lead outside a requirement and back, so the search starts with none.
   untouched = Attempt { design: entered }
-  var held = entered.met()
-
-  // The way to a good lens may lead outside a requirement and back, so the first descent has none.
-  var best = untouched.under([]).descended(effort).under(held)
+  descended = untouched.under([]).descended(effort)
+  var free = copy descended
+  swap_glasses(edit free)
 
   // Where a pursuit ends depends on where it starts, so each is tried from every lens so far.
-  var starts: List<Attempt> = [untouched, best]
+  var starts: List<Attempt> = [untouched, descended]
+  var held = entered.met()
+  var best = free.under(held)
+  add_start(edit starts, best)
   if not best.design.meets_all() {
     best = nearest_to(held, held, starts, effort)
-    starts.push(best)
-  }
 
-  // The focal length comes first, so it gets the first use of the catalog.
-  if not best.design.has_focal_length() and not entered.meets_all() {
-    swap_glasses(edit best)
-    if best.swaps > 0 { starts.push(best) }
+    // The focal length comes before what's missed, so it gets the first use of the catalog.
+    if not best.design.has_focal_length() and not entered.meets_all() { swap_glasses(edit best) }
   }
 
   for requirement in entered.missed() {
+    add_start(edit starts, best)
     wanted = copy held + [requirement]
     var found = best.under(wanted)
     if not found.design.meets_all() {
@@ -74,18 +72,19 @@ fn meet_requirements(entered: Design, effort: Effort, swap_glasses: fn(edit Atte
 
     if found.design.meets_all() {
       held.push(requirement)
+      best = found
     } else if found.design.has_focal_length() and not best.design.has_focal_length() {
       // The requirement is out of reach, but the focal length has turned out not to be.
-      found = found.under(held).descended(effort)
-    } else {
-      continue
+      best = found.under(held).descended(effort)
     }
-
-    if found.design.lens != best.design.lens { starts.push(found) }
-    best = found
   }
 
+  if best.design.lens != free.design.lens { swap_glasses(edit best) }
   best
+}
+
+fn add_start(edit starts: List<Attempt>, start: Attempt) {
+  if not starts.any(each => each.design.lens == start.design.lens) { starts.push(start) }
 }
 
 // Pursues what's wanted from each start and in each manner, and returns the best outcome that meets

@@ -18,9 +18,16 @@ expect_search() {
 for rounds in 0 10; do
   expect_search short 0 25
   expect_search dim 0 42
-  expect_search wide 0 75
 done
 
 rounds=10
+
+# This has no glass to swap, so the rounds make no difference.
+expect_search wide 0 75
+
+# The sharpest lens is within this limit, though the way to it isn't.
+{ cat triplet.lens; echo 'max-distortion 0.2'; } > straight.lens
+expect_search straight 0 5.5
+
 expect_search hopeless 1 5.5
 grep -q '^Focal length.* 50.000$' report
