@@ -56,13 +56,15 @@
 - A requirement that the entered lens meets is never given up, even for the focal length. Where
   others conflict, the focal length comes first, then length, distortion and light.
 - A requirement that's out of reach is given up, with any swaps that were made for it, and the lens
-  is sharpened under the others.
+  is sharpened under the others. Out of reach means that the search found no way to it.
+- If the lens that's found with no requirement meets them all, that's the result.
+- The report counts every glass that was tried, but only the steps and swaps that led to the result.
 - A figure that's exactly at its limit meets it, and is judged before it's rounded for the report.
   The length is added up in decimal, so 8.1 + 5.2 + 390.1 is just 403.4.
 - Apertures never change. Outside its aperture a surface is taken to be flat, and its radius has to
   be larger than its aperture.
 - Adjusted values are rounded to a nanometer, and stop about 0.01% of the pupil short of a limit,
-  where there's room to.
+  where there's room to. A distortion stops about 0.01% of its limit short of it.
 - Distortion is the green chief ray's height against the paraxial one's, on the actual image plane.
 - Sensitivity is the worse of an error's two directions, after refocusing and with the apertures
   ignored. Tilts are in the plane of the fields.

@@ -15,8 +15,10 @@ field, the distortion, and the surfaces in order of their sensitivity to worksho
   is only measured.
 - `--rounds N` limits the passes through the catalog (10). With 0, no glass is swapped. A round
   takes about two minutes on four cores for 20 surfaces and 120 glasses.
-- It exits with 1 if the focal length wasn't reached, though the results are still saved, with 2
-  for bad input, and with 3 if it can't write.
+- A requirement that's in the way takes several more descents and series of rounds, and those limits
+  are for each. The run may take ten times as long.
+- It exits with 1 if the focal length or a requirement is missed, though the results are still
+  printed and saved, with 2 for bad input, and with 3 if it can't write.
 - A lens with a dark field, in which no ray arrives, is bad input. `--steps 0` still measures it, and
   shows where the rays are lost, so long as some field has light.
 
@@ -51,12 +53,30 @@ rim, and a maximum is for the center only.
 The catalog is a CSV with the columns `name`, `nF`, `nd` and `nC`: the indexes at 486.1, 587.6 and
 656.3 nm. The one in examples/ is only a sample, so take real figures from your glass maker.
 
+## Requirements
+Each of these optional lines holds the whole lens to a limit, as in examples/wide.lens. A figure
+that's exactly at its limit meets it.
+
+    max-length      60  # all the thicknesses, including the last, add up to at most 60 mm
+    max-distortion  10  # each of the distortion table's five rows is within 10% either way
+    min-light       80  # in every field, at least 80% of the rays arrive, all colors together
+
+The distortion is 0 with no field off the axis. If any of its rows is "-", it isn't met.
+
+A lens that starts outside a requirement is brought inside, even at a cost in blur, and then
+sharpened there. That cost has no limit, so a tight length or distortion may be met by moving the
+image out of focus. One that your lens meets is never given up. Where others conflict, the focal
+length comes first, then length, distortion and light. One that the search can't reach is given up,
+and the lens is sharpened under the others. The report has a row for each, with its figure before
+and after, and whether the saved lens meets it.
+
 ## What you can rely on
 **Proved,** for every run that gets as far as saving:
-- Your prescription is read as it's written: its numbers, glass names, marks, minimums, maximums
-  and stop.
+- Your prescription is read as it's written: its numbers, glass names, marks, minimums, maximums,
+  requirements and stop.
 - There's one fate for each ray that's launched, and the counts of arrived, blocked and totally
   reflected rays are exact and add up.
+- A run exits with 0 only if the saved lens has the focal length and meets every requirement.
 - Nothing is saved but `improved.lens` and `spots.svg`.
 
 **Checked on every run,** with a proof that the checks are enough and that nothing gets around them.
@@ -73,21 +93,27 @@ A proposed lens that fails one is dropped. A text that fails one stops the run b
 - Every ray that arrived through your lens arrives through the result, and no field loses its chief
   ray, which is the one through the center of the stop.
 - If your lens was adjusted at all, at least one ray arrives in each of your fields.
-- If your lens had the focal length that's wanted, the result has it too and is no blurrier.
+- A requirement that your lens met is met by the result.
+- If your lens had the focal length that's wanted, the result has it too, and is blurrier only if it
+  meets a requirement that yours missed.
 
-The proofs take the optics as given. They don't say that a ray's fate, a chief ray, a focal length
-or a blur is worked out correctly, or how the report and the diagrams show it.
+The proofs take the optics as given. They don't say that a ray's fate, a chief ray, a focal length,
+a blur, a total length or a row's distortion is worked out correctly, or how the report and the
+diagrams show it.
 
 **Only tested:**
 - The optics, and the figures that come out. For fixed and generated lenses, a separate, plain ray
   tracer reads the two prescriptions, and has to agree with each ray count, focal length, blur,
-  distortion and sensitivity in the report, and with each dot in the diagrams. It doesn't cover a
-  field with no chief ray, which has examples only.
+  distortion, requirement and sensitivity in the report, and with each dot in
+  the diagrams. It doesn't cover a field with no chief ray, which has examples only.
 - Reading the catalog and looking up a glass's indexes, keeping your comments and layout, refusing
   a mistake, and never replacing an input.
-- That a fair lens passes the checks, even if it's exactly at a minimum or a maximum.
+- That a fair lens passes the checks, even if it's exactly at a minimum, a maximum or a length.
 - That the search finds a good lens. On generated lenses, no single marked value may be left that
   could take 5% off the blur. It finds a nearby best, so another start, or running it again on the
   result, may do better. Rarely, if a rim's minimum puts the focal length out of reach, a value that
   barely affects the focal length is left short of its best.
 - That a thickness at its maximum holds up the other values no more than locking it would.
+- That a missed requirement is met if it's in reach, and in the order above. This too is a nearby
+  search, so it can give up on one that a very different lens would meet, or meet it with more blur
+  than that lens has.

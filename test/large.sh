@@ -20,3 +20,8 @@ test "$(grep -c '^all  *1905  *1905  *0  *0 ' report)" = 2
 "$PROGRAM" capped.lens --catalog glasses.csv --out capped --rounds 1 > report
 awk '/^Blur/ { is_sharp = $NF < 3 } END { exit !is_sharp }' report
 awk '/^surface/ && $4 != "air" && $3 + 0 > 6 { exit 1 }' capped/improved.lens
+
+# It would be 151 mm long with 1% of distortion, and it's still as sharp with less of each.
+{ cat large.lens; printf 'max-length 130\nmax-distortion 0.5\nmin-light 100\n'; } > held.lens
+"$PROGRAM" held.lens --catalog glasses.csv --out held --steps 40 --rounds 0 > report
+awk '/^Blur/ { is_sharp = $NF < 3 } END { exit !is_sharp }' report
