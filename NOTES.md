@@ -1,8 +1,9 @@
 # Notes
 
 ## Open questions
-- If the focal length is out of reach anyway, should a missed requirement be met at the price of
-  ending farther from it? For now it is: the focal length comes first only where it can be reached.
+- May `--grid` make a lens a little blurrier than the one that was entered, to get more values onto
+  the grid? For now it may not, since rule 5 comes first. So a lens that's already at its sharpest,
+  such as an earlier improved.lens, may keep values that aren't multiples. The report lists them.
 
 ## Rules that must always hold
 1. Every ray that's launched is counted once: as arrived, blocked or totally reflected.
@@ -16,6 +17,7 @@
 8. If the program adjusted my lens, light arrives in every field that I asked for.
 9. A requirement that my lens met is met by the lens that I get, and exit 0 means that every one is
    met.
+10. With `--grid`, each radius and thickness that the program changes is a multiple of it.
 
 ## Other rules that a user would notice
 - The scene is at infinity, the image is flat, and there are no mirrors or aspheres.
@@ -45,7 +47,7 @@
 - The focal length is held to 0.01%, at the prescription's `focal-length` or else at its starting
   value. Reaching it comes before the blur, so a lens that starts at another focal length may end up
   blurrier. If it's out of reach, the lens is still focused. The search aims at the very focal
-  length, and doesn't spend the 0.01% on sharpness.
+  length, and only spends the 0.01% on sharpness to make up for a grid.
 - A focal length under 0 is only for a lens that relays an image, and the result still does.
 - The focal length is held through a glass swap too, so with every curve locked, a glass is all but
   never swapped. A swap is kept only if it takes at least 0.5% off the blur, or helps to reach the
@@ -55,6 +57,8 @@
   blur, and then sharpened there.
 - A requirement that the entered lens meets is never given up, even for the focal length. Where
   others conflict, the focal length comes first, then length, distortion and light.
+- If the focal length is out of reach anyway, a missed requirement may be met at the price of ending
+  farther from it.
 - A requirement that's out of reach is given up, with any swaps that were made for it, and the lens
   is sharpened under the others. Out of reach means that the search found no way to it.
 - If the lens that's found with no requirement meets them all, that's the result.
@@ -63,8 +67,15 @@
   The length is added up in decimal, so 8.1 + 5.2 + 390.1 is just 403.4.
 - Apertures never change. Outside its aperture a surface is taken to be flat, and its radius has to
   be larger than its aperture.
-- Adjusted values are rounded to a nanometer, and stop about 0.01% of the pupil short of a limit,
-  where there's room to. A distortion stops about 0.01% of its limit short of it.
+- Without a grid, adjusted values are rounded to a nanometer, and stop about 0.01% of the pupil short
+  of a limit, where there's room to. A distortion stops about 0.01% of its limit short of it.
+- With a grid, each marked value ends as a multiple or just as it was entered. The focal length and
+  the requirements come first, then how many values are multiples, and then the blur.
+- A grid never leaves a lens farther from the focal length than it was entered, unless it's within
+  the 0.01% or meets one more requirement.
+- A value is judged a multiple by the digits that improved.lens has for it.
+- Glasses are chosen before the lens is put on the grid. Putting it there isn't counted among the
+  report's steps, and `--steps` doesn't limit it, unless that's 0.
 - Distortion is the green chief ray's height against the paraxial one's, on the actual image plane.
 - Sensitivity is the worse of an error's two directions, after refocusing and with the apertures
   ignored. Tilts are in the plane of the fields.
