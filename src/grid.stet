@@ -1,0 +1,28 @@
+// The spacing that a workshop's drawing keeps to, and the lengths that are multiples of it.
+import big { Integer }
+
+pub type Millimeters = Decimal(6)
+pub type Spacing = Millimeters where 0 < it <= 10, "has to be over 0 and at most 10"
+
+pub data Grid { spacing: Spacing }
+
+// Says whether a length is a whole multiple in decimal, as it's written. In binary, 8.1 wouldn't be
+// a multiple of 0.1. A flat's radius is a multiple of anything.
+pub fn Grid.has(self, length: F64) -> Bool {
+  (digits, exponent) = length.decimal_digits() else return length == F64.infinity()
+  ten = Integer.from_int(10)
+  dividend = ten.pow(max(exponent + 6, 0)).mul_int(digits)
+  divisor = ten.pow(max(-exponent - 6, 0)).mul_int(@spacing.units)
+  (dividend.div_rem_floor(divisor) else panic("a spacing isn't 0")).remainder.is_zero()
+}
+
+// Returns up to this many multiples on each side of a length, in order. One that's exactly at it
+// counts as below. There are fewer if they'd need more digits than an F64 holds.
+pub fn Grid.around(self, length: F64, count: Int) -> List<F64> {
+  rounded = Millimeters.from_float(length, :floor) else return []
+  below = rounded.units.floor_div(@spacing.units)
+  List
+    .filled_by(2 * count, at => below - count + 1 + at)
+    .filter_map(times => F64.from_decimal(try times.checked_mul(@spacing.units), -6))
+    .filter(multiple => @has(multiple))
+}
