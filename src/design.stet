@@ -2,6 +2,7 @@
 // is allowed and whether it's better, so the rules don't depend on any of their arithmetic.
 import ./beams { centered_fields }
 import ./glass { air }
+import ./grid { Grid, changes_only_to_multiples }
 import ./lens { Flaw, Lens, Surface }
 import ./paraxial
 import ./picture { Picture, is_lit, photograph }
@@ -106,6 +107,19 @@ pub fn Design.offer(edit self, take lens: Lens) -> Bool {
   true
 }
 
+// Takes the lens if it's allowed, is at least as good, and changes values only to multiples of the
+// grid. Says whether it did.
+pub fn Design.offer_on(edit self, grid: Grid, take lens: Lens) -> Bool {
+  claim is_no_worse(old self, self)
+  claim changes_only_to_multiples(grid, (old self).lens, @lens)
+  claim if result { identical(@lens, old lens) } else { identical(self, old self) }
+
+  candidate = Design(@prescription, lens) catch _ { return false }
+  if not (candidate.is_as_good_as(self) and grid.allows(@lens, candidate.lens)) { return false }
+  self = candidate
+  true
+}
+
 pub fn Design.has_focal_length(self) -> Bool { @focal_error <= focal_tolerance }
 
 pub fn Design.meets_all(self) -> Bool { not @is_met.has(false) }
@@ -164,6 +178,20 @@ pub fn Design.improves_on(self, earlier: Design) -> Bool {
   meets_more
     or @focal_error < earlier.focal_error
     or (@focal_error == earlier.focal_error and is_sharper)
+}
+
+// Getting onto a grid needn't improve a lens. It may even cost blur, but only in one that didn't
+// have the focal length, and is no farther from it.
+pub fn Design.is_as_good_as(self, earlier: Design) -> Bool {
+  claim if result and identical(@prescription, earlier.prescription) { is_no_worse(earlier, self) }
+
+  if @improves_on(earlier) { return true }
+  @keeps_up_with(earlier)
+    and if earlier.has_focal_length() {
+      @has_focal_length() and @blur <= earlier.blur
+    } else {
+      @focal_error <= earlier.focal_error
+    }
 }
 
 // What a designer relies on after any number of steps.

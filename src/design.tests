@@ -157,3 +157,37 @@ test "a blurrier lens is taken if it meets one more requirement, and keeps the f
   expect design.offer(with_thickness(design, 1, 90.0))
   expect not design.offer(with_thickness(design, 1, 89.0))
 }
+
+const tenths = Grid { spacing: 0.1 }
+
+test "on a grid, a value may only change to a multiple, though one that isn't may stay" {
+  var design = design_of(singlet_text.replace("-50", "-50.03"))
+  expect not design.offer_on(tenths, with_thickness(design, 1, 99.05))
+  var lens = with_thickness(design, 1, 99.1)
+  lens.surfaces[1].radius = -50.031
+  expect not design.offer_on(tenths, lens)
+  expect design.offer_on(tenths, with_thickness(design, 1, 99.1))
+}
+
+test "a grid isn't worth the focal length, or any blur in a lens that has it" {
+  var design = design_of(singlet_text.replace("100*", "100.05*").replace("-50", "-50.03"))
+  expect not design.offer_on(tenths, with_thickness(design, 1, 100.1))
+  var lens = with_thickness(design, 1, 99.0)
+  lens.surfaces[1].radius = -50.0
+  expect not design.offer_on(tenths, lens)
+  expect design.offer_on(tenths, design.lens)
+}
+
+test "without the focal length, a grid is worth some blur, but not being farther from it" {
+  text = singlet_text.replace("100*", "100.05*").replace("-50", "-50.03") + "\nfocal-length 120"
+  var design = design_of(text)
+  var lens = with_thickness(design, 1, 99.0)
+  lens.surfaces[1].radius = -50.0
+  expect not design.offer_on(tenths, lens)
+  expect design.offer_on(tenths, with_thickness(design, 1, 100.1))
+}
+
+test "a grid isn't worth a requirement that's met" {
+  var design = design_of(singlet_text.replace("100*", "90.05*") + "\nmax-length 94.09")
+  expect not design.offer_on(tenths, with_thickness(design, 1, 90.1))
+}

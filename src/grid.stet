@@ -1,5 +1,6 @@
 // The spacing that a workshop's drawing keeps to, and the lengths that are multiples of it.
 import big { Integer }
+import ./lens { Lens }
 
 pub type Millimeters = Decimal(6)
 pub type Spacing = Millimeters where 0 < it <= 10, "has to be over 0 and at most 10"
@@ -25,4 +26,22 @@ pub fn Grid.around(self, length: F64, count: Int) -> List<F64> {
     .filled_by(2 * count, at => below - count + 1 + at)
     .filter_map(times => F64.from_decimal(try times.checked_mul(@spacing.units), -6))
     .filter(multiple => @has(multiple))
+}
+
+// Says whether each radius and thickness that differs in a variation of a lens is a multiple.
+pub fn Grid.allows(self, entered: Lens, lens: Lens) -> Bool {
+  claim result == changes_only_to_multiples(self, entered, lens)
+
+  lens.surfaces.size == entered.surfaces.size and every at, surface in lens.surfaces {
+    (surface.radius == entered.surfaces[at].radius or @has(surface.radius))
+      and (surface.thickness == entered.surfaces[at].thickness or @has(surface.thickness))
+  }
+}
+
+pub spec fn changes_only_to_multiples(grid: Grid, entered: Lens, lens: Lens) -> Bool {
+  lens.surfaces.size == entered.surfaces.size and every at, was in entered.surfaces {
+    now = lens.surfaces[at]
+    (if now.radius != was.radius { grid.has(now.radius) })
+      and if now.thickness != was.thickness { grid.has(now.thickness) }
+  }
 }
