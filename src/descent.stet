@@ -1,9 +1,10 @@
 // Adjusts the marked curves and gaps by damped least squares.
-part pursuit
+part pursuit, snapping
 
 import math
 import parallel
 import ./design { Design, is_no_worse, keeps_rays }
+import ./grid { Grid }
 import ./least_squares { Limit, Problem }
 import ./lens { Lens }
 import ./paraxial

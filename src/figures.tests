@@ -22,7 +22,7 @@ pub fn expect_lines(printed: Str, expected: [Text]) {
   expect lines.size == expected.size
 }
 
-pub fn expect_report(report: Str, given: Model, saved: Model) {
+pub fn expect_report(report: Str, given: Model, saved: Model, grid_line: Text? = none) {
   var lines = List<Text>()
   for at, face in saved.faces {
     was = given.faces[at].glass
@@ -31,6 +31,7 @@ pub fn expect_report(report: Str, given: Model, saved: Model) {
     }
   }
 
+  if grid_line is some(line) { lines.push(line) }
   (before, after) = (given.beams(), saved.beams())
   lines.push("before after")
   lines.push("Focal length, mm {given.focal_length()} {saved.focal_length()}")

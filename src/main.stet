@@ -4,6 +4,7 @@ import io
 import system
 import ./design { Design, is_no_worse }
 import ./glass { Glass }
+import ./grid { Grid, Spacing }
 import ./picture { is_lit }
 import ./prescription
 import ./report
@@ -22,14 +23,16 @@ data Options {
   out: cli.File,      // the folder to save improved.lens and spots.svg in
   steps: Size = 500,  // the most steps in each descent. With 0, the lens is only measured
   rounds: Size = 10,  // the most times to go through the catalog. With 0, no glass is swapped
+  grid: Spacing?,     // change each radius and thickness only to a multiple of this, such as 0.01
 }
 
 Options is cli.Cli {
-  lens as "LENS", catalog as "-c --catalog FILE", out as "-o --out FOLDER"
+  lens as "LENS", catalog as "-c --catalog FILE", out as "-o --out FOLDER", grid as "--grid MM"
 }
 
 fn Options.lens_path(self) -> Path { "{@out.path()}/improved.lens" }
 fn Options.spots_path(self) -> Path { "{@out.path()}/spots.svg" }
+fn Options.chosen_grid(self) -> Grid? { Grid { spacing: try @grid } }
 
 // A run can also fail with an `io.Error`, if it can't write its results.
 type Failure = bad_input(Text) | missed(Text)
@@ -115,16 +118,16 @@ fn run(options: Options) {
   }
 
   // The report and the diagrams are of the lenses in those two files.
-  claim before report.describe(entered, found, _) { are_the_two_files(options, entered, found) }
+  claim before report.describe(entered, found, _, _) { are_the_two_files(options, entered, found) }
   claim before spots.draw(entered, found) { are_the_two_files(options, entered, found) }
   claim if succeeds {
     (any io.save(path, _, _) returned _ { path == options.spots_path() })
-      and any report.describe(_, _, _) returned text { io.printed() == text.bytes }
+      and any report.describe(_, _, _, _) returned text { io.printed() == text.bytes }
   }
 
   // A run only succeeds if the lens that it reports does all that the file asks.
   claim if succeeds {
-    any report.describe(_, found, _) returned _ {
+    any report.describe(_, found, _, _) returned _ {
       found.has_focal_length() and every is_met in found.is_met { is_met }
     }
   }
@@ -134,12 +137,12 @@ fn run(options: Options) {
 
   var best = copy input.design
   effort = Effort { steps: options.steps, rounds: options.rounds }
-  progress = search.improve(edit best, input.catalog, effort, announce)
+  progress = search.improve(edit best, input.catalog, effort, announce, options.chosen_grid())
   improved = rewriting.rewrite(input.text, best.lens, input.catalog)
   proof design.files_keep_the_rules(input.text, improved, best)
   io.save(options.lens_path(), improved)
   io.save(options.spots_path(), spots.draw(input.design, best))
-  io.with_stdout(add => add(report.describe(input.design, best, progress)))
+  io.with_stdout(add => add(report.describe(input.design, best, progress, options.chosen_grid())))
   if not best.has_focal_length() or not best.meets_all() {
     fail Failure.missed(report.explain_missed(best))
   }

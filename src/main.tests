@@ -3,6 +3,7 @@ import server/scenarios { CommandResult, read_file, run_command, write_file }
 import ./diagrams
 import ./figures
 import ./model
+import ./multiples
 import ./samples { off_center_text, singlet_text }
 
 const glasses = """
@@ -205,7 +206,8 @@ test "a missed focal length and a folder that can't be made have their own codes
   })
 }
 
-// Sharpens a lens, and checks all that comes out against the file that went in.
+// Sharpens a lens, and checks all that comes out against the file that went in. Any --grid
+// has to come last.
 fn expect_true_results(given: Str, options: Str, catalog: Str = glasses) {
   write_file("in.lens", given)
   result = run_command("{command} {options}")
@@ -219,7 +221,14 @@ fn expect_true_results(given: Str, options: Str, catalog: Str = glasses) {
   is_short =
     verdicts.any(each => not each.is_met) or result.stderr.contains("didn't reach a focal length")
   expect result.exit_code == if is_short { 1 } else { 0 }
-  figures.expect_report(result.stdout, before, after)
+  spacing = options.cut_text("--grid ").1
+  if spacing is some(known) { multiples.expect_only_multiples(given, saved, known) }
+  figures.expect_report(
+    result.stdout,
+    before,
+    after,
+    spacing.map(known => multiples.line(saved, known)),
+  )
   diagrams.expect_diagrams(
     read_file("out/spots.svg") else panic("the spots are saved"),
     before,
@@ -825,5 +834,125 @@ test "any tame lens keeps what it met, and is only blurrier if it meets more" (
       expect (own / after.focal_length()).is_near(1.0, 1.001e-4)
       expect is_met != was_met or model.blur(after.beams()) <= model.blur(before.beams()) + 1e-12
     }
+  })
+}
+
+// With nothing to change, a grid only adds its line to the report.
+fn expect_grid_line(text: Str, options: Str, spacing: Str, exit_code: u8, line: Str) {
+  with_real_lens(text, () => {
+    plain = run_command("{command} {options}")
+    saved = read_file("out/improved.lens")
+    (work, some(rest)) = plain.stdout.cut('\n') else panic("the report has several lines")
+    expect run_command("{command} {options} --grid {spacing}")
+      == CommandResult { exit_code, stdout: "{work}\n{line}\n{rest}", stderr: plain.stderr }
+    expect read_file("out/improved.lens") == saved
+  })
+}
+
+test "multiples are judged in decimal, and only marked values count" with scenarios {
+  text = """
+    pupil 60
+    fields 0 1
+    surface 240.3* 8.1* N-BK7 32
+    surface -180.7* 5.255 F2 32
+    surface flat* 570.30* air 32
+    """
+  expect_grid_line(
+    text,
+    "--steps 0",
+    "0.1",
+    0,
+    "Every marked radius and thickness is a multiple of 0.1 mm.",
+  )
+}
+
+test "values that aren't multiples are listed by surface, and measuring leaves them"
+    with scenarios {
+  text = """
+    pupil 60
+    fields 0 1
+    surface 240.005* 8.125* N-BK7* 32
+    surface -180.07* 5.001 F2 32
+    surface -700.123 397.000001* air 32
+    """
+  expect_grid_line(
+    text,
+    "--steps 0",
+    "0.010",
+    0,
+    "Not a multiple of 0.01 mm: radius 1, thickness 1, thickness 3.",
+  )
+}
+
+test "the grid's line is there even if a requirement is missed" with scenarios {
+  text = """
+    pupil 10
+    fields 0 14 20
+    max-length 60
+    surface 25.25* 4.1* N-BK7* 8
+    surface -200.2* 5* air 8
+    surface -25.75* 1.5* F2* 5
+    surface 25* 5* air 5 stop
+    surface 100.3* 4* N-BK7* 7
+    surface -18* 45* air 7
+    """
+  expect_grid_line(
+    text,
+    "--steps 0",
+    "0.25",
+    1,
+    "Not a multiple of 0.25 mm: thickness 1, radius 2, radius 5.",
+  )
+}
+
+test "a lens with nothing marked is on the finest grid" with scenarios {
+  text = """
+    pupil 60
+    fields 0 1
+    surface 240.1234567 8 N-BK7 32
+    surface -180 5 F2 32
+    surface -700 397.5 air 32
+    """
+  expect_grid_line(
+    text,
+    "",
+    "0.000001",
+    0,
+    "Every marked radius and thickness is a multiple of 0.000001 mm.",
+  )
+}
+
+test "the coarsest grid is 10 mm, and 0 is on it" with scenarios {
+  text = """
+    pupil 60
+    fields 0 1
+    surface flat 0* air 32 stop
+    surface 240* 8* N-BK7 32
+    surface -180* 5 F2 32
+    surface -700* 400* air 32
+    """
+  expect_grid_line(text, "--steps 0", "10.0", 0, "Not a multiple of 10 mm: thickness 2.")
+}
+
+test "a grid that's out of range, too fine or not a number is refused" with scenarios {
+  with_real_lens(objective, () => {
+    spacing = each("0", "0.0000015", "10.5", "10.000001", "-0.1", "1e-7", "fine", "nan")
+    result = run_command("{command} --grid {spacing}")
+    expect result.exit_code == 2 and result.stdout == "" and result.stderr.contains("--grid")
+    expect read_file("out/improved.lens") is none
+  })
+}
+
+test "a lens is put on a grid, and the grid's line follows those about its glasses" with scenarios {
+  set_time_limit(120s)
+  with_lens("", () => {
+    options = "--steps 8 --rounds 1 --grid 0.01"
+    (text, swaps) = each((triplet, 0), (immersed, 1))
+    expect_true_results(text, options)
+    result = run_command("{command} {options}")
+    expect result.exit_code == 0 and result.stdout.count("\nThe glass after") == swaps
+    expect result.stdout.contains(
+      "\nEvery marked radius and thickness is a multiple of 0.01 mm.\n\n"
+    )
   })
 }

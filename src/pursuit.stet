@@ -69,8 +69,7 @@ fn take_pulled_step(
 
 // Returns the lens's design if it's allowed, loses nothing and is a step forward.
 fn Model.advance(self, design: Design, lens: Lens, manner: Manner) -> Design? {
-  next = Design(design.prescription, lens) catch _ { return none }
-  if not next.keeps_up_with(design) { return none }
+  next = try keeping_up(design, lens)
   if manner.holds_focal_length and not (design.has_focal_length() and next.has_focal_length()) {
     return if next.focal_error < design.focal_error { next } else { none }
   }

@@ -3,15 +3,16 @@ import unicode { Align }
 import ./beams
 import ./design { Design, Refusal }
 import ./distortion
+import ./grid { Grid }
 import ./lens { Lens }
 import ./paraxial
 import ./picture { Picture, photograph }
 import ./search { Progress }
 import ./sensitivity { Error }
 
-pub fn describe(before: Design, after: Design, progress: Progress) -> Text {
+pub fn describe(before: Design, after: Design, progress: Progress, grid: Grid?) -> Text {
   [
-    work_done(progress, before.lens, after.lens),
+    work_done(progress, before.lens, after.lens) + grid_line(after, grid),
     summary(before, after) + requirements_table(before, after),
     rays_and_blur("Before", before),
     rays_and_blur("After", after),
@@ -54,6 +55,24 @@ fn work_done(progress: Progress, before: Lens, after: Lens) -> Text {
   }
 
   text
+}
+
+// This is empty if there's no grid.
+fn grid_line(design: Design, grid: Grid?) -> Text {
+  given = grid else return ""
+  var others = List<Text>()
+  for at, surface in design.lens.surfaces {
+    marks = design.prescription.marks[at]
+    if marks.radius and not given.has(surface.radius) { others.push("radius {at + 1}") }
+    if marks.thickness and not given.has(surface.thickness) { others.push("thickness {at + 1}") }
+  }
+
+  spacing = given.spacing.text().without_trailing_zeros()
+  if others.is_empty() {
+    "Every marked radius and thickness is a multiple of {spacing} mm.\n"
+  } else {
+    "Not a multiple of {spacing} mm: {others.join(", ")}.\n"
+  }
 }
 
 fn summary(before: Design, after: Design) -> Text {

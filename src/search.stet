@@ -1,9 +1,11 @@
 // The whole search: a descent, and then rounds of trying other glasses. If that misses any
-// requirements, each is pursued in turn, and the glasses are tried again.
+// requirements, each is pursued in turn, and the glasses are tried again. With a grid, the result
+// is then put on it.
 import parallel
 import ./descent { Manner }
 import ./design { Design, is_no_worse }
 import ./glass { Glass }
+import ./grid { Grid, changes_only_to_multiples }
 import ./lens { Lens }
 import ./pull { Shortfall }
 import ./requirements { Requirement }
@@ -23,18 +25,29 @@ pub fn improve(
   catalog: [Glass],
   effort: Effort,
   announce: fn(Int, Int, F64),
+  grid: Grid? = none,
 ) -> Progress {
   claim is_no_worse(old design, design)
+  claim if grid is some(given) {
+    changes_only_to_multiples(given, (old design).lens, design.lens)
+  }
+
   claim if effort.steps == 0 { identical(design, old design) }
 
   if effort.steps == 0 { return Progress { steps: 0 } }
 
   var trials = 0
-  best = find_best(design, effort, (edit attempt) => {
+  var best = find_best(design, effort, (edit attempt) => {
     trials += attempt.swap_glasses(catalog, effort, announce)
   })
 
-  _ = design.offer(best.design.lens)
+  if grid is some(given) {
+    best = best_on_grid(design, best, given)
+    _ = design.offer_on(given, best.design.lens)
+  } else {
+    _ = design.offer(best.design.lens)
+  }
+
   Progress { steps: best.steps, trials, swaps: best.swaps }
 }
 
@@ -81,6 +94,16 @@ fn find_best(entered: Design, effort: Effort, swap_glasses: fn(edit Attempt)) ->
 
   if best.design.lens != free.design.lens { swap_glasses(edit best) }
   best
+}
+
+// Returns the best lens that's found in which each marked value is a multiple, or is as entered.
+fn best_on_grid(entered: Design, found: Attempt, grid: Grid) -> Attempt {
+  start = found.under(entered.prescription.requirements)
+  if descent.snap(entered, start.design, grid) is some(design) and design.is_as_good_as(entered) {
+    return Attempt { ..start, design }
+  }
+
+  Attempt { design: entered }
 }
 
 fn add_start(edit starts: List<Attempt>, start: Attempt) {
