@@ -3,7 +3,7 @@ part pursuit, snapping
 
 import math
 import parallel
-import ./design { Design, is_no_worse, keeps_rays }
+import ./design { Design, focal_tolerance, is_no_worse, keeps_rays }
 import ./grid { Grid }
 import ./least_squares { Limit, Problem }
 import ./lens { Lens }
@@ -145,6 +145,7 @@ type Model {
   start: Reading,
   slopes: List<Reading>,
   problem: Problem,
+  focal_slack: F64 = 0.0,  // how far a step may land from the focal error that it aims for
 }
 
 const nudge = 1e-7
@@ -254,7 +255,7 @@ fn Model.limits(self, origin: Reading, focal_stride: F64?) -> List<Limit> {
   for sign in [1.0, -1.0] {
     limits.push(Limit {
       gradient: @slopes.map(each => sign * each.focal_error),
-      least: sign * focal_change,
+      least: sign * focal_change - @focal_slack,
     })
   }
 

@@ -11,7 +11,7 @@ import ./requirements { Requirement, satisfies }
 import ./wording
 
 // The focal length is held to 0.01%.
-const focal_tolerance = 1e-4
+pub const focal_tolerance = 1e-4
 
 // A lens that the prescription allows, with its picture.
 pub type Design {

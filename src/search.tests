@@ -1,6 +1,8 @@
 import ./glass { air }
+import ./grid { Spacing }
 import ./paraxial
 import ./picture { Tally, photograph }
+import ./rewriting
 import ./samples { crown, design_of, f2, off_center_text, singlet_text, sk16, triplet_text }
 
 const fluorite = Glass { name: "fluorite", blue: 1.437, green: 1.434, red: 1.432 }
@@ -328,4 +330,68 @@ test "whatever the rough design, the rules hold in the result" (rows: [Row; 4]) 
   }
 
   expect (paraxial.power(design.lens) * 30.0 - 1.0).abs() <= max(start.focal_error, 1e-4)
+}
+
+fn searched_on(spacing: Spacing, take design: Design, catalog: [Glass] = []) -> Design {
+  _ = improve(edit design, catalog, plenty, (_, _, _) => {}, Grid { spacing })
+  design
+}
+
+// Returns the marked values that aren't multiples.
+fn off_grid(spacing: Spacing, design: Design) -> List<F64> {
+  var values = List<F64>()
+  for at, marks in design.prescription.marks {
+    if marks.radius { values.push(design.lens.surfaces[at].radius) }
+    if marks.thickness { values.push(design.lens.surfaces[at].thickness) }
+  }
+
+  values.filter(value => not Grid { spacing }.has(value))
+}
+
+test "a fine grid costs next to no sharpness, even against a requirement" {
+  set_time_limit(120s)
+  text = triplet_text + each("", "max-length 54")
+  design = searched_on(0.001, design_of(text))
+  expect design.has_focal_length() and design.meets_all() and off_grid(0.001, design) == []
+  expect design.blur < 1.005 * searched(text).blur
+}
+
+const doublet_text = """
+  pupil 10
+  fields 0
+  focal-length 100
+  surface 60.3*  3   N-SK16 6
+  surface -40.3* 2   F2     6
+  surface flat*  95* air    6
+
+  """
+
+test "on a coarse grid, a lens is found that has the focal length and is in focus" {
+  set_time_limit(120s)
+  spacing = each(Spacing(0.25), Spacing(1))
+  design = searched_on(spacing, design_of(doublet_text))
+  expect design.has_focal_length() and off_grid(spacing, design) == []
+  expect design.blur < 1.2 * searched(doublet_text).blur
+}
+
+test "a lens that's already at its sharpest is put on a fine grid, and is no blurrier" {
+  set_time_limit(120s)
+  sharp = searched(doublet_text)
+  entered = design_of(rewriting.rewrite(doublet_text, sharp.lens, glasses))
+  design = searched_on(0.001, entered)
+  expect off_grid(0.001, entered).size == 4 and off_grid(0.001, design) == []
+  expect design.has_focal_length() and design.blur <= entered.blur
+}
+
+test "a thickness with no multiple within its limits stays, and the others get onto the grid" {
+  set_time_limit(120s)
+  limits = each("min=2.01 max=2.09", "min=2.05 max=2.05")
+  design = searched_on(0.1, design_of(doublet_text.replace("2   F2     6", "2.05* F2 6 {limits}")))
+  expect off_grid(0.1, design) == [2.05] and design.has_focal_length() and design.blur < 0.01
+}
+
+test "a thickness may go right up to a maximum or a length that's a multiple" {
+  text = singlet_text.replace("*", "").replace("100 ", "80.03* ")
+  design = searched_on(0.1, design_of(text + each(" max=90.1", "\nmax-length 94.1")))
+  expect design.lens.surfaces[1].thickness == 90.1
 }

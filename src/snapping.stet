@@ -2,23 +2,62 @@
 // are adjusted to make up for each.
 part of descent
 
+// A fine grid needs only the first of these. On a coarse one, few lenses have the focal length and
+// are in focus too, so more are kept at each value, and they may use most of the focal tolerance.
+table Care | effort: Int | focal_slack: F64 {
+  quick    | 1           | 0.0
+  wide     | 32          | 0.8 * focal_tolerance
+  widest   | 512         | 0.8 * focal_tolerance
+}
+
 // Returns a variation of the start in which each marked value is a multiple, or is as it was
 // entered. It has all the rays and requirements that the start has.
 pub fn snap(entered: Design, start: Design, grid: Grid) -> Design? {
-  var order = variables(start.prescription.marks)
-  order.sort_by(variable => variable.fineness(start, grid))
-  var design = copy start
-  for at, variable in order {
-    free = order[at + 1..]
-    outcomes = parallel.map(variable.choices(entered.lens, design.lens, grid), lens => {
-      make_up_for(design, lens, free)
-    })
+  order = fixing_order(start, grid)
 
-    design =
-      try outcomes.filter_map(each => each).min_by(each => standing(entered, each, grid, free))
+  // It's no use looking further once the grid costs next to nothing.
+  unharmed = standing(entered, start, grid, order)
+  enough = Standing { ..unharmed, blur: 1.002 * unharmed.blur }
+  var found = List<Design>()
+  for care in Care.all {
+    design = fix_in_turn(entered, start, grid, order, care) else continue
+    found.push(design)
+    if standing(entered, design, grid) <= enough { break }
   }
 
-  design
+  found.min_by(each => standing(entered, each, grid))
+}
+
+// This is a beam search: after each value is fixed, only the best few lenses are carried on with.
+fn fix_in_turn(
+  entered: Design,
+  start: Design,
+  grid: Grid,
+  order: [Variable],
+  care: Care,
+) -> Design? {
+  var kept: List<Design> = [start]
+  for at, variable in order {
+    free = order[at + 1..]
+
+    // The last values are the quickest to try, and the hardest to make up for.
+    breadth = care.effort.ceil_div(free.size + 1)
+    reach = breadth.ceil_div(kept.size)
+    var trials = List<(Int, Lens)>()
+    for parent, design in kept {
+      for value in variable.choices(entered.lens, design.lens, grid, reach) {
+        trials.push((parent, variable.set(design.lens, value)))
+      }
+    }
+
+    outcomes = parallel.map(trials, ((parent, lens)) => make_up_for(kept[parent], lens, free, care))
+    kept = outcomes.filter_map(each => each)
+    if kept.is_empty() { return none }
+    kept.sort_by(each => standing(entered, each, grid, free))
+    kept.truncate(breadth)
+  }
+
+  kept[0]
 }
 
 // Lower is better, and each field only counts if the earlier ones are equal.
@@ -62,29 +101,61 @@ fn Variable.set(self, take lens: Lens, value: F64) -> Lens {
   lens
 }
 
-// A value can only make up for those that are fixed before it. So those with a limit in the way go
-// first, and then those for which a step of the grid adds the most blur.
-fn Variable.fineness(self, design: Design, grid: Grid) -> (Bool, F64) {
-  spacing = F64(grid.spacing)
-  neighbors = [-spacing, spacing].map(step => @set(design.lens, @value(design.lens) + step))
-  blurs = neighbors.filter_map(lens => (try keeping_up(design, lens)).blur)
-  (blurs.size == 2, -blurs.sum())
+// Nothing makes up for the last value, so it should be the one whose step on the grid matters
+// least. Each one before it is chosen likewise, by the part of its effect that the later ones can't
+// undo.
+fn fixing_order(design: Design, grid: Grid) -> List<Variable> {
+  free = variables(design.prescription.marks)
+  model = Model.of(design, design.lens, free) else return free
+  var left = List.filled_by(free.size, at => (free[at], model.effects(at, grid)))
+  var order = List<Variable>()
+  while left.find_min_by(((_, effects)) => math.dot(effects, effects)) is some(finest) {
+    (variable, undone) = left.remove(finest)
+    order.insert(0, variable)
+    square = math.dot(undone, undone)
+    if square == 0.0 { continue }
+    for edit each in left {
+      share = math.dot(each.1, undone) / square
+      for at, edit effect in each.1 { effect -= share * undone[at] }
+    }
+  }
+
+  order
 }
 
-// Returns the lens with each value that's worth trying here.
-fn Variable.choices(self, entered: Lens, lens: Lens, grid: Grid) -> List<Lens> {
-  var values = grid.around(@value(lens), 1)
+// Returns what one step on the grid does to the rays, the margins, the focal length and the values
+// themselves, each against how much it can bear.
+fn Model.effects(self, at: Int, grid: Grid) -> List<F64> {
+  slope = @slopes[at]
+  var effects = slope.errors + [slope.focal_error / focal_tolerance]
+  for i, change in slope.margins { effects.push(change / max(@start.margins[i], cushion)) }
+  effects += List.filled_by(@variables.size, i => if i == at { 1.0 } else { 0.0 })
+
+  step = match @variables[at] {
+    :curvature(surface) => F64(grid.spacing) * @lens.surfaces[surface].curvature().powi(2) * @size
+    :thickness(_) => F64(grid.spacing) / @size
+  }
+
+  effects.map(effect => effect * step)
+}
+
+// Returns the values that are worth trying here, with up to `reach` multiples on each side.
+fn Variable.choices(self, entered: Lens, lens: Lens, grid: Grid, reach: Int) -> List<F64> {
+  var values = grid.around(@value(lens), reach)
 
   // A radius that's too long to have a multiple nearby is all but flat.
   if values.is_empty() and self is :curvature(_) { values.push(F64.infinity()) }
-  values.push_unique(@value(entered))
-  values.map(value => @set(lens, value))
+  if values.is_empty() or not grid.has(@value(entered)) { values.push(@value(entered)) }
+  values
 }
 
 // Adjusts the free values of a variation of the design's lens, to win back what the change has
 // cost.
-fn make_up_for(design: Design, lens: Lens, free: [Variable]) -> Design? {
-  model = Model.of(design, lens, free) else return keeping_up(design, lens)
+fn make_up_for(design: Design, lens: Lens, free: [Variable], care: Care) -> Design? {
+  if free.is_empty() { return keeping_up(design, lens) }
+
+  var model = try Model.of(design, lens, free)
+  model.focal_slack = care.focal_slack
   var nearest = List<Design>()
   for focal_stride in [some(model.start.focal_error), some(0.0), none] {
     for damping in [1.0, 1e3] {

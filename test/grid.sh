@@ -1,0 +1,21 @@
+#!/bin/sh
+# Puts the examples on grids, fine and coarse.
+set -eu
+cp "$(dirname "$0")"/../examples/* .
+
+# Sharpens an example on a grid. Its blur has to end up under a limit in micrometers, and each marked
+# value may have only so many decimals.
+expect_on_grid() {
+  "$PROGRAM" "$1.lens" --catalog glasses.csv --out "$1" --grid "$2" > report
+  grep -qx "Every marked radius and thickness is a multiple of $2 mm." report
+  awk -v limit="$3" '/^Blur/ { is_sharp = $NF < limit } END { exit !is_sharp }' report
+  test "$(grep -cE "\.[0-9]{$4}[0-9]+\*|\.[0-9]*0\*" "$1/improved.lens")" = 0
+}
+
+expect_on_grid doublet 0.01 3.8 2
+expect_on_grid triplet 0.001 5.5 3
+expect_on_grid triplet 0.1 6 1
+expect_on_grid doublet 1 4.5 0
+
+# This one ends against a distortion, several minimums and the curves that its apertures allow.
+expect_on_grid wide 0.01 44.5 2
