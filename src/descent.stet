@@ -19,9 +19,8 @@ pub fn descend(edit design: Design, max_steps: Int) -> Int {
   // A limit that's in the way of the focal length can stall every step, or slow it to a crawl. That
   // needn't hold up the values that have no effect on it, such as the distance to the image, so a
   // tenth of the steps are kept for those.
-  free = variables(design.prescription.marks)
-  steps = adjust(edit design, free, max_steps - max_steps / 10)
-  apart = free.filter(variable => not variable.affects_power(design))
+  steps = adjust(edit design, variables(design.prescription.marks), max_steps - max_steps / 10)
+  apart = focusing_variables(design)
   steps + adjust(edit design, apart, max_steps - steps)
 }
 
@@ -87,6 +86,11 @@ fn variables(marks: [Marks]) -> List<Variable> {
   }
 
   found
+}
+
+// Returns those that don't affect the focal length.
+fn focusing_variables(design: Design) -> List<Variable> {
+  variables(design.prescription.marks).filter(variable => not variable.affects_power(design))
 }
 
 // Amounts are measured against the pupil, so that damping treats any size of lens alike. A beam

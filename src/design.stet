@@ -143,6 +143,13 @@ pub fn Design.under(self, requirements: [Requirement]) -> Design {
   }
 }
 
+// Likewise, returns the same lens as if it had been entered with these marks.
+pub fn Design.with_marks(self, marks: [Marks]) -> Design {
+  Design(@prescription.starting_from(@lens, marks), copy @lens) catch _ {
+    panic("a lens has its own locked values")
+  }
+}
+
 // Returns the angle of each field in which no ray arrives, in the order entered.
 pub fn Design.dark_fields(self) -> List<F64> {
   claim result.is_empty() == is_lit(@lens)

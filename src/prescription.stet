@@ -19,6 +19,10 @@ pub fn Prescription.with_requirements(self, requirements: [Requirement]) -> Pres
   Prescription { ..copy self, requirements }
 }
 
+pub fn Prescription.starting_from(self, lens: Lens, marks: [Marks]) -> Prescription {
+  Prescription { ..copy self, lens, marks }
+}
+
 pub data BadPrescription { message: Text }
 
 const default_min_glass = 1.0

@@ -2,7 +2,7 @@
 // requirements, each is pursued in turn, and the glasses are tried again. With a grid, the result
 // is then put on it.
 import parallel
-import ./descent { Manner }
+import ./descent { Manner, Rounding }
 import ./design { Design, is_no_worse }
 import ./glass { Glass }
 import ./grid { Grid, changes_only_to_multiples }
@@ -42,7 +42,7 @@ pub fn improve(
   })
 
   if grid is some(given) {
-    best = best_on_grid(design, best, given)
+    best = best_on_grid(design, best, given, effort)
     _ = design.offer_on(given, best.design.lens)
   } else {
     _ = design.offer(best.design.lens)
@@ -97,13 +97,37 @@ fn find_best(entered: Design, effort: Effort, swap_glasses: fn(edit Attempt)) ->
 }
 
 // Returns the best lens that's found in which each marked value is a multiple, or is as entered.
-fn best_on_grid(entered: Design, found: Attempt, grid: Grid) -> Attempt {
-  start = found.under(entered.prescription.requirements)
-  if descent.snap(entered, start.design, grid) is some(design) and design.is_as_good_as(entered) {
-    return Attempt { ..start, design }
+fn best_on_grid(entered: Design, found: Attempt, grid: Grid, effort: Effort) -> Attempt {
+  rounding = Rounding { entered, grid }
+  sharpest = found.under(entered.prescription.requirements)
+  untouched = Attempt { design: entered }
+  var best = copy untouched
+  best.try_snapping(sharpest, rounding)
+
+  // The sharpest lens may be too hemmed in by its limits to be rounded, where a plainer one isn't.
+  if rounding.falls_short(best.design, sharpest.design) {
+    var starts: List<Attempt> = [sharpest]
+    add_start(edit starts, untouched.descended(effort))
+    add_start(edit starts, untouched)
+    for start in starts[1..] { best.try_snapping(start, rounding) }
   }
 
-  Attempt { design: entered }
+  // However coarse the grid is, the values that don't affect the focal length can still be used.
+  focusing = best.design.with_marks(descent.focusing_marks(best.design))
+  var focused = find_best(focusing, effort, (edit _) => {})
+  focused.steps += best.steps
+  focused.swaps = best.swaps
+  best.try_snapping(focused.under(entered.prescription.requirements), rounding)
+
+  rounding.snap_each(edit best.design)
+  best
+}
+
+// Puts the start's marked values on the grid, and takes the result if it's better than this one.
+fn Attempt.try_snapping(edit self, start: Attempt, rounding: Rounding) {
+  if rounding.snap(start.design) is some(design) and rounding.prefers(design, @design) {
+    self = Attempt { ..start, design: design.with_marks(rounding.entered.prescription.marks) }
+  }
 }
 
 fn add_start(edit starts: List<Attempt>, start: Attempt) {

@@ -395,3 +395,41 @@ test "a thickness may go right up to a maximum or a length that's a multiple" {
   design = searched_on(0.1, design_of(text + each(" max=90.1", "\nmax-length 94.1")))
   expect design.lens.surfaces[1].thickness == 90.1
 }
+
+// Only its radius of -50.03 gives this the focal length that it has, on a grid of 0.1.
+fn bent_singlet() -> Text {
+  singlet_text.replace("flat*", "flat").replace("-50", "-50.03")
+}
+
+test "a radius stays off the grid to keep the focal length, and the lens is still focused" {
+  design = searched_on(0.1, design_of(bent_singlet().replace("100*", "120.04*")))
+  expect off_grid(0.1, design) == [-50.03] and design.has_focal_length()
+  expect design.blur < 1.01 * searched(bent_singlet()).blur
+}
+
+test "a swap is dropped if no multiple gives it the focal length, and the lens is still focused" {
+  text = singlet_text.replace("flat*", "flat").replace("crown", "crown*").replace("100*", "120*")
+  design = searched_on(1, design_of(text), [crown, fluorite])
+  expect glass_names(design) == ["crown", "air"] and design.has_focal_length()
+  expect design.blur <= design_of(text.replace("120*", "{each(97..=100)}")).blur
+}
+
+test "a missed length is still met if no curve can change" {
+  design = searched_on(0.1, design_of("{bent_singlet()}\nmax-length 90.05"))
+  expect design.has_focal_length() and design.meets_all()
+  expect design.lens.surfaces[1].thickness == 86.0
+}
+
+test "a focal length between two multiples is missed by as little as it can be" {
+  design = searched_on(1, design_of("{bent_singlet()}\nfocal-length 120.6"))
+  expect design.lens.surfaces[1].radius == -60.0 and not design.has_focal_length()
+  expect off_grid(1, design) == [] and design.blur < 0.2
+}
+
+test "a lens in focus stays there, and a value that costs nothing is still put on the grid" {
+  text = "pupil 10\nfields 0\nsurface flat 2.5* air 10\nsurface flat 4 crown 10\n"
+    + "surface -50 99* air 10"
+  sharp = searched(text.replace("2.5*", "2.5"))
+  design = searched_on(1, design_of(rewriting.rewrite(text, sharp.lens, glasses)))
+  expect off_grid(1, design) == [sharp.lens.surfaces[2].thickness] and design.blur <= sharp.blur
+}

@@ -10,42 +10,54 @@ table Care | effort: Int | focal_slack: F64 {
   widest   | 512         | 0.8 * focal_tolerance
 }
 
-// Returns a variation of the start in which each marked value is a multiple, or is as it was
-// entered. It has all the rays and requirements that the start has.
-pub fn snap(entered: Design, start: Design, grid: Grid) -> Design? {
-  order = fixing_order(start, grid)
+// The grid, and the design that each lens on it has to be as good as.
+pub data Rounding { entered: Design, grid: Grid }
 
-  // It's no use looking further once the grid costs next to nothing.
-  unharmed = standing(entered, start, grid, order)
-  enough = Standing { ..unharmed, blur: 1.002 * unharmed.blur }
+// Returns a variation of the start in which each value that it marks is a multiple, or is as it was
+// entered. It has all the rays and requirements that the start has.
+pub fn Rounding.snap(self, start: Design) -> Design? {
+  order = fixing_order(start, @grid)
   var found = List<Design>()
   for care in Care.all {
-    design = fix_in_turn(entered, start, grid, order, care) else continue
+    design = @fix_in_turn(start, order, care) else continue
     found.push(design)
-    if standing(entered, design, grid) <= enough { break }
+
+    // It's no use looking further once the grid costs next to nothing.
+    if not @falls_short(design, start) and design.blur <= 1.002 * start.blur { break }
   }
 
-  found.min_by(each => standing(entered, each, grid))
+  found.min_by(each => @standing(each))
+}
+
+// Tries each value that's left off the grid by itself, and then with the focusing to make up for
+// it.
+pub fn Rounding.snap_each(self, edit design: Design) {
+  loop {
+    left = @off_grid(design)
+    for variable in left {
+      others = focusing_variables(design).filter(each => each != variable)
+      for order in [List.filled(1, variable), [variable] + others] {
+        if @fix_in_turn(design, order, :wide) is some(next) and @prefers(next, design) {
+          design = next
+        }
+      }
+    }
+
+    if @off_grid(design).size >= left.size { return }
+  }
 }
 
 // This is a beam search: after each value is fixed, only the best few lenses are carried on with.
-fn fix_in_turn(
-  entered: Design,
-  start: Design,
-  grid: Grid,
-  order: [Variable],
-  care: Care,
-) -> Design? {
+fn Rounding.fix_in_turn(self, start: Design, order: [Variable], care: Care) -> Design? {
   var kept: List<Design> = [start]
   for at, variable in order {
     free = order[at + 1..]
 
     // The last values are the quickest to try, and the hardest to make up for.
     breadth = care.effort.ceil_div(free.size + 1)
-    reach = breadth.ceil_div(kept.size)
     var trials = List<(Int, Lens)>()
     for parent, design in kept {
-      for value in variable.choices(entered.lens, design.lens, grid, reach) {
+      for value in @choices(variable, design.lens, breadth.ceil_div(kept.size)) {
         trials.push((parent, variable.set(design.lens, value)))
       }
     }
@@ -53,7 +65,7 @@ fn fix_in_turn(
     outcomes = parallel.map(trials, ((parent, lens)) => make_up_for(kept[parent], lens, free, care))
     kept = outcomes.filter_map(each => each)
     if kept.is_empty() { return none }
-    kept.sort_by(each => standing(entered, each, grid, free))
+    kept.sort_by(each => @standing(each, free))
     kept.truncate(breadth)
   }
 
@@ -61,7 +73,7 @@ fn fix_in_turn(
 }
 
 // Lower is better, and each field only counts if the earlier ones are equal.
-pub data Standing {
+data Standing {
   is_refused: Bool,
   misses_focal_length: Bool,
   misses: List<Bool>,  // for each requirement
@@ -70,19 +82,41 @@ pub data Standing {
   blur: F64,
 }
 
-pub Standing is Ordered
+Standing is Ordered
 
 // Values that are still free don't count as being off the grid.
-fn standing(entered: Design, design: Design, grid: Grid, free: [Variable] = []) -> Standing {
+fn Rounding.standing(self, design: Design, free: [Variable] = []) -> Standing {
   Standing {
-    is_refused: not design.is_as_good_as(entered),
+    is_refused: not design.is_as_good_as(@entered),
     misses_focal_length: not design.has_focal_length(),
     misses: design.is_met.map(is_met => not is_met),
-    off_grid: variables(entered.prescription.marks)
-      .count(each => not (free.has(each) or grid.has(each.value(design.lens)))),
+    off_grid: @off_grid(design).count(each => not free.has(each)),
     focal_error: if design.has_focal_length() { 0.0 } else { design.focal_error },
     blur: design.blur,
   }
+}
+
+pub fn Rounding.prefers(self, design: Design, other: Design) -> Bool {
+  @standing(design) < @standing(other)
+}
+
+// Says whether a design has a value off the grid, or misses something that it had before rounding.
+pub fn Rounding.falls_short(self, design: Design, unrounded: Design) -> Bool {
+  @standing(design) > Standing { ..@standing(unrounded), off_grid: 0, focal_error: F64.infinity() }
+}
+
+fn Rounding.off_grid(self, design: Design) -> List<Variable> {
+  variables(@entered.prescription.marks).filter(each => not @grid.has(each.value(design.lens)))
+}
+
+// Returns marks for just the focusing variables.
+pub fn focusing_marks(design: Design) -> List<Marks> {
+  apart = focusing_variables(design)
+  List.filled_by(design.lens.surfaces.size, at => Marks {
+    radius: apart.has(:curvature(at)),
+    thickness: apart.has(:thickness(at)),
+    glass: false,
+  })
 }
 
 fn Variable.value(self, lens: Lens) -> F64 {
@@ -140,12 +174,13 @@ fn Model.effects(self, at: Int, grid: Grid) -> List<F64> {
 }
 
 // Returns the values that are worth trying here, with up to `reach` multiples on each side.
-fn Variable.choices(self, entered: Lens, lens: Lens, grid: Grid, reach: Int) -> List<F64> {
-  var values = grid.around(@value(lens), reach)
+fn Rounding.choices(self, variable: Variable, lens: Lens, reach: Int) -> List<F64> {
+  var values = @grid.around(variable.value(lens), reach)
 
   // A radius that's too long to have a multiple nearby is all but flat.
-  if values.is_empty() and self is :curvature(_) { values.push(F64.infinity()) }
-  if values.is_empty() or not grid.has(@value(entered)) { values.push(@value(entered)) }
+  if values.is_empty() and variable is :curvature(_) { values.push(F64.infinity()) }
+  entered = variable.value(@entered.lens)
+  if values.is_empty() or not @grid.has(entered) { values.push(entered) }
   values
 }
 

@@ -19,3 +19,17 @@ expect_on_grid doublet 1 4.5 0
 
 # This one ends against a distortion, several minimums and the curves that its apertures allow.
 expect_on_grid wide 0.01 44.5 2
+
+# The sharpest form of this lens is too hemmed in by its apertures to round, so a plainer one is used.
+cat > hemmed.lens <<END
+pupil 10
+fields 0 14 20
+min-air 0.2
+surface 24   4   N-BK7 8
+surface -215 5*  air   8
+surface -27  2*  F2    5
+surface 26   6   air   5 stop
+surface 97*  4*  N-BK7 7
+surface -19  49* air   7
+END
+expect_on_grid hemmed 0.1 100 1
