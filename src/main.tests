@@ -812,6 +812,19 @@ fn with_demands(text: Str, demands: [Demand; 3]) -> Text {
   demanding
 }
 
+// Checks the lens that was saved against the one in this text.
+fn expect_no_worse(text: Str, has_focal_length: Bool) {
+  saved = read_file("out/improved.lens") else panic("the lens is saved")
+  (before, after) = (model.read(text, glasses), model.read(saved, glasses))
+  [was_met, is_met] = [before, after].map(lens => lens.verdicts().map(each => each.is_met))
+    else panic("there are two lenses")
+  expect every at, was_so in was_met { is_met[at] or not was_so }
+  if has_focal_length {
+    expect (before.focal_length() / after.focal_length()).is_near(1.0, 1.001e-4)
+    expect is_met != was_met or model.blur(after.beams()) <= model.blur(before.beams()) + 1e-12
+  }
+}
+
 test "any tame lens keeps what it met, and is only blurrier if it meets more" (
   rows: [Row; 4],
   field: Small,
@@ -825,15 +838,7 @@ test "any tame lens keeps what it met, and is only blurrier if it meets more" (
   text = with_demands(text, demands)
   with_lens("", () => {
     expect_true_results(text, "--steps 2 --rounds 0")
-    saved = read_file("out/improved.lens") else panic("the lens is saved")
-    (before, after) = (model.read(text, glasses), model.read(saved, glasses))
-    [was_met, is_met] = [before, after].map(lens => lens.verdicts().map(each => each.is_met))
-      else panic("there are two lenses")
-    expect every at, was_so in was_met { is_met[at] or not was_so }
-    if has_focal_length {
-      expect (own / after.focal_length()).is_near(1.0, 1.001e-4)
-      expect is_met != was_met or model.blur(after.beams()) <= model.blur(before.beams()) + 1e-12
-    }
+    expect_no_worse(text, has_focal_length)
   })
 }
 
@@ -954,5 +959,43 @@ test "a lens is put on a grid, and the grid's line follows those about its glass
     expect result.stdout.contains(
       "\nEvery marked radius and thickness is a multiple of 0.01 mm.\n\n"
     )
+  })
+}
+
+table Coarseness | spacing: Str {
+  finest         | "0.000001"
+  fine           | "0.01"
+  odd            | "0.3"
+  coarse         | "2"
+}
+
+// Makes a tame singlet whose values are on some grids and not others, and which may be in focus.
+fn uneven_singlet(rows: [Row; 2], focus_error: Bend) -> Text {
+  [front, back] = rows.map(row => row.marks.map(is_marked => if is_marked { "*" } else { "" }))
+    else panic("there are two rows")
+  thickness = ["3", "3.005", "4.2", "5.5"][rows[0].gap]
+  limit = ["", "max={thickness}", "min=2.7 max=5.6", ""][rows[0].aperture]
+  text = """
+    pupil 7
+    fields 3
+    surface {60 + 7 * rows[0].bend}.3{front[0]} {thickness}{front[1]} crown 3.5 {limit}
+    surface {-90 + 9 * rows[1].bend}.0{rows[1].gap}{back[0]} FOCUS{back[1]} air {3 + rows[1].aperture}
+
+    """
+  focus = model.read(text.replace("FOCUS", "0"), glasses).focus_distance()
+  text.replace("FOCUS", (focus + 0.3 * F64(focus_error)).to_fixed(3))
+}
+
+test "on any grid, only multiples are written, and the other rules still hold" (
+  rows: [Row; 2],
+  focus_error: Bend,
+  coarseness: Coarseness,
+  demands: [Demand; 3],
+) with scenarios {
+  set_time_limit(120s)
+  text = with_demands(uneven_singlet(rows, focus_error), demands)
+  with_lens("", () => {
+    expect_true_results(text, "--steps 4 --grid {coarseness.spacing}")
+    expect_no_worse(text, has_focal_length: true)
   })
 }

@@ -1,5 +1,6 @@
 import ./glass { air }
 import ./grid { Spacing }
+import ./lens { Surface }
 import ./paraxial
 import ./picture { Tally, photograph }
 import ./rewriting
@@ -432,4 +433,40 @@ test "a lens in focus stays there, and a value that costs nothing is still put o
   sharp = searched(text.replace("2.5*", "2.5"))
   design = searched_on(1, design_of(rewriting.rewrite(text, sharp.lens, glasses)))
   expect off_grid(1, design) == [sharp.lens.surfaces[2].thickness] and design.blur <= sharp.blur
+}
+
+type Nudge = Int where 0 <= it <= 9
+
+test "no value that's left off the grid could be moved onto it by itself" (
+  nudges: [Nudge; 3],
+  is_sharp: Bool,
+  is_coarse: Bool,
+) {
+  set_time_limit(120s)
+  var text = """
+    pupil 6
+    fields 0
+    surface 8{nudges[0]}.05*    3.{nudges[1]}5* crown 4
+    surface -10{nudges[2]}.125* 90.25*          air   4
+    """
+  if is_sharp { text = rewriting.rewrite(text, searched(text).lens, glasses) }
+  entered = design_of(text)
+  grid = Grid { spacing: if is_coarse { 5 } else { 0.1 } }
+  design = searched_on(grid.spacing, entered)
+  for at, surface in design.lens.surfaces {
+    for is_radius in [true, false] {
+      value = if is_radius { surface.radius } else { surface.thickness }
+      if grid.has(value) { continue }
+      for multiple in grid.around(value, 1) {
+        var lens = copy design.lens, judge = copy entered
+        lens.surfaces[at] = if is_radius {
+          Surface { ..surface, radius: multiple }
+        } else {
+          Surface { ..surface, thickness: multiple }
+        }
+
+        expect not judge.offer_on(grid, lens)
+      }
+    }
+  }
 }
