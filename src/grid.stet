@@ -1,5 +1,5 @@
 // The spacing that a workshop's drawing keeps to, and the lengths that are multiples of it.
-import big { Integer }
+import big { Division, Integer, power }
 import ./lens { Lens }
 
 pub type Millimeters = Decimal(6)
@@ -7,14 +7,49 @@ pub type Spacing = Millimeters where 0 < it <= 10, "has to be over 0 and at most
 
 pub data Grid { spacing: Spacing }
 
+// The length's shortest decimal digits and the spacing, counted in a unit that makes both whole,
+// divide with nothing left over.
+pub spec fn is_multiple(length: F64, spacing: Spacing) -> Bool {
+  opaque
+  (digits, exponent) = length.decimal_digits() else return length == F64.infinity()
+  unit = min(exponent, -6)
+  divides(spacing.units * power(10, -6 - unit), digits * power(10, exponent - unit))
+}
+
+spec fn divides(divisor: Int, dividend: Int) -> Bool {
+  opaque
+  divisor > 0 and dividend % divisor == 0
+}
+
+proof fn remainder_decides(dividend: Integer, divisor: Integer, division: Division) {
+  require division.quotient.value() * divisor.value() + division.remainder.value()
+    == dividend.value()
+  require 0 <= division.remainder.value() < divisor.value()
+  claim divides(divisor.value(), dividend.value()) == (division.remainder.value() == 0)
+
+  spec whole = division.quotient.value()
+  spec step = divisor.value()
+  prove every times: Int {
+    if times <= whole { times * step <= whole * step }
+  }
+
+  prove every times: Int {
+    if times > whole { times * step >= whole * step + step }
+  }
+}
+
 // Says whether a length is a whole multiple in decimal, as it's written. In binary, 8.1 wouldn't be
 // a multiple of 0.1. A flat's radius is a multiple of anything.
 pub fn Grid.has(self, length: F64) -> Bool {
+  claim result == is_multiple(length, @spacing)
+
   (digits, exponent) = length.decimal_digits() else return length == F64.infinity()
   ten = Integer.from_int(10)
   dividend = ten.pow(max(exponent + 6, 0)).mul_int(digits)
   divisor = ten.pow(max(-exponent - 6, 0)).mul_int(@spacing.units)
-  (dividend.div_rem_floor(divisor) else panic("a spacing isn't 0")).remainder.is_zero()
+  division = dividend.div_rem_floor(divisor) else panic("a spacing isn't 0")
+  proof remainder_decides(dividend, divisor, division)
+  division.remainder.is_zero()
 }
 
 // Returns up to this many multiples on each side of a length, in order. One that's exactly at it
@@ -41,7 +76,7 @@ pub fn Grid.allows(self, entered: Lens, lens: Lens) -> Bool {
 pub spec fn changes_only_to_multiples(grid: Grid, entered: Lens, lens: Lens) -> Bool {
   lens.surfaces.size == entered.surfaces.size and every at, was in entered.surfaces {
     now = lens.surfaces[at]
-    (if now.radius != was.radius { grid.has(now.radius) })
-      and if now.thickness != was.thickness { grid.has(now.thickness) }
+    (if now.radius != was.radius { is_multiple(now.radius, grid.spacing) })
+      and if now.thickness != was.thickness { is_multiple(now.thickness, grid.spacing) }
   }
 }

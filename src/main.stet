@@ -109,6 +109,15 @@ fn run(options: Options) {
       })
   }
 
+  // With a grid, each radius and thickness that's changed in the file is a multiple of it.
+  claim before io.save(path, saved, _) {
+    if options.grid is some(spacing) and path != options.spots_path() {
+      any io.read_text(from, _) returned given {
+        from == options.lens.path() and wording.keeps_to_grid(given, saved, Grid { spacing })
+      }
+    }
+  }
+
   // The lens that's saved has light in every field, unless it's the very one that was entered.
   claim before io.save(path, saved, _) {
     path == options.spots_path() or any rewriting.rewrite(_, lens, _) returned text {
@@ -137,12 +146,13 @@ fn run(options: Options) {
 
   var best = copy input.design
   effort = Effort { steps: options.steps, rounds: options.rounds }
-  progress = search.improve(edit best, input.catalog, effort, announce, options.chosen_grid())
+  grid = options.chosen_grid()
+  progress = search.improve(edit best, input.catalog, effort, announce, grid)
   improved = rewriting.rewrite(input.text, best.lens, input.catalog)
   proof design.files_keep_the_rules(input.text, improved, best)
   io.save(options.lens_path(), improved)
   io.save(options.spots_path(), spots.draw(input.design, best))
-  io.with_stdout(add => add(report.describe(input.design, best, progress, options.chosen_grid())))
+  io.with_stdout(add => add(report.describe(input.design, best, progress, grid)))
   if not best.has_focal_length() or not best.meets_all() {
     fail Failure.missed(report.explain_missed(best))
   }

@@ -1,5 +1,6 @@
 // What a prescription's text says, as README.md gives it, for claims about the files themselves. It
 // shares nothing with the code that reads or writes them, so keep it that way.
+import ./grid { Grid, changes_only_to_multiples }
 import ./lens { Lens, Surface }
 import ./prescription { Marks }
 import ./requirements { Kind, Requirement }
@@ -133,6 +134,15 @@ pub spec fn is_within_maximums(text: [u8], lens: Lens) -> Bool {
   rows = entries(worded(text), "surface")
   rows.size == lens.surfaces.size and every at, surface in lens.surfaces {
     if maximum(worded(text), rows[at]) is some(most) { surface.thickness <= most }
+  }
+}
+
+// Each radius and thickness in the saved text is the number that was given, or else a multiple.
+pub spec fn keeps_to_grid(given: [u8], saved: [u8], grid: Grid) -> Bool {
+  any entered: Lens {
+    describes(given, entered) and any lens: Lens {
+      describes(saved, lens) and changes_only_to_multiples(grid, entered, lens)
+    }
   }
 }
 
