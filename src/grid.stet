@@ -26,16 +26,6 @@ proof fn remainder_decides(dividend: Integer, divisor: Integer, division: Divisi
     == dividend.value()
   require 0 <= division.remainder.value() < divisor.value()
   claim divides(divisor.value(), dividend.value()) == (division.remainder.value() == 0)
-
-  spec whole = division.quotient.value()
-  spec step = divisor.value()
-  prove every times: Int {
-    if times <= whole { times * step <= whole * step }
-  }
-
-  prove every times: Int {
-    if times > whole { times * step >= whole * step + step }
-  }
 }
 
 // Says whether a length is a whole multiple in decimal, as it's written. In binary, 8.1 wouldn't be
