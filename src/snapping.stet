@@ -100,9 +100,19 @@ pub fn Rounding.prefers(self, design: Design, other: Design) -> Bool {
   @standing(design) < @standing(other)
 }
 
-// Says whether a design has a value off the grid, or misses something that it had before rounding.
+// Says whether a design has a value off the grid that might be on it, or misses something that it
+// had before rounding.
 pub fn Rounding.falls_short(self, design: Design, unrounded: Design) -> Bool {
-  @standing(design) > Standing { ..@standing(unrounded), off_grid: 0, focal_error: F64.infinity() }
+  off_grid = @off_grid(@entered).count(each => @is_stuck(each))
+  @standing(design) > Standing { ..@standing(unrounded), off_grid, focal_error: F64.infinity() }
+}
+
+// Says whether this is a thickness with no multiple between its minimum and its maximum.
+fn Rounding.is_stuck(self, variable: Variable) -> Bool {
+  :thickness(at) = variable else return false
+  surface = @entered.lens.surfaces[at]
+  maximum = surface.maximum else return false
+  not @grid.around(surface.thickness, 1).any(each => surface.minimum <= each <= maximum)
 }
 
 fn Rounding.off_grid(self, design: Design) -> List<Variable> {

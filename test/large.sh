@@ -25,3 +25,9 @@ awk '/^surface/ && $4 != "air" && $3 + 0 > 6 { exit 1 }' capped/improved.lens
 { cat large.lens; printf 'max-length 130\nmax-distortion 0.5\nmin-light 100\n'; } > held.lens
 "$PROGRAM" held.lens --catalog glasses.csv --out held --steps 40 --rounds 0 > report
 awk '/^Blur/ { is_sharp = $NF < 3 } END { exit !is_sharp }' report
+
+# On a fine grid it's as sharp, and a gap that can't get onto the grid doesn't prolong the search.
+sed '7s/3\* air 22/3.005* air 22 min=3.005 max=3.005/' large.lens > spaced.lens
+"$PROGRAM" spaced.lens --catalog glasses.csv --out spaced --rounds 0 --grid 0.01 > report
+awk '/^Blur/ { is_sharp = $NF < 3 } END { exit !is_sharp }' report
+grep -qx 'Not a multiple of 0.01 mm: thickness 2.' report
