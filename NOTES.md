@@ -74,8 +74,10 @@
 - A grid never leaves a lens farther from the focal length than it was entered, unless it's within
   the 0.01% or meets one more requirement.
 - A value is judged a multiple by the digits that improved.lens has for it.
-- Glasses are chosen before the lens is put on the grid. Putting it there isn't counted among the
-  report's steps, and `--steps` doesn't limit it, unless that's 0.
+- Glasses are chosen before the lens is put on the grid. If that lens can't be put there without
+  giving something up, one with the entered glasses may be used instead.
+- Putting a lens on the grid isn't counted among the report's steps, and `--steps` doesn't limit it,
+  unless that's 0.
 - Distortion is the green chief ray's height against the paraxial one's, on the actual image plane.
 - Sensitivity is the worse of an error's two directions, after refocusing and with the apertures
   ignored. Tilts are in the plane of the fields.

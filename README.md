@@ -15,6 +15,7 @@ field, the distortion, and the surfaces in order of their sensitivity to worksho
   is only measured.
 - `--rounds N` limits the passes through the catalog (10). With 0, no glass is swapped. A round
   takes about two minutes on four cores for 20 surfaces and 120 glasses.
+- `--grid MM` changes each radius and thickness only to a multiple of MM. See below.
 - A requirement that's in the way takes several more descents and series of rounds, and those limits
   are for each. The run may take ten times as long.
 - It exits with 1 if the focal length or a requirement is missed, though the results are still
@@ -70,6 +71,26 @@ length comes first, then length, distortion and light. One that the search can't
 and the lens is sharpened under the others. The report has a row for each, with its figure before
 and after, and whether the saved lens meets it.
 
+## Numbers for a workshop
+With `--grid 0.01`, each radius and thickness that the program changes is a multiple of 0.01 mm, with
+no needless digits. The grid is a multiple of 0.000001 that's over 0 and at most 10. Multiples are
+judged in decimal, so 8.1, -8.1, 0 and `flat` are all multiples of 0.1.
+
+The lens is sharpened as usual. Then its marked values are rounded one at a time, and the others are
+adjusted to make up for each. A line in the report says that every marked value is a multiple, or
+lists those that aren't, which doesn't affect the exit code. A value is left as you entered it if no
+multiple is found that keeps the other rules, such as the focal length or a minimum.
+
+- A fine grid costs next to no sharpness or time. The triplet has 5.3 µm of blur on a grid of 0.01,
+  5.6 µm on 0.1 and 25 µm on 1.
+- On a coarse grid, the focal length and the multiples both come before the blur, whatever that
+  costs. If no lens on the grid is found with the focal length or a requirement that yours missed,
+  it exits with 1. It's slower too: for 20 surfaces, a grid of 1 adds about a minute, and 10 adds
+  three.
+- A lens isn't made blurrier than you entered it just to round it, if it had the focal length. So
+  use `--grid` on your rough lens. An earlier `improved.lens` may have no blur to spare, and then
+  keeps some of its digits.
+
 ## What you can rely on
 **Proved,** for every run that gets as far as saving:
 - Your prescription is read as it's written: its numbers, glass names, marks, minimums, maximums,
@@ -90,6 +111,8 @@ A proposed lens that fails one is dropped. A text that fails one stops the run b
   for radii of at least 0.1 mm, apertures of at most 1 m and 99.99% of the radius, and thicknesses
   of at most 1 km. Beyond those, the rims are still checked, but only tests say that's enough.
 - No thickness that's written in `improved.lens` is over its maximum in your file.
+- With `--grid`, each radius and thickness in `improved.lens` is the number in your file, or else a
+  multiple of the grid. That's by the fewest digits that identify the number.
 - Every ray that arrived through your lens arrives through the result, and no field loses its chief
   ray, which is the one through the center of the stop.
 - If your lens was adjusted at all, at least one ray arrives in each of your fields.
@@ -113,6 +136,11 @@ diagrams show it.
   could take 5% off the blur. It finds a nearby best, so another start, or running it again on the
   result, may do better. Rarely, if a rim's minimum puts the focal length out of reach, a value that
   barely affects the focal length is left short of its best.
+- That those fewest digits are the ones that are written, the report's line about the grid, and that
+  a fine grid costs next to no sharpness.
+- That as many values as can be get onto the grid. On generated lenses, none that's left could be
+  moved to a multiple beside it by itself. Moving several at once is a limited search, which may
+  miss a lens with more multiples or less blur, or on a coarse grid, one with the focal length.
 - That a thickness at its maximum holds up the other values no more than locking it would.
 - That a missed requirement is met if it's in reach, and in the order above. This too is a nearby
   search, so it can give up on one that a very different lens would meet, or meet it with more blur
