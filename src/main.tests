@@ -974,7 +974,7 @@ fn uneven_singlet(rows: [Row; 2], focus_error: Bend) -> Text {
   [front, back] = rows.map(row => row.marks.map(is_marked => if is_marked { "*" } else { "" }))
     else panic("there are two rows")
   thickness = ["3", "3.005", "4.2", "5.5"][rows[0].gap]
-  limit = ["", "max={thickness}", "min=2.7 max=5.6", ""][rows[0].aperture]
+  limit = ["", "max={thickness}", "min=2.5 max=5.6", ""][rows[0].aperture]
   text = """
     pupil 7
     fields 3
