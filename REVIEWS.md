@@ -27,7 +27,7 @@ replaced. There are two bugs, both in the search. Each run below uses examples/g
 - **Seen:** `--grid 0.01` saves `34.4* 5.58*` and `72.99* 93.92*`, at **588.63 µm**. It prints "Took 0
   steps" and the "Every marked" line, and exits with 0.
 
-It's rare: no other generated lens lost nearly as much.
+It's rare. The next worst at 0.01 was a triplet of 4.9 mm focal length, at 3.7 times the blur.
 
 ### Bug 2: marking a thickness stops the glass swaps that reach the focal length
 
