@@ -101,18 +101,17 @@ multiple is found that keeps the other rules, such as the focal length or a mini
 - Nothing is saved but `improved.lens` and `spots.svg`.
 
 **Checked on every run,** with a proof that the checks are enough and that nothing gets around them.
-A proposed lens that fails one is dropped. A text that fails one stops the run before it's saved.
+A proposed lens that fails one is dropped, so at worst you get your own lens back. If the text of
+`improved.lens` fails one, the run stops before it's saved.
 - `improved.lens` has each word of your file that isn't marked, spelled the same and in the same
   place.
 - The report and the diagrams are made from the lens in your file and the very lens in
   `improved.lens`, in that order.
-- The glasses and gaps in `improved.lens` are at least the minimums in your file: exactly at the
-  center, and to within 10 nm at every other distance from the axis. Away from the center, that's
-  for radii of at least 0.1 mm, apertures of at most 1 m and 99.99% of the radius, and thicknesses
-  of at most 1 km. Beyond those, the rims are still checked, but only tests say that's enough.
+- No glass or gap in `improved.lens` is under its minimum in your file: not at all at the center,
+  and by no more than 10 nm elsewhere. A surface counts as flat outside its aperture.
 - No thickness that's written in `improved.lens` is over its maximum in your file.
 - With `--grid`, each radius and thickness in `improved.lens` is the number in your file, or else a
-  multiple of the grid. That's by the fewest digits that identify the number.
+  multiple of the grid.
 - Every ray that arrived through your lens arrives through the result, and no field loses its chief
   ray, which is the one through the center of the stop.
 - If your lens was adjusted at all, at least one ray arrives in each of your fields.
@@ -120,9 +119,17 @@ A proposed lens that fails one is dropped. A text that fails one stops the run b
 - If your lens had the focal length that's wanted, the result has it too, and is blurrier only if it
   meets a requirement that yours missed.
 
-The proofs take the optics as given. They don't say that a ray's fate, a chief ray, a focal length,
-a blur, a total length or a row's distortion is worked out correctly, or how the report and the
-diagrams show it.
+**What those proofs leave out:**
+- They take the optics as given. They don't say that a ray's fate, a chief ray, a focal length, a
+  blur, a total length or a row's distortion is worked out correctly, or how the report and the
+  diagrams show it.
+- They don't say that "has the focal length" means to within 0.01%, or that a file with no
+  `focal-length` line is held to its own. Both are only tested.
+- They set no limit on the blur if your lens lacked the focal length, or if the result meets a
+  requirement that yours missed. So exit 0 doesn't mean that the lens is sharp, or even in focus.
+- Away from the center, they don't cover the minimums of an extreme lens: one with a radius under
+  0.1 mm, an aperture over 1 m or over 99.99% of its radius, or a thickness over 1 km. Its rims are
+  still checked, but only tests say that's enough.
 
 **Only tested:**
 - The optics, and the figures that come out. For fixed and generated lenses, a separate, plain ray
@@ -132,12 +139,14 @@ diagrams show it.
 - Reading the catalog and looking up a glass's indexes, keeping your comments and layout, refusing
   a mistake, and never replacing an input.
 - That a fair lens passes the checks, even if it's exactly at a minimum, a maximum or a length.
-- That the search finds a good lens. On generated lenses, no single marked value may be left that
-  could take 5% off the blur. It finds a nearby best, so another start, or running it again on the
-  result, may do better. Rarely, if a rim's minimum puts the focal length out of reach, a value that
-  barely affects the focal length is left short of its best.
-- That those fewest digits are the ones that are written, the report's line about the grid, and that
-  a fine grid costs next to no sharpness.
+- That the search finds a good lens. On generated lenses, changing any one marked value of the
+  result can't take 5% off the blur. It finds a nearby best, so another start, or running it again
+  on the result, may do better. Rarely, if a rim's minimum puts the focal length out of reach, a
+  value that barely affects the focal length is left short of its best.
+- That a multiple of the grid is written with no needless digits, and the report's line about the
+  grid.
+- That a fine grid costs next to no sharpness. REVIEWS.md has a lens for which it costs a lot, so
+  compare the blur with a run that has no grid.
 - That as many values as can be get onto the grid. On generated lenses, none that's left could be
   moved to a multiple beside it by itself. Moving several at once is a limited search, which may
   miss a lens with more multiples or less blur, or on a coarse grid, one with the focal length.
