@@ -999,3 +999,40 @@ test "on any grid, only multiples are written, and the other rules still hold" (
     expect_no_worse(text, has_focal_length: true)
   })
 }
+
+const example_glasses: [u8] = embed "../examples/glasses.csv"
+
+fn with_example_glasses(text: Str, scene: fn()) {
+  with_lens(text, () => {
+    write_file("glasses.csv", example_glasses)
+    scene()
+  })
+}
+
+// Returns the figure that a row of the summary has for the result.
+fn figure_after(report: Str, row: Str) -> F64 {
+  model.number(line_with(report, row).last() else panic("the report has that row"))
+}
+
+// Its apertures pass 25.4 mm of the pupil, which is between the fifth ring of rays and the sixth.
+const overfilled = """
+  pupil 27
+  fields 0 1
+  focal-length 100
+  surface 61*   5   N-BK7 12.7
+  surface -48*  2.5 N-SF5 12.7
+  surface -147* 30* air   12.7
+  surface flat  67* air   9 stop
+  """
+
+test "a stop isn't moved into the light between two rings of rays" with scenarios {
+  set_time_limit(120s)
+  with_example_glasses(overfilled, () => {
+    result = run_command(command + each("", " --grid 0.01"))
+    expect result.exit_code == 0 and figure_after(result.stdout, "Blur") < 3.6
+
+    saved = read_file("out/improved.lens") else panic("the lens is saved")
+    write_file("in.lens", saved.replace("pupil 27", "pupil 25.4"))
+    expect line_with(run_command("{command} --steps 0").stdout, "0°")[1..3] == ["381", "381"]
+  })
+}
