@@ -10,14 +10,17 @@ const ring_count = 6
 pub const rays_per_color = 1 + 3 * ring_count * (ring_count + 1)
 pub const rays_per_field = 3 * rays_per_color
 
-// Points on the unit disc: its center, and rings of 6, 12, 18 and so on. The last ring is a hair
-// inside the rim, so that rounding can't block it at an aperture that's just as wide as the beam.
+// A beam's outermost rays are a hair inside its rim, so that rounding can't block them at an
+// aperture that's just as wide as the beam.
+pub const inside_rim = 1.0 - 1e-9
+
+// Points on the unit disc: its center, and rings of 6, 12, 18 and so on.
 const pattern: List<Vec2<F64>> = ring_pattern()
 
 fn ring_pattern() -> List<Vec2<F64>> {
   var points: List<Vec2<F64>> = [vec2(0.0, 0.0)]
   for ring in 1..=ring_count {
-    radius = F64(ring) / F64(ring_count) * (1.0 - 1e-9)
+    radius = F64(ring) / F64(ring_count) * inside_rim
     for spoke in 0..6 * ring {
       angle = tau * F64(spoke) / F64(6 * ring)
       points.push(vec2(angle.sin(), angle.cos()).scale(radius))

@@ -80,6 +80,10 @@ fn ray_lines(title: Str, lens: Model, beams: [Beam]) -> List<Text> {
     lines.push("At {degrees}°, no ray arrives, so the blur leaves that field out.")
   }
 
+  if lens.clear_width() is some(width) and width < lens.pupil {
+    lines.push("On the axis, only {width} mm of the pupil gets through, so the blur may read low.")
+  }
+
   lines
 }
 

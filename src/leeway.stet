@@ -1,11 +1,12 @@
 // How far a lens is inside a requirement, as margins that change smoothly with it. A negative one
 // has gone too far, and a NaN can't be measured. These only steer the search, and judge nothing.
 import ./beams
+import ./course { Course, follow }
 import ./distortion { Sample }
 import ./glass { Color }
 import ./lens { Lens }
 import ./paraxial
-import ./rays { Bench, Ray }
+import ./rays { Bench }
 import ./requirements { Requirement }
 
 // `strays` are the lost rays that are wanted back. Those that arrive are kept anyway, so the light
@@ -54,26 +55,4 @@ pub fn clearances(lens: Lens, rays: [Int]) -> List<List<F64>> {
   launches = beams.launch(lens)
   benches = Color.all.map(color => Bench(lens, color))
   rays.map(ray => follow(lens, benches[Int(launches[ray].color)], launches[ray].ray).clearances)
-}
-
-// Where a ray would go if nothing blocked it.
-data Course {
-  // Each surface has two: from its aperture, as a fraction of the pupil, and from total reflection.
-  clearances: List<F64>,
-  height: F64?,  // on the image
-}
-
-fn Course.unknown(lens: Lens) -> Course {
-  Course { clearances: List.filled(2 * lens.surfaces.size, F64.nan()), height: none }
-}
-
-fn follow(lens: Lens, bench: Bench, ray: Ray) -> Course {
-  var course = Course.unknown(lens)
-  fate = bench.survey(ray, (at, point, sine) => {
-    course.clearances[2 * at] = (lens.surfaces[at].aperture - point.xy().length()) / lens.pupil
-    course.clearances[2 * at + 1] = 1.0 - sine
-  })
-
-  if fate is :arrived(landing) { course.height = landing.point.y }
-  course
 }

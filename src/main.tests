@@ -1036,3 +1036,104 @@ test "a stop isn't moved into the light between two rings of rays" with scenario
     expect line_with(run_command("{command} --steps 0").stdout, "0°")[1..3] == ["381", "381"]
   })
 }
+
+test "the whole report of a lens that passes only part of its pupil" with scenarios {
+  with_example_glasses(overfilled, () => {
+    expect run_command("{command} --steps 0") == CommandResult {
+      exit_code: 1,
+      stderr: "sharpen: the lens didn't reach a focal length of 100 mm\n",
+      stdout: """
+        Took 0 steps, then tried 0 glass swaps and kept 0.
+
+                                     before    after
+        Focal length, mm            102.808  102.808
+        Blur (RMS spot radius), µm   172.16   172.16
+
+        Before  launched  arrived  blocked  reflected  blur, µm
+        0°           381      273      108          0    173.65
+        1°           381      273      108          0    170.66
+        all          762      546      216          0    172.16
+        Surface 1 blocks 201 rays.
+        Surface 4 blocks 15 rays.
+        On the axis, only 25.400 mm of the pupil gets through, so the blur may read low.
+
+        After  launched  arrived  blocked  reflected  blur, µm
+        0°          381      273      108          0    173.65
+        1°          381      273      108          0    170.66
+        all         762      546      216          0    172.16
+        Surface 1 blocks 201 rays.
+        Surface 4 blocks 15 rays.
+        On the axis, only 25.400 mm of the pupil gets through, so the blur may read low.
+
+        Distortion  ideal height, mm  real height, mm      %
+        0.2°                  0.3479           0.3479  0.001
+        0.4°                  0.6957           0.6958  0.004
+        0.6°                  1.0436           1.0437  0.009
+        0.8°                  1.3915           1.3918  0.017
+        1°                    1.7395           1.7399  0.026
+
+        Most sensitive  curve  thickness   tilt  index  together
+        surface 3       0.075      0.000  0.319  0.000     0.328
+        surface 2       0.046      0.004  0.167  0.055     0.182
+        surface 1       0.031      0.006  0.100  0.077     0.130
+        surface 4       0.000      0.000  0.000  0.000     0.000
+        Each is the blur that's added, in µm, after refocusing. The errors are:
+        curve ±0.002 mm deep at the rim, thickness ±0.05 mm, tilt ±0.05°, index ±0.0005.
+
+        """,
+    }
+  })
+}
+
+// Measures a lens that has its focal length, and expects both tables of rays to end with this line.
+fn expect_last_line(text: Str, line: Str) {
+  with_example_glasses(text, () => {
+    expect_true_results(text, "--steps 0", example_glasses.utf8_lossy())
+    result = run_command("{command} --steps 0")
+    expect result.exit_code == 0 and result.stdout.count("\n{line}\n\n") == 2
+  })
+}
+
+fn only_passing(width: Str) -> Text {
+  "On the axis, only {width} mm of the pupil gets through, so the blur may read low."
+}
+
+test "a stop that clips the beam between two rings is pointed out" with scenarios {
+  text = """
+    pupil 27
+    fields 0 1
+    focal-length 100
+    surface 61.424343* 5 N-BK7 12.7
+    surface -45.306063* 2.5 N-SF5 12.7
+    surface -131.575193* 17.02078* air 12.7
+    surface flat 79.377943* air 9 stop
+    """
+  expect_last_line(text, only_passing("22.511"))
+}
+
+test "a beam as wide as an aperture passes it" with scenarios {
+  text = overfilled.replace("focal-length 100\n", "").replace("pupil 27", "pupil 25.4")
+  expect_last_line(text, "Surface 1 blocks 57 rays.")
+}
+
+test "there's no clear width without a field on the axis" with scenarios {
+  text = overfilled.replace("focal-length 100\n", "").replace("fields 0 1", "fields 1")
+  expect_last_line(text, "Surface 4 blocks 15 rays.")
+}
+
+test "the clear width is given even if only the middle rays arrive" with scenarios {
+  text = "pupil 50\nfields 3 0\nsurface 60 4 N-BK7 4\nsurface -300 92 air 4"
+  expect_last_line(text, only_passing("8.000"))
+}
+
+test "total reflection narrows the clear width" with scenarios {
+  text = "pupil 18\nfields 0 10\nsurface flat 11* N-SF6 10\nsurface -11* 12* air 10"
+  expect_last_line(text, only_passing("12.036"))
+}
+
+test "the clear width comes after the line about a dark field" with scenarios {
+  expect_last_line(
+    too_wide.replace("pupil 10", "pupil 14").replace("0 36 20 35", "36 0"),
+    "At 36°, no ray arrives, so the blur leaves that field out.\n{only_passing("11.805")}",
+  )
+}

@@ -177,6 +177,30 @@ pub fn Model.dark_fields(self) -> List<F64> {
   dark
 }
 
+// Says whether the light that enters this far across, along the axis, arrives in every color.
+fn Model.passes(self, diameter: F64) -> Bool {
+  ray = entering(diameter / 2.0 * (1.0 - 1e-9), 0.0, 0.0)
+  [0, 1, 2].all(color => @trace(color, ray, true) is :arrived(_))
+}
+
+// Returns none if there's no field on the axis. This widens the beam by `stride` micrometers until
+// some light is lost, and then by one at a time, so it can miss a ring that's thinner than that.
+pub fn Model.clear_width(self, stride: Int = 100) -> F64? {
+  if not @fields.has(0.0) { return none }
+
+  var micrometers = 0
+  for step in [stride, 1] {
+    loop {
+      wider = min(F64(micrometers + step) / 1000.0, @pupil)
+      if not @passes(wider) { break }
+      if wider == @pupil { return @pupil }
+      micrometers += step
+    }
+  }
+
+  F64(micrometers) / 1000.0
+}
+
 // A figure that can't be measured is NaN.
 pub data Verdict { keyword: Text, limit: F64, figure: F64, is_met: Bool }
 

@@ -1,6 +1,7 @@
 // The report that's printed at the end of a run.
 import unicode { Align }
 import ./beams
+import ./clear_beam { clear_width }
 import ./design { Design, Refusal }
 import ./distortion
 import ./grid { Grid }
@@ -110,7 +111,7 @@ fn rays_and_blur(title: Str, design: Design) -> Text {
   }
 
   rows.push(tally_row("all", design.picture))
-  tabulate(rows) + losses(design) + missed_aims(design) + left_out(design)
+  tabulate(rows) + losses(design) + missed_aims(design) + left_out(design) + clipping(design.lens)
 }
 
 fn tally_row(title: Str, picture: Picture) -> List<Text> {
@@ -161,6 +162,13 @@ fn left_out(design: Design) -> Text {
   design.dark_fields()
     .map(degrees => "At {degrees}°, no ray arrives, so the blur leaves that field out.\n")
     .join("")
+}
+
+// This is empty unless some of the pupil is lost on the axis.
+fn clipping(lens: Lens) -> Text {
+  width = clear_width(lens) else return ""
+  if width == lens.pupil { return "" }
+  "On the axis, only {fixed(width, 3)} mm of the pupil gets through, so the blur may read low.\n"
 }
 
 fn distortion_table(lens: Lens) -> Text {
