@@ -2,6 +2,7 @@
 import cli
 import io
 import system
+import ./clear_beam { clear_width }
 import ./design { Design, is_no_worse }
 import ./glass { Glass }
 import ./grid { Grid, Spacing }
@@ -132,6 +133,13 @@ fn run(options: Options) {
   claim if succeeds {
     (any io.save(path, _, _) returned _ { path == options.spots_path() })
       and any report.describe(_, _, _, _) returned text { io.printed() == text.bytes }
+  }
+
+  // The beam that gets through on the axis is never narrowed.
+  claim before report.describe(entered, found, _, _) {
+    if clear_width(entered.lens) is some(width) {
+      clear_width(found.lens) is some(kept) and kept >= width
+    }
   }
 
   // A run only succeeds if the lens that it reports does all that the file asks.

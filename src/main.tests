@@ -1137,3 +1137,32 @@ test "the clear width comes after the line about a dark field" with scenarios {
     "At 36°, no ray arrives, so the blur leaves that field out.\n{only_passing("11.805")}",
   )
 }
+
+// What a search may be tempted to give up light for.
+table Aim      | line: Str         | options: Str {
+  sharpness    | ""                | ""
+  focal_length | "focal-length 56" | ""
+  length       | "max-length 45"   | ""
+  grid         | ""                | " --grid 0.5"
+}
+
+test "the beam that gets through on the axis is never narrowed" (pupil: Bend, rim: Bend, aim: Aim)
+    with scenarios {
+  set_time_limit(120s)
+  text = """
+    pupil {14.0 + 0.25 * F64(pupil)}
+    fields 0
+    {aim.line}
+    surface 30*  4   crown 6.5
+    surface -24* 1.5 flint 6.5
+    surface -70* 15* air   6.5
+    surface flat 38* air   {4.4 + 0.1 * F64(rim)}
+    """
+  with_lens("", () => {
+    expect_true_results(text, "--steps 6{aim.options}")
+    saved = read_file("out/improved.lens") else panic("the lens is saved")
+    [some(entered), some(kept)] = [text, saved].map(each => model.read(each, glasses).clear_width())
+      else panic("there's a field on the axis")
+    expect kept >= entered
+  })
+}
