@@ -16,13 +16,33 @@ pub fn clear_width(lens: Lens) -> F64? {
   for color in Color.all {
     // A narrower beam is scanned more finely, so each is scanned again.
     bench = Bench(lens, color)
-    while narrowest_lost(lens, bench, width) is some(lost) { width = edge_inside(bench, lost) }
+    while width > 0.0 and narrowest_lost(lens, bench, width) is some(lost) {
+      width = edge_inside(bench, lost)
+    }
   }
 
   width
 }
 
-// A ring is named by its diameter as it enters.
+// The light of one color that enters at one diameter.
+pub data Ring { color: Color, diameter: F64 }
+
+// Returns the rings that a change to the lens would lose first, in a beam this wide. The pupil's
+// own rim is left out, since it's among the launched rays.
+pub fn rings_at_risk(lens: Lens, width: F64) -> List<Ring> {
+  Color.all.flat_map(color => {
+    var diameters = pinches(lens, Bench(lens, color), width)
+    if width < lens.pupil { diameters.push(width) }
+    diameters.map(diameter => Ring { color, diameter })
+  })
+}
+
+// Returns the margins by which it arrives. These only steer the search.
+pub fn Ring.clearances(self, lens: Lens) -> List<F64> {
+  follow(lens, Bench(lens, @color), ray_on(@diameter)).clearances
+}
+
+// Within one color, a ring is named by its diameter as it enters.
 fn ray_on(ring: F64) -> Ray {
   Ray { position: vec3(0.0, ring / 2.0 * inside_rim, 0.0), direction: vec3(0.0, 0.0, 1.0) }
 }

@@ -17,6 +17,10 @@ test "the clear width is the whole pupil, or else is rounded down" {
   expect through_window(1.7e308, 12.7) == 25.4
 }
 
+test "a lens that loses even its middle ray has a clear width of 0" {
+  expect clear_width(lens_of([surface(5e-324, 5.0)])) == 0.0
+}
+
 // The pinhole is near where the rim's rays cross the axis, so those farther in pass it less easily.
 fn pinhole_text(distance: F64, aperture: F64) -> Text {
   """

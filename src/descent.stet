@@ -3,6 +3,7 @@ part pursuit, snapping
 
 import math
 import parallel
+import ./clear_beam { Ring, rings_at_risk }
 import ./design { Design, focal_tolerance, is_no_worse, keeps_rays }
 import ./grid { Grid }
 import ./least_squares { Limit, Problem }
@@ -144,7 +145,8 @@ fn Variable.round(self, edit lens: Lens) {
 type Model {
   lens: Lens,
   variables: List<Variable>,
-  size: F64,  // what the variables are measured against
+  size: F64,          // what the variables are measured against
+  rings: List<Ring>,  // those of the clear beam that have to be watched
   pull: Pull?,
   start: Reading,
   slopes: List<Reading>,
@@ -162,15 +164,17 @@ fn Model.of(
   stretch: F64 = 1.0,
 ) -> Model? {
   size = stretch * usual_size(design)
-  start = try reading.read(design, lens, pull)
+  rings = design.prescription.clear_width.map(width => rings_at_risk(lens, width)) else []
+  start = try reading.read(design, lens, rings, pull)
   slopes = parallel
-    .map(free, variable => slope(design, lens, size, pull, start, variable))
+    .map(free, variable => slope(design, lens, size, rings, pull, start, variable))
     .filter_map(each => each)
   if slopes.size < free.size { return none }
   Model {
     lens,
     variables: free,
     size,
+    rings,
     pull,
     start,
     problem: Problem(slopes.map(each => each.errors)),
@@ -182,6 +186,7 @@ fn slope(
   design: Design,
   lens: Lens,
   size: F64,
+  rings: [Ring],
   pull: Pull?,
   start: Reading,
   variable: Variable,
@@ -190,7 +195,7 @@ fn slope(
   for amount in [nudge, -nudge] {
     var nudged = copy lens
     variable.change(size, edit nudged, amount)
-    change = (reading.read(design, nudged, pull) else continue).plus(-1.0, start)
+    change = (reading.read(design, nudged, rings, pull) else continue).plus(-1.0, start)
     return Reading {
       errors: change.errors.map(error => error / amount),
       margins: change.margins.map(margin => without_noise(margin) / amount),
@@ -227,7 +232,7 @@ fn Model.propose(self, design: Design, damping: F64, focal_stride: F64?) -> Lens
       return @without(overrun).propose(design, damping, focal_stride)
     }
 
-    origin = try reading.read(design, lens, @pull)
+    origin = try reading.read(design, lens, @rings, @pull)
     for at, each in @slopes { origin = origin.plus(-step[at], each) }
   }
 

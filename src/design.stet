@@ -1,6 +1,7 @@
 // The judge. The searches elsewhere only propose lenses, and this module alone decides whether one
 // is allowed and whether it's better, so the rules don't depend on any of their arithmetic.
 import ./beams { centered_fields }
+import ./clear_beam { clear_width }
 import ./glass { air }
 import ./grid { Grid, changes_only_to_multiples }
 import ./lens { Flaw, Lens, Surface }
@@ -26,6 +27,9 @@ pub type Design {
   claim is_variation_of(@prescription, @lens)
   claim @lens.is_makeable()
   claim @lens.is_thick_everywhere()
+  claim if @prescription.clear_width is some(least) {
+    clear_width(@lens) is some(width) and width >= least
+  }
   claim identical(@picture, photograph(@lens))
   claim @is_centered == centered_fields(@lens)
   claim @is_met.size == @prescription.requirements.size
@@ -70,7 +74,7 @@ pub proof fn files_keep_the_rules(given: [u8], saved: [u8], design: Design) {
   prove wording.has_minimums(given, design.lens)
 }
 
-pub type Refusal = changes_locked_value | flawed(Flaw) | not_a_relay | no_picture
+pub type Refusal = changes_locked_value | flawed(Flaw) | not_a_relay | narrows_beam | no_picture
 
 pub fn Design.new(prescription: Prescription, take lens: Lens) -> Design {
   claim if succeeds { identical(result.prescription, prescription) }
@@ -81,6 +85,8 @@ pub fn Design.new(prescription: Prescription, take lens: Lens) -> Design {
 
   // A lens that only spreads light can have such a focal length too.
   if prescription.focal_length < 0.0 and not paraxial.is_relay(lens) { fail Refusal.not_a_relay }
+
+  if not keeps_beam(prescription, lens) { fail Refusal.narrows_beam }
 
   picture = photograph(lens)
   blur = picture.blur() else fail Refusal.no_picture
@@ -250,6 +256,13 @@ fn keeps_each(earlier: [Bool], later: [Bool]) -> Bool {
 
 fn focal_error(prescription: Prescription, lens: Lens) -> F64 {
   (paraxial.power(lens) * prescription.focal_length - 1.0).abs()
+}
+
+// The beam is held to the entered lens's, so any width that a search gains by chance can be given
+// back.
+fn keeps_beam(prescription: Prescription, lens: Lens) -> Bool {
+  least = prescription.clear_width else return true
+  clear_width(lens) is some(width) and width >= least
 }
 
 fn keeps_locked_values(prescription: Prescription, lens: Lens) -> Bool {

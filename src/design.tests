@@ -53,19 +53,33 @@ test "a lens that's sharper, or nearer the focal length, is refused if it's over
   expect short.offer(with_thickness(short, 0, 8.0))
 }
 
+// The beam only fits through the window from 40 mm behind the lens.
+const windowed = """
+  pupil 10
+  fields 0
+  surface flat 4 crown 10
+  surface -50 50* air 10
+  surface flat 10* air 3
+  """
+
 test "a lens that's sharper because it loses rays is refused" {
-  var design = design_of("""
-    pupil 10
-    fields 0
-    surface flat 4 crown 10
-    surface -50 50* air 10
-    surface flat 10* air 3
-    """)
+  var design = design_of(windowed.replace("fields 0", "fields 0.01"))
   var lens = with_thickness(design, 1, 10.0)
   lens.surfaces[2].thickness = 60.0
   clipped = Design(design.prescription, lens)
   expect clipped.blur < design.blur / 2.0 and clipped.picture.tally().blocked > 0
   expect not design.offer(lens)
+}
+
+test "a lens may not narrow the entered beam, though it may give back a width that it gained" {
+  // At each of these distances, the window is between the fifth ring of rays and the sixth.
+  var design = design_of(windowed.replace("50*", "32*"))
+  expect Design(design.prescription, with_thickness(design, 1, 31.99)) fails :narrows_beam
+  expect design.offer(with_thickness(design, 1, 36.0))
+
+  var lens = with_thickness(design, 1, 32.0)
+  lens.surfaces[2].thickness = 60.0
+  expect design.offer(lens)
 }
 
 test "one ray can't be traded for another" {

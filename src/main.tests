@@ -1156,7 +1156,7 @@ test "the beam that gets through on the axis is never narrowed" (pupil: Bend, ri
     surface 30*  4   crown 6.5
     surface -24* 1.5 flint 6.5
     surface -70* 15* air   6.5
-    surface flat 38* air   {4.4 + 0.1 * F64(rim)}
+    surface flat 38* air   {F64(44 + rim) / 10.0}
     """
   with_lens("", () => {
     expect_true_results(text, "--steps 6{aim.options}")

@@ -1,4 +1,5 @@
 // The text in which a designer gives a lens, and marks what may change. README.md has the format.
+import ./clear_beam { clear_width }
 import ./glass { Glass, air }
 import ./lens { Lens, Surface }
 import ./paraxial
@@ -12,6 +13,7 @@ pub type Prescription {
   pub readonly lens: Lens,
   pub readonly marks: List<Marks>,               // one for each surface
   pub readonly focal_length: F64,                // the one to hold
+  pub readonly clear_width: F64?,                // the least to keep, if a field is on the axis
   pub readonly requirements: List<Requirement>,  // those that are given, in order of priority
 }
 
@@ -71,6 +73,7 @@ spec fn Draft.is_read_from(self, lines: [[[u8]]]) -> Bool {
 pub fn parse(text: Str, catalog: [Glass]) -> Prescription {
   claim if succeeds { wording.describes(text, result.lens) }
   claim if succeeds { wording.lists(text, result.requirements) }
+  claim if succeeds { identical(result.clear_width, clear_width(result.lens)) }
   spec rows = entries(worded(text), "surface")
   claim if succeeds {
     result.marks.size == rows.size
@@ -93,6 +96,7 @@ pub fn parse(text: Str, catalog: [Glass]) -> Prescription {
     lens,
     marks: draft.rows.map(row => row.marks),
     focal_length: draft.focal_length else own_focal_length(lens),
+    clear_width: clear_width(lens),
     requirements: draft.requirements(),
   }
 }

@@ -75,6 +75,6 @@ fn Model.advance(self, design: Design, lens: Lens, manner: Manner) -> Design? {
   }
 
   // This is over the design's rays, since one that's won back would seem to add to the blur.
-  errors = (try reading.read(design, lens, @pull)).errors
+  errors = (try reading.read(design, lens, @rings, @pull)).errors
   if math.dot(errors, errors) < math.dot(@start.errors, @start.errors) { next } else { none }
 }

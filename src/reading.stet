@@ -1,5 +1,6 @@
 // Turns a lens into numbers that change smoothly with it, for least squares to work on.
 import ./beams { Launch }
+import ./clear_beam { Ring }
 import ./glass { Color }
 import ./leeway
 import ./lens { Lens }
@@ -15,8 +16,8 @@ pub data Reading {
   // With a pull, its errors follow, and count toward that sum.
   errors: List<F64>,
   // These are how far the lens is from being too thin, too thick or too curved, or from blocking a
-  // ray, as fractions of the pupil, and from missing a requirement that the design meets. A
-  // negative one has gone too far.
+  // ray or a ring of the clear beam, as fractions of the pupil, and from missing a requirement that
+  // the design meets. A negative one has gone too far.
   margins: List<F64>,
   focal_error: F64,  // This is positive if the lens is too strong.
 }
@@ -32,7 +33,7 @@ fn zone(launch: Launch) -> Int {
 // Reads a variation of a design's lens. It follows just the rays that arrive in the design, and
 // ignores the apertures, so no error ever drops out of the sum. Returns none if one of those rays
 // misses a surface or is totally reflected, or if a surface is too curved to measure.
-pub fn read(design: Design, lens: Lens, pull: Pull?) -> Reading? {
+pub fn read(design: Design, lens: Lens, rings: [Ring], pull: Pull?) -> Reading? {
   surface_count = lens.surfaces.size
   var reaches = List.filled(lens.fields.size * zone_count * surface_count, 0.0)
   benches = Color.all.map(color => Bench(lens, color))
@@ -46,6 +47,7 @@ pub fn read(design: Design, lens: Lens, pull: Pull?) -> Reading? {
     margins.push((lens.surfaces[at % surface_count].aperture - reach.sqrt()) / lens.pupil)
   }
 
+  for ring in rings { margins += ring.clearances(lens) }
   for at, requirement in design.prescription.requirements {
     if design.is_met[at] { margins += leeway.margins(requirement, lens) }
   }

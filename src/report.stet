@@ -228,6 +228,7 @@ pub fn explain_dark(fields: [F64]) -> Text {
 pub fn explain(refusal: Refusal, lens: Lens) -> Text {
   match refusal {
     :changes_locked_value => panic("a prescription's own lens has its locked values")
+    :narrows_beam => panic("a prescription's own lens has its clear width")
     :flawed(:too_thick(at)) => {
       surface = lens.surfaces[at]
       maximum = surface.maximum else panic("only a thickness with a maximum is too thick")

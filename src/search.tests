@@ -213,7 +213,7 @@ test "the length comes before the light, unless that was met to begin with" {
   // The beam only fits through the window from 40 mm behind the lens.
   text = """
     pupil 10
-    fields 0
+    fields 0.01
     max-length 30
     min-light 100
     surface flat 4   crown 10
@@ -224,6 +224,33 @@ test "the length comes before the light, unless that was met to begin with" {
   expect searched(text.replace("length 30", "length 5.5").replace("35*", "1*")).is_met
     == [true, false]
   expect searched(text.replace("length 30", "length 3")).is_met == [false, true]
+}
+
+test "a length isn't met by narrowing the beam on the axis, even with no ray lost" {
+  design = searched("""
+    pupil 10
+    fields 0
+    max-length 5.5
+    surface flat 4  crown 10
+    surface -50  1* air   10
+    surface flat 1  air   3
+    """)
+  expect design.is_met == [false]
+}
+
+test "a search slides along the edge of the clear beam, whatever it is that sets it" {
+  set_time_limit(120s)
+  entered = design_of(
+    each(
+      // The outer light is totally reflected.
+      "pupil 18\nfields 0\nsurface flat* 9* crown 10\nsurface -13* 22* air 10",
+      // A pinhole blocks a thin ring, and passes the light on both sides of it.
+      "pupil 5\nfields 0\nsurface flat* 3* crown 4\nsurface -6* 9.5* air 4\nsurface flat 1* air 0.24379",
+    )
+  )
+  var design = copy entered
+  _ = improve_quietly(edit design, [], plenty)
+  expect design.blur < 0.5 * entered.blur
 }
 
 // A denser glass keeps the tilted beam nearer the axis, and so within the last rim, but F2
