@@ -1,10 +1,5 @@
 # Notes
 
-## Open questions
-- May `--grid` make a lens a little blurrier than the one that was entered, to get more values onto
-  the grid? For now it may not, since rule 5 comes first. So a lens that's already at its sharpest,
-  such as an earlier improved.lens, may keep values that aren't multiples. The report lists them.
-
 ## Rules that must always hold
 1. Every ray that's launched is counted once: as arrived, blocked or totally reflected.
 2. Losing a ray never counts as an improvement.
@@ -18,6 +13,9 @@
 9. A requirement that my lens met is met by the lens that I get, and exit 0 means that every one is
    met.
 10. With `--grid`, each radius and thickness that the program changes is a multiple of it.
+11. A lens that has the focal length is never made blurrier than entered just to get onto a grid.
+12. The search never narrows the beam that gets through on the axis, even for the focal length, a
+    requirement or a grid.
 
 ## Other rules that a user would notice
 - The scene is at infinity, the image is flat, and there are no mirrors or aspheres.
@@ -32,6 +30,8 @@
 - A ray that misses a surface, or is bent back toward the scene, counts as blocked.
 - Rays that are lost at the start are reported, and the search only tries to win them back for a
   requirement. Any that it gains are kept from then on, unless it drops that whole attempt.
+- The clear width is held to the entered lens's, so any that the search gains between two rings of
+  rays may be given back.
 - No ray is traded for another: each one that arrived has to arrive again.
 - Losing a chief ray is losing a ray, since that beam is then aimed elsewhere. Such a step is
   refused, even if it's the only way to the focal length.
