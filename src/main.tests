@@ -1166,3 +1166,39 @@ test "the beam that gets through on the axis is never narrowed" (pupil: Bend, ri
     expect kept >= entered
   })
 }
+
+test "a window isn't swapped for 0.2% of the blur, though the focal length is missed"
+    with scenarios {
+  set_time_limit(120s)
+  text = """
+    pupil 10
+    fields 0 2
+    focal-length 120
+    surface 60   4   N-BK7  8
+    surface -300 90  air    8
+    surface flat 0.5 N-BK7* 8 min=0.1
+    surface flat 4*  air    8
+    """
+  with_example_glasses(text, () => {
+    result = run_command(command)
+    expect result.exit_code == 1 and result.stdout.contains(" and kept 0.\n")
+    expect figure_after(result.stdout, "Blur") == 24.92
+  })
+}
+
+test "a window isn't swapped for what the curves gain while it's tried" with scenarios {
+  set_time_limit(120s)
+  text = """
+    pupil 10
+    fields 0 2
+    focal-length 40
+    surface 60*   2   N-BK7  8
+    surface -300* 10  air    8
+    surface flat  3   N-SF6* 8
+    surface flat  30* air    8
+    """
+  with_example_glasses(text, () => {
+    result = run_command(command)
+    expect result.exit_code == 1 and result.stdout.contains(" and kept 0.\n")
+  })
+}
