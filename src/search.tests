@@ -497,3 +497,39 @@ test "no value that's left off the grid could be moved onto it by itself" (
     }
   }
 }
+
+table Reach | focal_length: F64 {
+  far_short | 40.0
+  near      | 100.0
+  far_long  | 400.0
+}
+
+test "whatever the focal length, a window's swap takes 0.5% off the blur" (
+  reach: Reach,
+  is_bendable: Bool,
+  window: Small,
+  glass: Small,
+) {
+  set_time_limit(120s)
+  star = if is_bendable { "*" } else { "" }
+  text = """
+    pupil 10
+    fields 2
+    focal-length {reach.focal_length}
+    surface 60{star}   2                crown 8
+    surface -300{star} 10               air   8
+    surface flat       {1 + 5 * window} {glasses[glass].name}* 8
+    surface flat       30*              air   8
+    """
+  var design = design_of(text, glasses)
+  _ = improve_quietly(edit design, glasses, Effort { steps: 30, rounds: 2 })
+  if design.lens.surfaces[2].glass == glasses[glass] { return }
+
+  // This is the same lens with its first window, and with only the image moved.
+  var lens = copy design.lens
+  lens.surfaces[2].glass = glasses[glass]
+  var unswapped = Design(design.prescription, lens)
+  unswapped = unswapped.with_marks(descent.focusing_marks(unswapped))
+  _ = descent.descend(edit unswapped, 100)
+  expect design.blur < 0.995 * unswapped.blur
+}
