@@ -51,8 +51,9 @@
 - A focal length under 0 is only for a lens that relays an image, and the result still does.
 - The focal length is held through a glass swap too, so with every curve locked, a glass is all but
   never swapped. A swap is kept only if it takes at least 0.5% off the blur, or helps to reach the
-  focal length or to meet a missed requirement. Glasses are swapped one at a time, and never with
-  air.
+  focal length or to meet a missed requirement. That holds if the focal length is missed too, and
+  what the same lens would gain with the old glass doesn't count. Glasses are swapped one at a time,
+  and never with air.
 - A lens that starts outside a requirement isn't refused. It's brought inside, even at a cost in
   blur, and then sharpened there.
 - A requirement that the entered lens meets is never given up, even for the focal length. Where

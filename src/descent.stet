@@ -21,8 +21,14 @@ pub fn descend(edit design: Design, max_steps: Int) -> Int {
   // needn't hold up the values that have no effect on it, such as the distance to the image, so a
   // tenth of the steps are kept for those.
   steps = adjust(edit design, variables(design.prescription.marks), max_steps - max_steps / 10)
-  apart = focusing_variables(design)
-  steps + adjust(edit design, apart, max_steps - steps)
+  steps + focus(edit design, max_steps - steps)
+}
+
+// Likewise, but adjusts only the values that don't affect the focal length.
+pub fn focus(edit design: Design, max_steps: Int) -> Int {
+  claim is_no_worse(old design, design)
+
+  adjust(edit design, focusing_variables(design), max_steps)
 }
 
 fn adjust(edit design: Design, free: [Variable], max_steps: Int) -> Int {

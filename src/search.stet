@@ -3,7 +3,7 @@
 // is then put on it.
 import parallel
 import ./descent { Manner, Rounding }
-import ./design { Design, is_no_worse }
+import ./design { Design, focal_tolerance, is_no_worse }
 import ./glass { Glass }
 import ./grid { Grid, changes_only_to_multiples }
 import ./lens { Lens }
@@ -186,19 +186,22 @@ fn Attempt.swap_glasses(
 ) -> Int {
   var trials = 0
   for round in 0..effort.rounds {
-    swaps_before = @swaps
+    earlier = copy @design.lens
     for at in 0..@design.lens.surfaces.size {
       if not @design.prescription.marks[at].glass { continue }
       announce(round, at, @design.blur)
       others = catalog.filter(glass => glass != @design.lens.surfaces[at].glass)
       trials += others.size
-      if best_swap(@design, at, others, effort.steps) is some(swapped) {
+      swapped = best_swap(@design, at, others, effort.steps) else continue
+      if without_swap(@design, swapped, at, effort.steps) is some(unswapped) {
+        if is_worthwhile(@design, unswapped) { @design = unswapped }
+      } else {
         @design = swapped
         @swaps += 1
       }
     }
 
-    if @swaps == swaps_before { break }
+    if @design.lens == earlier { break }
   }
 
   trials
@@ -257,17 +260,40 @@ fn rank(design: Design) -> Rank {
   }
 }
 
+fn is_worthwhile(design: Design, swapped: Design) -> Bool {
+  swapped.keeps_up_with(design) and gains_enough(design, swapped)
+}
+
 // A swap has to gain more than a descent may have left unfinished, or two glasses that are alike
 // would keep replacing each other. While a requirement is missed, it's only that which counts.
-fn is_worthwhile(design: Design, swapped: Design) -> Bool {
-  if design.meets_all() {
-    return swapped.improves_on(design)
-      and (not design.has_focal_length() or swapped.blur < 0.995 * design.blur)
+fn gains_enough(earlier: Design, later: Design) -> Bool {
+  if earlier.has_focal_length() and not later.has_focal_length() { return false }
+  if not earlier.meets_all() {
+    return pull.shortfall(later).is_under(pull.shortfall(earlier), least_gain)
   }
 
-  swapped.keeps_up_with(design)
-    and (swapped.has_focal_length() or not design.has_focal_length())
-    and pull.shortfall(swapped).is_under(pull.shortfall(design), 0.005)
+  is_sharper = later.blur < (1.0 - least_gain) * earlier.blur
+  if earlier.has_focal_length() { return is_sharper }
+
+  nearer_by = earlier.focal_error - later.focal_error
+  later.has_focal_length()
+    or nearer_by > min(least_gain * earlier.focal_error, focal_tolerance)
+    or (nearer_by >= 0.0 and is_sharper)
+}
+
+const least_gain = 0.005
+
+// A trial goes on adjusting the lens, so what it gains may owe nothing to its glass. Returns the
+// trial's lens with the design's glass put back and refocused, if that's all but as good.
+fn without_swap(design: Design, swapped: Design, at: Int, max_steps: Int) -> Design? {
+  var lens = copy swapped.lens
+  lens.surfaces[at].glass = design.lens.surfaces[at].glass
+  var unswapped = Design(design.prescription, lens) catch _ { return none }
+  if not unswapped.keeps_up_with(design) { return none }
+  if swapped.has_focal_length() and not unswapped.has_focal_length() { return none }
+
+  _ = descent.focus(edit unswapped, max_steps)
+  if gains_enough(unswapped, swapped) { none } else { unswapped }
 }
 
 // Rescales each marked curve between glass and air to bend light as much as it does in the design,
