@@ -1202,3 +1202,21 @@ test "a window isn't swapped for what the curves gain while it's tried" with sce
     expect result.exit_code == 1 and result.stdout.contains(" and kept 0.\n")
   })
 }
+
+test "two swaps reach the focal length, whether or not a thickness is marked" with scenarios {
+  set_time_limit(120s)
+  text = """
+    pupil 60
+    fields 0 0.5
+    focal-length 419.94
+    max-glass 15
+    surface 360  {each("10", "10*")} N-BK7* 32
+    surface -210 1    air    32
+    surface -215 6    F2*    32
+    surface -900 590* air    32
+    """
+  with_example_glasses(text, () => {
+    result = run_command(command)
+    expect result.exit_code == 0 and figure_after(result.stdout, "Focal").is_near(419.94, 0.042)
+  })
+}
