@@ -533,3 +533,36 @@ test "whatever the focal length, a window's swap takes 0.5% off the blur" (
   _ = descent.descend(edit unswapped, 100)
   expect design.blur < 0.995 * unswapped.blur
 }
+
+// The curves are locked, so it's mostly up to the glasses to change the focal length.
+fn spaced_doublet(choices: [Small; 2], marks: [Bool; 3]) -> Text {
+  stars = marks.map(is_marked => if is_marked { "*" } else { "" })
+  """
+    pupil 10
+    fields 0
+    max-glass 6
+    surface 60   4{stars[0]} {glasses[choices[0]].name}* 6
+    surface -35  1{stars[1]} air 6 max=2
+    surface -36  2{stars[2]} {glasses[choices[1]].name}* 6
+    surface -150 90* air 6
+
+    """
+}
+
+test "a focal length that swaps reach with the thicknesses locked is reached with them marked" (
+  entered: [Small; 2],
+  answer: [Small; 2],
+  marks: [Bool; 3],
+  is_on_grid: Bool,
+) {
+  set_time_limit(120s)
+  wanted = design_of(spaced_doublet(answer, marks), glasses).prescription.focal_length
+  [locked, marked] = [[false; 3], marks].map(each => {
+    var design = design_of("{spaced_doublet(entered, each)}focal-length {wanted}", glasses)
+    grid = if is_on_grid { some(Grid { spacing: 1 }) } else { none }
+    _ = improve(edit design, glasses, Effort { steps: 10, rounds: 3 }, (_, _, _) => {}, grid)
+    design
+  }) else panic("there are two searches")
+
+  expect marked.has_focal_length() or not locked.has_focal_length()
+}
