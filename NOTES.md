@@ -54,6 +54,8 @@
   focal length or to meet a missed requirement. That holds if the focal length is missed too, and
   what the same lens would gain with the old glass doesn't count. Glasses are swapped one at a time,
   and never with air.
+- If swaps reach the focal length with every thickness but the last locked, they reach it with those
+  marked too.
 - A lens that starts outside a requirement isn't refused. It's brought inside, even at a cost in
   blur, and then sharpened there.
 - A requirement that the entered lens meets is never given up, even for the focal length. Where

@@ -7,6 +7,7 @@ import ./design { Design, focal_tolerance, is_no_worse }
 import ./glass { Glass }
 import ./grid { Grid, changes_only_to_multiples }
 import ./lens { Lens }
+import ./prescription { Marks }
 import ./pull { Shortfall }
 import ./requirements { Requirement }
 
@@ -37,12 +38,11 @@ pub fn improve(
   if effort.steps == 0 { return Progress { steps: 0 } }
 
   var trials = 0
-  var best = find_best(design, effort, (edit attempt) => {
+  best = search(design, effort, grid, (edit attempt) => {
     trials += attempt.swap_glasses(catalog, effort, announce)
   })
 
   if grid is some(given) {
-    best = best_on_grid(design, best, given, effort)
     _ = design.offer_on(given, best.design.lens)
   } else {
     _ = design.offer(best.design.lens)
@@ -54,10 +54,50 @@ pub fn improve(
 // A lens under just the requirements that it's being held to, and the work that led to it.
 data Attempt { design: Design, steps: Int = 0, swaps: Int = 0 }
 
+fn search(entered: Design, effort: Effort, grid: Grid?, swap_glasses: fn(edit Attempt)) -> Attempt {
+  best = search_from(Attempt { design: entered }, entered, effort, grid, swap_glasses)
+  marks = entered.prescription.marks
+  fewer = without_inner_thicknesses(marks)
+  can_swap = effort.rounds > 0 and marks.any(each => each.glass)
+  if best.design.has_focal_length() or not can_swap or fewer == marks { return best }
+
+  // In each trial, a thickness tries to make up all of the focal length that one swap doesn't, and
+  // that can spoil the trial or lead the swaps astray. So they get a turn by themselves.
+  locked = search(entered.with_marks(fewer), effort, grid, swap_glasses)
+  if locked.swaps == 0 and not locked.design.has_focal_length() { return best }
+  start = locked.under(entered.prescription.requirements).with_marks(marks)
+  freed = search_from(start, entered, effort, grid, swap_glasses)
+  if freed.is_nearer_than(best) { freed } else { best }
+}
+
+// Says whether this has the focal length, or is clearly nearer to it and meets as much.
+fn Attempt.is_nearer_than(self, other: Attempt) -> Bool {
+  @design.has_focal_length()
+    or (@design.focal_error < other.design.focal_error - focal_tolerance
+      and other.design.met().all(each => @design.met().has(each)))
+}
+
+fn without_inner_thicknesses(take marks: List<Marks>) -> List<Marks> {
+  for edit each in marks[..marks.size - 1] { each.thickness = false }
+  marks
+}
+
+// The start is the entered lens, or else a better one that the grid allows.
+fn search_from(
+  start: Attempt,
+  entered: Design,
+  effort: Effort,
+  grid: Grid?,
+  swap_glasses: fn(edit Attempt),
+) -> Attempt {
+  found = find_best(start, effort, swap_glasses)
+  best_on_grid(start, found, Rounding { entered, grid: grid else return found }, effort)
+}
+
 // Returns the best lens that's found under as many of the requirements as are in reach.
-fn find_best(entered: Design, effort: Effort, swap_glasses: fn(edit Attempt)) -> Attempt {
+fn find_best(untouched: Attempt, effort: Effort, swap_glasses: fn(edit Attempt)) -> Attempt {
   // The way to a good lens may lead outside a requirement and back, so the search starts with none.
-  untouched = Attempt { design: entered }
+  entered = untouched.design
   descended = untouched.under([]).descended(effort)
   var free = copy descended
   swap_glasses(edit free)
@@ -97,10 +137,9 @@ fn find_best(entered: Design, effort: Effort, swap_glasses: fn(edit Attempt)) ->
 }
 
 // Returns the best lens that's found in which each marked value is a multiple, or is as entered.
-fn best_on_grid(entered: Design, found: Attempt, grid: Grid, effort: Effort) -> Attempt {
-  rounding = Rounding { entered, grid }
-  sharpest = found.under(entered.prescription.requirements)
-  untouched = Attempt { design: entered }
+fn best_on_grid(untouched: Attempt, found: Attempt, rounding: Rounding, effort: Effort) -> Attempt {
+  requirements = rounding.entered.prescription.requirements
+  sharpest = found.under(requirements)
   var best = copy untouched
   best.try_snapping(sharpest, rounding)
 
@@ -113,11 +152,8 @@ fn best_on_grid(entered: Design, found: Attempt, grid: Grid, effort: Effort) -> 
   }
 
   // However coarse the grid is, the values that don't affect the focal length can still be used.
-  focusing = best.design.with_marks(descent.focusing_marks(best.design))
-  var focused = find_best(focusing, effort, (edit _) => {})
-  focused.steps += best.steps
-  focused.swaps = best.swaps
-  best.try_snapping(focused.under(entered.prescription.requirements), rounding)
+  focused = find_best(best.with_marks(descent.focusing_marks(best.design)), effort, (edit _) => {})
+  best.try_snapping(focused.under(requirements), rounding)
 
   rounding.snap_each(edit best.design)
   best
@@ -170,6 +206,10 @@ fn work_on(edit design: Design, manner: Manner, max_steps: Int) -> Int {
 
 fn Attempt.under(self, requirements: [Requirement]) -> Attempt {
   Attempt { ..self, design: @design.under(requirements) }
+}
+
+fn Attempt.with_marks(self, marks: [Marks]) -> Attempt {
+  Attempt { ..self, design: @design.with_marks(marks) }
 }
 
 fn Attempt.descended(take self, effort: Effort) -> Attempt {
