@@ -1220,3 +1220,46 @@ test "two swaps reach the focal length, whether or not a thickness is marked" wi
     expect result.exit_code == 0 and figure_after(result.stdout, "Focal").is_near(419.94, 0.042)
   })
 }
+
+// Expects a run to miss the focal length, and to be in focus with less than this blur in µm.
+fn expect_focused_miss(text: Str, most_blur: F64) {
+  with_example_glasses(text, () => {
+    result = run_command(command)
+    expect result.exit_code == 1 and figure_after(result.stdout, "Blur") < most_blur
+    expect result.stderr.ends_with(" mm\n")  // No requirement is missed.
+    saved = read_file("out/improved.lens") else panic("the lens is saved")
+    expect model.read(saved, example_glasses.utf8_lossy()).is_in_focus()
+  })
+}
+
+test "a glass isn't thickened for the focal length until the focus is inside it" with scenarios {
+  set_time_limit(120s)
+  text = """
+    pupil 10
+    fields 0 2
+    focal-length 150
+    surface 60   4*  N-BK7 8
+    surface -300 92* air   8
+    """
+  expect_focused_miss(text, 27.0)
+}
+
+test "the image isn't moved out of focus to hold the distortion, for a focal length that's missed"
+    with scenarios {
+  set_time_limit(120s)
+  text = """
+    pupil 10
+    fields 0 14
+    focal-length 45
+    min-glass 0.5
+    min-air 0.2
+    max-distortion 0.1
+    surface 22.01  3.26  N-SK16 9
+    surface -435.8 6*    air    9   max=6.5
+    surface -22.2  1.2   F2     5
+    surface 20.3   4.75* air    5   stop max=5
+    surface 79.7   2.95  N-SK16 7.5
+    surface -18.4  42.2* air    7.5
+    """
+  expect_focused_miss(text, 17.0)
+}

@@ -268,6 +268,12 @@ fn best_blur(beams: [Beam]) -> F64 {
   blur(beams, if bend > 1e-13 { 5.0 * (near - far) / bend } else { 0.0 })
 }
 
+// Moving the image couldn't take 5% off the blur.
+pub fn Model.is_in_focus(self) -> Bool {
+  beams = @beams()
+  best_blur(beams) > 0.95 * blur(beams)
+}
+
 pub type Error = curve | thickness | tilt | index
 
 // The sizes are the ones that the report states.
