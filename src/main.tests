@@ -1263,3 +1263,35 @@ test "the image isn't moved out of focus to hold the distortion, for a focal len
     """
   expect_focused_miss(text, 17.0)
 }
+
+// Each leaves room to focus the entered lens, which is about 97 mm from its image.
+table Housing | line: Str             | limit: Str {
+  open        | ""                    | ""
+  short       | "max-length 105"      | ""
+  capped      | ""                    | "max=101"
+  deep        | ""                    | "min=90"
+  straight    | "max-distortion 0.05" | ""
+}
+
+test "any lens that could be focused is in focus, if it misses the focal length" (
+  housing: Housing,
+  wanted: Bend,
+  marks: [Bool; 3],
+) with scenarios {
+  set_time_limit(120s)
+  stars = marks.map(is_marked => if is_marked { "*" } else { "" })
+  text = """
+    pupil 10
+    fields 3
+    focal-length {125 + 20 * wanted}
+    {housing.line}
+    surface 60{stars[0]} 4{stars[1]} crown{stars[2]} 8
+    surface -300 92* air 8 {housing.limit}
+    """
+  with_lens(text, () => {
+    result = run_command("{command} --steps 20 --rounds 1")
+    saved = read_file("out/improved.lens") else panic("the lens is saved")
+    expect_no_worse(text, has_focal_length: false)
+    expect result.exit_code == 0 or model.read(saved, glasses).is_in_focus()
+  })
+}
