@@ -46,8 +46,12 @@
   maximum doesn't hold up the other values, even if its minimum is the same.
 - The focal length is held to 0.01%, at the prescription's `focal-length` or else at its starting
   value. Reaching it comes before the blur, so a lens that starts at another focal length may end up
-  blurrier. If it's out of reach, the lens is still focused. The search aims at the very focal
-  length, and only spends the 0.01% on sharpness to make up for a grid.
+  blurrier. The search aims at the very focal length, and only spends the 0.01% on sharpness to make
+  up for a grid.
+- If the focal length is missed, and the last thickness alone could focus the entered lens within its
+  limits and the requirements that it meets, the result is in focus: moving the image couldn't take
+  5% off the blur. It's then as near the focal length as the search gets in focus. That isn't
+  promised with `--grid` or too few `--steps`, or of a result that meets one more requirement.
 - A focal length under 0 is only for a lens that relays an image, and the result still does.
 - The focal length is held through a glass swap too, so with every curve locked, a glass is all but
   never swapped. A swap is kept only if it takes at least 0.5% off the blur, or helps to reach the

@@ -2,6 +2,7 @@
 // is allowed and whether it's better, so the rules don't depend on any of their arithmetic.
 import ./beams { centered_fields }
 import ./clear_beam { clear_width }
+import ./focus { is_in_focus }
 import ./glass { air }
 import ./grid { Grid, changes_only_to_multiples }
 import ./lens { Flaw, Lens, Surface }
@@ -21,6 +22,7 @@ pub type Design {
   pub readonly picture: Picture,
   pub readonly is_centered: List<Bool>,  // for each field, whether a chief ray was found
   pub readonly is_met: List<Bool>,       // for each of the prescription's requirements
+  pub readonly is_held_in_focus: Bool,   // whether it's in focus, and has to stay so
   pub readonly blur: F64,
   pub readonly focal_error: F64,  // as a fraction of the power that's wanted
 }
@@ -96,6 +98,7 @@ pub fn Design.new(prescription: Prescription, take lens: Lens) -> Design {
     focal_error: focal_error(prescription, lens),
     is_centered: centered_fields(lens),
     is_met: prescription.requirements.map(requirement => requirement.is_met(lens, picture)),
+    is_held_in_focus: prescription.holds_focus and is_in_focus(picture),
     lens,
     picture,
     blur,
@@ -156,6 +159,13 @@ pub fn Design.with_marks(self, marks: [Marks]) -> Design {
   }
 }
 
+// Likewise, returns the same lens for a search that may not leave it out of focus.
+pub fn Design.holding_focus(self) -> Design {
+  Design(@prescription.holding_focus(), copy @lens) catch _ {
+    panic("being out of focus doesn't keep a lens from being allowed")
+  }
+}
+
 // Returns the angle of each field in which no ray arrives, in the order entered.
 pub fn Design.dark_fields(self) -> List<F64> {
   claim result.is_empty() == is_lit(@lens)
@@ -168,13 +178,14 @@ pub fn Design.dark_fields(self) -> List<F64> {
   dark
 }
 
-// Says whether this has all that an earlier design has: its rays, its chief rays and the
-// requirements that it meets. A beam that loses its chief ray is aimed elsewhere, so the rays that
-// arrive aren't the same ones.
+// Says whether this has all that an earlier design has: its rays, its chief rays, the
+// requirements that it meets and any focus that it's held to. A beam that loses its chief ray is
+// aimed elsewhere, so the rays that arrive aren't the same ones.
 pub fn Design.keeps_up_with(self, earlier: Design) -> Bool {
   keeps_rays(earlier.picture, @picture)
     and keeps_each(earlier.is_centered, @is_centered)
     and keeps_each(earlier.is_met, @is_met)
+    and (@is_held_in_focus or not earlier.is_held_in_focus)
 }
 
 // Getting to the focal length comes first, and the blur only counts from then on. It also counts if

@@ -1,6 +1,7 @@
 // Turns a lens into numbers that change smoothly with it, for least squares to work on.
 import ./beams { Launch }
 import ./clear_beam { Ring }
+import ./focus { best_focus }
 import ./glass { Color }
 import ./leeway
 import ./lens { Lens }
@@ -17,7 +18,7 @@ pub data Reading {
   errors: List<F64>,
   // These are how far the lens is from being too thin, too thick or too curved, or from blocking a
   // ray or a ring of the clear beam, as fractions of the pupil, and from missing a requirement that
-  // the design meets. A negative one has gone too far.
+  // the design meets or a focus that it's held to. A negative one has gone too far.
   margins: List<F64>,
   focal_error: F64,  // This is positive if the lens is too strong.
 }
@@ -52,6 +53,7 @@ pub fn read(design: Design, lens: Lens, rings: [Ring], pull: Pull?) -> Reading? 
     if design.is_met[at] { margins += leeway.margins(requirement, lens) }
   }
 
+  if design.is_held_in_focus { margins += focus_margins(picture, design.blur) }
   if not margins.all(margin => margin.is_finite()) { return none }
   var errors = scaled_errors(picture, pull?.blur_unit else design.blur)
   if pull is some(given) { errors += try given.errors(design, lens) }
@@ -78,6 +80,12 @@ fn shape_margins(lens: Lens) -> List<F64> {
   }
 
   margins
+}
+
+// This much defocus adds 0.5% to the blur, so a lens that's held by it is still well in focus.
+fn focus_margins(picture: Picture, unit: F64) -> List<F64> {
+  focus = best_focus(picture)
+  [focus.defocus, -focus.defocus].map(defocus => (0.1 * focus.blur - defocus) / unit)
 }
 
 fn scaled_errors(picture: Picture, blur: F64) -> List<F64> {

@@ -4,6 +4,7 @@
 import parallel
 import ./descent { Manner, Rounding }
 import ./design { Design, focal_tolerance, is_no_worse }
+import ./focus { best_focus, is_in_focus }
 import ./glass { Glass }
 import ./grid { Grid, changes_only_to_multiples }
 import ./lens { Lens }
@@ -90,8 +91,42 @@ fn search_from(
   grid: Grid?,
   swap_glasses: fn(edit Attempt),
 ) -> Attempt {
-  found = find_best(start, effort, swap_glasses)
+  var found = find_best(start, effort, swap_glasses)
+  if is_defocused_for_nothing(found.design, entered) and start.refocused(effort) is some(focused) {
+    found = find_best(focused, effort, swap_glasses)
+  }
+
   best_on_grid(start, found, Rounding { entered, grid: grid else return found }, effort)
+}
+
+// Only the focal length itself, or one more requirement, is worth being out of focus for.
+fn is_defocused_for_nothing(found: Design, entered: Design) -> Bool {
+  not found.has_focal_length()
+    and not is_in_focus(found.picture)
+    and found.under(entered.missed()).met().is_empty()
+}
+
+// Returns the lens held in focus, if its last thickness alone can bring it there.
+fn Attempt.refocused(self, effort: Effort) -> Attempt? {
+  marks = @design.prescription.marks
+  last = marks.size - 1
+  if not marks[last].thickness { return none }
+
+  var attempt = @with_marks(List.filled_by(marks.size, at => Marks {
+    radius: false,
+    thickness: at == last,
+    glass: false,
+  }))
+
+  // A distortion may be met at the focus but not on the way there. If the focus is past a limit, a
+  // descent gets as near as it can.
+  var lens = copy @design.lens
+  lens.surfaces[last].thickness =
+    (lens.surfaces[last].thickness + best_focus(@design.picture).shift).round_to(6) + 0.0
+  _ = attempt.design.offer(lens)
+  attempt = attempt.descended(effort).with_marks(marks)
+  attempt.design = attempt.design.holding_focus()
+  if attempt.design.is_held_in_focus { attempt } else { none }
 }
 
 // Returns the best lens that's found under as many of the requirements as are in reach.
@@ -329,11 +364,14 @@ fn without_swap(design: Design, swapped: Design, at: Int, max_steps: Int) -> Des
   var lens = copy swapped.lens
   lens.surfaces[at].glass = design.lens.surfaces[at].glass
   var unswapped = Design(design.prescription, lens) catch _ { return none }
-  if not unswapped.keeps_up_with(design) { return none }
   if swapped.has_focal_length() and not unswapped.has_focal_length() { return none }
 
   _ = descent.focus(edit unswapped, max_steps)
-  if gains_enough(unswapped, swapped) { none } else { unswapped }
+  if unswapped.keeps_up_with(design) and not gains_enough(unswapped, swapped) {
+    unswapped
+  } else {
+    none
+  }
 }
 
 // Rescales each marked curve between glass and air to bend light as much as it does in the design,

@@ -2,10 +2,10 @@
 import parallel
 import ./beams
 import ./design { Design }
+import ./focus { best_focus }
 import ./glass { Color }
 import ./lens { Lens }
-import ./picture { Picture }
-import ./rays { Bench, Fate, Landing }
+import ./rays { Bench }
 
 // Errors that are usual in a workshop. Each is tried in both directions.
 pub table Error | size: F64 | unit: Str {
@@ -25,7 +25,7 @@ pub fn Sensitivity.total(self) -> F64 { @growths.sum(growth => growth * growth).
 // measured at its own best focus.
 pub fn rank(design: Design) -> List<Sensitivity> {
   launches = beams.launch(design.lens)
-  nominal = blur_at_best_focus(design.picture)
+  nominal = best_focus(design.picture).blur
   ranking = parallel.filled_by(design.lens.surfaces.size, at => Sensitivity {
     surface: at,
     growths: Error.all.map(error => {
@@ -34,7 +34,7 @@ pub fn rank(design: Design) -> List<Sensitivity> {
         benches = Color.all.map(color => bench_with(design.lens, color, at, error, amount))
         picture =
           design.picture.retrace(launches, benches, (_, _, _) => {}) else return F64.infinity()
-        growth = max(growth, blur_at_best_focus(picture) - nominal)
+        growth = max(growth, best_focus(picture).blur - nominal)
       }
 
       growth
@@ -62,30 +62,4 @@ fn bench_with(take lens: Lens, color: Color, at: Int, error: Error, amount: F64)
   }
 
   Bench(lens, color).tilted(at, tilt)
-}
-
-// Each error moves in a straight line with the image plane, so the best plane has a closed form.
-fn blur_at_best_focus(picture: Picture) -> F64 {
-  errors = picture.errors()
-  drifts = Picture { fates: picture.fates.map(fate => slope_as_point(fate)) }.errors()
-  var along = 0.0
-  for at, drift in drifts { along += drift.dot(errors[at]) }
-  spread = drifts.sum(drift => drift.length_squared())
-
-  // Parallel rays look the same on every plane.
-  shift = if spread > 1e-20 { -along / spread } else { 0.0 }
-  var squares = 0.0
-  for at, drift in drifts {
-    squares += (errors[at] + drift.scale(shift)).length_squared()
-  }
-
-  (squares / F64(errors.size)).sqrt()
-}
-
-fn slope_as_point(fate: Fate) -> Fate {
-  if fate is :arrived(landing) {
-    :arrived(Landing { ..landing, point: landing.slope })
-  } else {
-    fate
-  }
 }

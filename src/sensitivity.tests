@@ -3,7 +3,7 @@ import ./samples { design_of, singlet_text }
 
 test "the best focus is the one that a descent finds" {
   var design = design_of(singlet_text.replace("flat*", "flat").replace("-50*", "-50"))
-  predicted = blur_at_best_focus(design.picture)
+  predicted = best_focus(design.picture).blur
   _ = descent.descend(edit design, 100)
   expect design.blur.is_near(predicted, 1e-7)
 }
@@ -22,7 +22,7 @@ fn sensitivity_of(surface: Int, ranking: [Sensitivity]) -> Sensitivity {
 test "a curve's error costs what making the lens that way does" {
   // A radius of 25 m is 2 µm deep at 10 mm from the axis.
   blurs = ["flat", "25000", "-25000"].map(radius => {
-    blur_at_best_focus(design_of(singlet_text.replace("flat*", radius)).picture)
+    best_focus(design_of(singlet_text.replace("flat*", radius)).picture).blur
   })
 
   growth = sensitivity_of(0, rank(design_of(singlet_text))).growths[Int(Error.curve)]
