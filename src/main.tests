@@ -1295,3 +1295,21 @@ test "any lens that could be focused is in focus, if it misses the focal length"
     expect result.exit_code == 0 or model.read(saved, glasses).is_in_focus()
   })
 }
+
+test "a fine grid costs next to no sharpness against a maximum and a length" with scenarios {
+  set_time_limit(120s)
+  text = """
+    pupil 10
+    fields 0 2
+    focal-length 120
+    max-glass 16
+    max-length 99.5
+    surface 58.6*   4.3*  N-BK7 8
+    surface -288.8* 92.3* air   8
+    """
+  with_example_glasses(text, () => {
+    result = run_command("{command} --grid 0.01")
+    expect result.exit_code == 0 and figure_after(result.stdout, "Blur") < 56.0
+    expect result.stdout.contains("\nEvery marked radius and thickness is a multiple of 0.01 mm.\n")
+  })
+}
