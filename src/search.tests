@@ -589,3 +589,26 @@ test "a lens is left out of focus if its last thickness alone couldn't focus it"
   design = searched(text + each(" air 8", "* air 8 max=92"))
   expect not is_in_focus(design.picture) and design.lens.surfaces[0].thickness > 200.0
 }
+
+// Each of these ends as a thick meniscus that's at both limits, and whose curves nearly cancel.
+test "a fine grid costs under 5% of the blur, even at a lens's limits" (
+  glass: Small,
+  length: Small,
+  focal_length: Small,
+  is_finer: Bool,
+) {
+  set_time_limit(120s)
+  text = """
+    pupil 10
+    fields 2
+    focal-length {120 + focal_length}
+    max-glass {16 - glass}
+    max-length {99.5 + 0.5 * F64(length)}
+    surface 58.6*   4.3*  N-BK7 8
+    surface -288.8* 92.3* air   8
+    """
+  spacing = if is_finer { Spacing(0.01) } else { Spacing(0.02) }
+  design = searched_on(spacing, design_of(text))
+  expect design.has_focal_length() and design.meets_all() and off_grid(spacing, design) == []
+  expect design.blur < 1.05 * searched(text).blur
+}
