@@ -186,6 +186,10 @@ fn best_on_grid(untouched: Attempt, found: Attempt, rounding: Rounding, effort: 
     for start in starts[1..] { best.try_snapping(start, rounding) }
   }
 
+  if rounding.is_too_costly(best.design, sharpest.design) {
+    best.consider(sharpest, rounding.snap_farther(sharpest.design), rounding)
+  }
+
   // However coarse the grid is, the values that don't affect the focal length can still be used.
   focused = find_best(best.with_marks(descent.focusing_marks(best.design)), effort, (edit _) => {})
   best.try_snapping(focused.under(requirements), rounding)
@@ -196,7 +200,11 @@ fn best_on_grid(untouched: Attempt, found: Attempt, rounding: Rounding, effort: 
 
 // Puts the start's marked values on the grid, and takes the result if it's better than this one.
 fn Attempt.try_snapping(edit self, start: Attempt, rounding: Rounding) {
-  if rounding.snap(start.design) is some(design) and rounding.prefers(design, @design) {
+  @consider(start, rounding.snap(start.design), rounding)
+}
+
+fn Attempt.consider(edit self, start: Attempt, snapped: Design?, rounding: Rounding) {
+  if snapped is some(design) and rounding.prefers(design, @design) {
     self = Attempt { ..start, design: design.with_marks(rounding.entered.prescription.marks) }
   }
 }

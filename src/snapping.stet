@@ -4,10 +4,12 @@ part of descent
 
 // A fine grid needs only the first of these. On a coarse one, few lenses have the focal length and
 // are in focus too, so more are kept at each value, and they may use most of the focal tolerance.
-table Care | effort: Int | focal_slack: F64 {
-  quick    | 1           | 0.0
-  wide     | 32          | 0.8 * focal_tolerance
-  widest   | 512         | 0.8 * focal_tolerance
+// The last is for `snap_farther`, which follows many lenses, and each by itself.
+table Care | effort: Int | focal_slack: F64      | compares_fits: Bool {
+  quick    | 1           | 0.0                   | false
+  wide     | 32          | 0.8 * focal_tolerance | false
+  widest   | 512         | 0.8 * focal_tolerance | false
+  thorough | 1           | 0.8 * focal_tolerance | true
 }
 
 // The grid, and the design that each lens on it has to be as good as.
@@ -18,7 +20,7 @@ pub data Rounding { entered: Design, grid: Grid }
 pub fn Rounding.snap(self, start: Design) -> Design? {
   order = fixing_order(start, @grid)
   var found = List<Design>()
-  for care in Care.all {
+  for care in [Care.quick, :wide, :widest] {
     design = @fix_in_turn(start, order, care) else continue
     found.push(design)
 
@@ -28,6 +30,39 @@ pub fn Rounding.snap(self, start: Design) -> Design? {
 
   found.min_by(each => @standing(each))
 }
+
+// Says whether the grid is fine enough to cost next to nothing, and yet has cost this design more.
+pub fn Rounding.is_too_costly(self, design: Design, unrounded: Design) -> Bool {
+  @grid.spacing <= 0.1 and (@falls_short(design, unrounded) or design.blur > 1.05 * unrounded.blur)
+}
+
+// At a lens's limits, the sharpest few lenses can be so alike that all of them miss the focal
+// length in the same way. So each of the last values to be fixed is tried far from where it is, and
+// each such lens is carried on with, however it ranks.
+pub fn Rounding.snap_farther(self, start: Design) -> Design? {
+  order = fixing_order(start, @grid)
+  var kept: List<Design> = [start], found = List<Design>()
+  for at, variable in order {
+    free = order[at + 1..]
+    if free.size < far_count {
+      moved = @fix(kept, variable, far_reach, free, :thorough)
+      found += parallel
+        .map(moved, each => @fix_in_turn(each, free, :thorough))
+        .filter_map(each => each)
+      found.sort_by(each => @standing(each))
+      found.truncate(1)
+    }
+
+    kept = @fix(kept, variable, 1, free, :thorough)
+    kept.truncate(1)
+  }
+
+  found.first()
+}
+
+// This many values are tried this many multiples to each side.
+const far_count = 5
+const far_reach = 128
 
 // Tries each value that's left off the grid by itself, and then with the focusing to make up for
 // it.
@@ -55,21 +90,36 @@ fn Rounding.fix_in_turn(self, start: Design, order: [Variable], care: Care) -> D
 
     // The last values are the quickest to try, and the hardest to make up for.
     breadth = care.effort.ceil_div(free.size + 1)
-    var trials = List<(Int, Lens)>()
-    for parent, design in kept {
-      for value in @choices(variable, design.lens, breadth.ceil_div(kept.size)) {
-        trials.push((parent, variable.set(design.lens, value)))
-      }
-    }
-
-    outcomes = parallel.map(trials, ((parent, lens)) => make_up_for(kept[parent], lens, free, care))
-    kept = outcomes.filter_map(each => each)
+    kept = @fix(kept, variable, breadth.ceil_div(kept.size), free, care)
     if kept.is_empty() { return none }
-    kept.sort_by(each => @standing(each, free))
     kept.truncate(breadth)
   }
 
   kept[0]
+}
+
+// Tries each choice for one value in each of these designs, and returns those that work, best
+// first.
+fn Rounding.fix(
+  self,
+  parents: [Design],
+  variable: Variable,
+  reach: Int,
+  free: [Variable],
+  care: Care,
+) -> List<Design> {
+  var trials = List<(Int, Lens)>()
+  for parent, design in parents {
+    for value in @choices(variable, design.lens, reach) {
+      trials.push((parent, variable.set(design.lens, value)))
+    }
+  }
+
+  outcomes =
+    parallel.map(trials, ((parent, lens)) => make_up_for(parents[parent], lens, free, care))
+  var fixed = outcomes.filter_map(each => each)
+  fixed.sort_by(each => @standing(each, free))
+  fixed
 }
 
 // Lower is better, and each field only counts if the earlier ones are equal.
@@ -206,8 +256,13 @@ fn make_up_for(design: Design, lens: Lens, free: [Variable], care: Care) -> Desi
     for damping in [1.0, 1e3] {
       proposal = model.propose(design, damping, focal_stride) else continue
       fitted = keeping_up(design, proposal) else continue
-      if fitted.has_focal_length() { return fitted }
+      if fitted.has_focal_length() and not care.compares_fits { return fitted }
       nearest.push(fitted)
+    }
+
+    // The bolder fit isn't always sharper, since it may let in a ray that was only just blocked.
+    if nearest.filter(each => each.has_focal_length()).min_by(each => each.blur) is some(sharpest) {
+      return sharpest
     }
   }
 
