@@ -17,7 +17,8 @@ field, the distortion, and the surfaces in order of their sensitivity to worksho
   takes about two minutes on four cores for 20 surfaces and 120 glasses.
 - `--grid MM` changes each radius and thickness only to a multiple of MM. See below.
 - A requirement that's in the way takes several more descents and series of rounds, and those limits
-  are for each. The run may take ten times as long.
+  are for each. The run may take ten times as long. So may one that misses the focal length, since
+  it tries the swaps again with the inner thicknesses locked, and may have to search again in focus.
 - It exits with 1 if the focal length or a requirement is missed, though the results are still
   printed and saved, with 2 for bad input, and with 3 if it can't write.
 - A lens with a dark field, in which no ray arrives, is bad input. `--steps 0` still measures it, and
@@ -54,6 +55,22 @@ rim, and a maximum is for the center only.
 The catalog is a CSV with the columns `name`, `nF`, `nd` and `nC`: the indexes at 486.1, 587.6 and
 656.3 nm. The one in examples/ is only a sample, so take real figures from your glass maker.
 
+## A beam that's wider than an aperture
+Each field is traced by one middle ray and six rings. If 0 is among the fields, a lens's **clear
+width** is the diameter of the widest beam along the axis, up to the pupil, whose light all arrives
+in all three colors, rounded down to 0.001 mm. The result's is never under your lens's, and if not
+all of the pupil gets through, a line under that lens's table of rays gives it.
+
+Light between the rings of rays is otherwise unseen, by the counts and by the blur. So the blur may
+read low, and a field off the axis may lose some light with no ray lost. To sharpen all the light
+that passes on the axis, enter the clear width as the pupil.
+
+## A focal length that's out of reach
+The lens gets as near as the search can take it, and the run exits with 1. If the last thickness is
+marked, and alone could focus your lens within its limits and requirements, focus comes first:
+moving the result's image couldn't take 5% off its blur. That isn't promised with `--grid`, with too
+few `--steps`, or if the result meets a requirement that yours missed.
+
 ## Requirements
 Each of these optional lines holds the whole lens to a limit, as in examples/wide.lens. A figure
 that's exactly at its limit meets it.
@@ -82,7 +99,8 @@ lists those that aren't, which doesn't affect the exit code. A value is left as 
 multiple is found that keeps the other rules, such as the focal length or a minimum.
 
 - A fine grid costs next to no sharpness or time. The triplet has 5.3 µm of blur on a grid of 0.01,
-  5.6 µm on 0.1 and 25 µm on 1.
+  5.6 µm on 0.1 and 25 µm on 1. If a grid of 0.1 or finer does cost over 5% of the blur, as it can
+  at a lens's limits, a longer search follows.
 - On a coarse grid, the focal length and the multiples both come before the blur, whatever that
   costs. If no lens on the grid is found with the focal length or a requirement that yours missed,
   it exits with 1. It's slower too: for 20 surfaces, a grid of 1 adds about a minute, and 10 adds
@@ -114,6 +132,7 @@ A proposed lens that fails one is dropped, so at worst you get your own lens bac
   multiple of the grid.
 - Every ray that arrived through your lens arrives through the result, and no field loses its chief
   ray, which is the one through the center of the stop.
+- The result's clear width is at least your lens's.
 - If your lens was adjusted at all, at least one ray arrives in each of your fields.
 - A requirement that your lens met is met by the result.
 - If your lens had the focal length that's wanted, the result has it too, and is blurrier only if it
@@ -121,8 +140,8 @@ A proposed lens that fails one is dropped, so at worst you get your own lens bac
 
 **What those proofs leave out:**
 - They take the optics as given. They don't say that a ray's fate, a chief ray, a focal length, a
-  blur, a total length or a row's distortion is worked out correctly, or how the report and the
-  diagrams show it.
+  blur, a clear width, a total length or a row's distortion is worked out correctly, or how the
+  report and the diagrams show it.
 - They don't say that "has the focal length" means to within 0.01%, or that a file with no
   `focal-length` line is held to its own. Both are only tested.
 - They set no limit on the blur if your lens lacked the focal length, or if the result meets a
@@ -134,8 +153,10 @@ A proposed lens that fails one is dropped, so at worst you get your own lens bac
 **Only tested:**
 - The optics, and the figures that come out. For fixed and generated lenses, a separate, plain ray
   tracer reads the two prescriptions, and has to agree with each ray count, focal length, blur,
-  distortion, requirement and sensitivity in the report, and with each dot in
-  the diagrams. It doesn't cover a field with no chief ray, which has examples only.
+  clear width, distortion, requirement and sensitivity in the report, and with each dot in the
+  diagrams. It doesn't cover a field with no chief ray, which has examples only.
+- That the clear width misses no light. It's found by scanning the beam, and closing in on each ring
+  that comes nearer to being lost than its neighbors do.
 - Reading the catalog and looking up a glass's indexes, keeping your comments and layout, refusing
   a mistake, and never replacing an input.
 - That a fair lens passes the checks, even if it's exactly at a minimum, a maximum or a length.
@@ -143,10 +164,12 @@ A proposed lens that fails one is dropped, so at worst you get your own lens bac
   result can't take 5% off the blur. It finds a nearby best, so another start, or running it again
   on the result, may do better. Rarely, if a rim's minimum puts the focal length out of reach, a
   value that barely affects the focal length is left short of its best.
+- That a lens that misses the focal length is in focus, that marking a thickness loses no focal
+  length that swaps reach, and that a swap gains enough to be worth it.
 - That a multiple of the grid is written with no needless digits, and the report's line about the
   grid.
-- That a fine grid costs next to no sharpness. REVIEWS.md has a lens for which it costs a lot, so
-  compare the blur with a run that has no grid.
+- That a fine grid costs next to no sharpness: under 5% on generated lenses at their limits. It can
+  cost more if few values are marked, or if rounding lets in rays that were only just blocked.
 - That as many values as can be get onto the grid. On generated lenses, none that's left could be
   moved to a multiple beside it by itself. Moving several at once is a limited search, which may
   miss a lens with more multiples or less blur, or on a coarse grid, one with the focal length.

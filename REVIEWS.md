@@ -1,4 +1,6 @@
 # Reviews
+Bugs 1 to 3 have since been fixed, and the owner has settled questions 2, 5, 6 and 7. NOTES.md has
+the rules that hold today.
 
 ## 2027-01-09, after `--grid`
 I ran about 1,070 generated lenses of 2 to 11 surfaces with no grid, on a grid of 0.001 to 0.1, and

@@ -31,3 +31,8 @@ sed '7s/3\* air 22/3.005* air 22 min=3.005 max=3.005/' large.lens > spaced.lens
 "$PROGRAM" spaced.lens --catalog glasses.csv --out spaced --rounds 0 --grid 0.01 > report
 awk '/^Blur/ { is_sharp = $NF < 3 } END { exit !is_sharp }' report
 grep -qx 'Not a multiple of 0.01 mm: thickness 2.' report
+
+# With a beam that's wider than its apertures, none of the light that passes on the axis is lost.
+sed 's/^pupil.*/pupil 50/; s/^fields.*/fields 0 4/' large.lens > overfilled.lens
+"$PROGRAM" overfilled.lens --catalog glasses.csv --out overfilled --steps 40 --rounds 0 > report
+awk '/^On the axis/ { widths[++n] = $5 } END { exit !(n == 2 && widths[2] >= widths[1]) }' report
