@@ -80,8 +80,8 @@
   the requirements come first, then how many values are multiples, and then the blur.
 - A grid never leaves a lens farther from the focal length than it was entered, unless it's within
   the 0.01% or meets one more requirement.
-- A grid of 0.1 or finer that costs over 5% of the blur, the focal length, a requirement or a
-  multiple gets a longer search.
+- A grid of 0.1 or finer that costs over 5% of the blur, the focal length or a requirement gets a
+  longer search.
 - A value is judged a multiple by the digits that improved.lens has for it.
 - Glasses are chosen before the lens is put on the grid. If that lens can't be put there without
   giving something up, one with the entered glasses may be used instead.

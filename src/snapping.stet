@@ -31,9 +31,12 @@ pub fn Rounding.snap(self, start: Design) -> Design? {
   found.min_by(each => @standing(each))
 }
 
-// Says whether the grid is fine enough to cost next to nothing, and yet has cost this design more.
+// Says whether the grid is fine enough to cost next to nothing, and yet has cost this design its
+// sharpness, its focal length or a requirement.
 pub fn Rounding.is_too_costly(self, design: Design, unrounded: Design) -> Bool {
-  @grid.spacing <= 0.1 and (@falls_short(design, unrounded) or design.blur > 1.05 * unrounded.blur)
+  misses_more = (unrounded.has_focal_length() and not design.has_focal_length())
+    or unrounded.met().any(each => design.missed().has(each))
+  @grid.spacing <= 0.1 and (misses_more or design.blur > 1.05 * unrounded.blur)
 }
 
 // At a lens's limits, the sharpest few lenses can be so alike that all of them miss the focal
