@@ -1,6 +1,7 @@
 // The whole search: a descent, and then rounds of trying other glasses. If that misses any
-// requirements, each is pursued in turn, and the glasses are tried again. With a grid, the result
-// is then put on it.
+// requirements, each is pursued in turn, and the glasses are tried again. If the focal length is
+// missed and the image is out of focus, all that is done again in focus. With a grid, the result is
+// then put on it.
 import parallel
 import ./descent { Manner, Rounding }
 import ./design { Design, focal_tolerance, is_no_worse }
@@ -55,6 +56,7 @@ pub fn improve(
 // A lens under just the requirements that it's being held to, and the work that led to it.
 data Attempt { design: Design, steps: Int = 0, swaps: Int = 0 }
 
+// Searches from the entered lens, and if that misses the focal length, from what swaps alone reach.
 fn search(entered: Design, effort: Effort, grid: Grid?, swap_glasses: fn(edit Attempt)) -> Attempt {
   best = search_from(Attempt { design: entered }, entered, effort, grid, swap_glasses)
   marks = entered.prescription.marks
