@@ -6,17 +6,19 @@ import ./model
 import ./multiples
 import ./samples { off_center_text, singlet_text }
 
-const glasses = """
+const made_up_glasses = """
   name,nF,nd,nC
   crown,1.52,1.5,1.49
   fluorite,1.437,1.434,1.432
   flint,1.66,1.62,1.6
 
   """
+const real_glasses: Str = embed "../examples/glasses.csv"
 const command = "in.lens -c glasses.csv -o out"
 
-fn with_lens(text: Str, scene: fn()) {
-  scenarios.run(main, autostart: false, files: [("in.lens", text), ("glasses.csv", glasses)], scene)
+// Runs the scene on a machine that has the two files that `command` names.
+fn with_lens(text: Str, catalog: Str = made_up_glasses, scene: fn()) {
+  scenarios.run(main, autostart: false, files: [("in.lens", text), ("glasses.csv", catalog)], scene)
 }
 
 fn refusal(message: Str) -> CommandResult {
@@ -123,7 +125,7 @@ test "a glass between two equal curves may be just as thin as its minimum" with 
     surface 60*   6   crown 12.7
     surface -300* 97* air   12.7
     """
-  with_lens(text, () => expect_true_results(text, "--steps 3"))
+  with_lens(text, () => expect_true_results("--steps 3"))
 }
 
 test "a mistake names its file" with scenarios {
@@ -131,7 +133,7 @@ test "a mistake names its file" with scenarios {
     expect run_command(command)
       == refusal(`in.lens: line 1: pupil has to be a number over 0, and not "0"`)
     expect run_command("gone -c glasses.csv -o out") == refusal("gone: no such file or folder")
-    write_file("glasses.csv", "{glasses}bad,1,2,3")
+    write_file("glasses.csv", "{made_up_glasses}bad,1,2,3")
     expect run_command(command) == refusal(`glasses.csv: glass "bad": expected nF >= nd >= nC > 1`)
   })
 }
@@ -166,7 +168,7 @@ test "neither result replaces either input" with scenarios {
   with_lens(singlet_text, () => {
     output = each("out/improved.lens", "out/spots.svg")
     is_catalog = each(true, false)
-    text = if is_catalog { glasses } else { singlet_text }
+    text = if is_catalog { made_up_glasses } else { singlet_text }
     inputs = if is_catalog { "in.lens -c {output}" } else { "{output} -c glasses.csv" }
     write_file(output, text)
     expect run_command("{inputs} -o out")
@@ -206,10 +208,11 @@ test "a missed focal length and a folder that can't be made have their own codes
   })
 }
 
-// Sharpens a lens, and checks all that comes out against the file that went in. Any --grid
-// has to come last.
-fn expect_true_results(given: Str, options: Str, catalog: Str = glasses) {
-  write_file("in.lens", given)
+// Runs the command, and checks all that comes out against the files that went in. Any --grid has to
+// come last.
+fn expect_true_results(options: Str) {
+  given = read_file("in.lens") else panic("the scene has a lens")
+  catalog = read_file("glasses.csv") else panic("the scene has a catalog")
   result = run_command("{command} {options}")
   saved = read_file("out/improved.lens") else panic("the lens is saved")
 
@@ -268,17 +271,12 @@ const immersed = """
 
 test "the results are true of the two prescriptions" with scenarios {
   set_time_limit(120s)
-  with_lens(
-    "",
-    () => expect_true_results(
-      each(triplet, lossy, immersed),
-      each("--steps 0", "--steps 8 --rounds 1"),
-    ),
-  )
+  options = each("--steps 0", "--steps 8 --rounds 1")
+  with_lens(each(triplet, lossy, immersed), () => expect_true_results(options))
 }
 
 test "the results are true of a lens that's measured with a dark field" with scenarios {
-  with_lens("", () => expect_true_results(lossy.replace("0 3", "0 3 60"), "--steps 0"))
+  with_lens(lossy.replace("0 3", "0 3 60"), () => expect_true_results("--steps 0"))
 }
 
 test "a lens with a dark field is refused, and nothing is saved" with scenarios {
@@ -308,7 +306,7 @@ test "a lens that relays an image is sharpened, at a focal length under 0" with 
     expect result.exit_code == 0 and line_with(result.stdout, "Focal").last() == wanted
     [.., before, after] = line_with(result.stdout, "Blur") else panic("the report has a blur")
     expect model.number(after) < model.number(before) / 2.0
-    expect_true_results(relay + line, "--steps 8 --rounds 1")
+    expect_true_results("--steps 8 --rounds 1")
   })
 }
 
@@ -338,7 +336,7 @@ fn rough_text(rows: [Row; 4], stop: Small, field: Small) -> Text {
 test "the results are true of any tame lens" (rows: [Row; 4], stop: Small, field: Small)
     with scenarios {
   set_time_limit(120s)
-  with_lens("", () => expect_true_results(rough_text(rows, stop, field), "--steps 2 --rounds 1"))
+  with_lens(rough_text(rows, stop, field), () => expect_true_results("--steps 2 --rounds 1"))
 }
 
 // The narrower this window is, the fewer of the fields get through it, and some only just do.
@@ -358,17 +356,17 @@ test "a lens is sharpened just if the model finds light in each of its fields" (
 ) with scenarios {
   set_time_limit(120s)
   text = window_text(fields, window)
-  dark = model.read(text, glasses).dark_fields().map(degrees => "{degrees}°")
+  dark = model.read(text, made_up_glasses).dark_fields().map(degrees => "{degrees}°")
   with_lens(text, () => {
     result = run_command("{command} --steps 2")
     if dark.is_empty() {
       saved = read_file("out/improved.lens") else panic("the lens is saved")
       expect result.exit_code == 0 and saved != text
-      expect model.read(saved, glasses).dark_fields() == []
+      expect model.read(saved, made_up_glasses).dark_fields() == []
     } else {
       expect result.exit_code == 2 and result.stdout == ""
       expect read_file("out/improved.lens") is none and read_file("out/spots.svg") is none
-      if dark.size < fields.size { expect_true_results(text, "--steps 0") }
+      if dark.size < fields.size { expect_true_results("--steps 0") }
       expect result.stderr.contains(
         if dark.size == fields.size {
           "there's no picture to measure"
@@ -433,15 +431,6 @@ test "the whole report" with scenarios {
   })
 }
 
-const real_glasses = "name,nF,nd,nC\nN-BK7,1.52238,1.51680,1.51432\nF2,1.63208,1.62004,1.61503\n"
-
-fn with_real_lens(text: Str, scene: fn()) {
-  with_lens(text, () => {
-    write_file("glasses.csv", real_glasses)
-    scene()
-  })
-}
-
 const too_wide = """
   pupil 10
   fields 0 36 20 35
@@ -455,7 +444,7 @@ const too_wide = """
 
 test "a refusal names every dark field, and no other" with scenarios {
   (fields, dark) = each(("0 20 35", "35°"), ("0 36 20 35", "36°, 35°"), ("35.50 0", "35.5°"))
-  with_real_lens(too_wide.replace("0 36 20 35", fields), () => {
+  with_lens(too_wide.replace("0 36 20 35", fields), real_glasses, () => {
     expect run_command(command + each("", " --steps 1", " --rounds 0")) == refusal(
       "in.lens: no ray arrives at {dark}. Run with --steps 0 to see where the rays are lost"
     )
@@ -463,7 +452,7 @@ test "a refusal names every dark field, and no other" with scenarios {
 }
 
 test "the whole report of a lens that's measured with dark fields" with scenarios {
-  with_real_lens(too_wide, () => {
+  with_lens(too_wide, real_glasses, () => {
     expect run_command("{command} --steps 0") == CommandResult {
       exit_code: 0,
       stdout: """
@@ -531,7 +520,7 @@ const objective = """
   """
 
 test "a lens that starts over a maximum is refused, whether it's marked or locked" with scenarios {
-  with_real_lens("{objective}max-glass 7.999", () => {
+  with_lens("{objective}max-glass 7.999", real_glasses, () => {
     run = command + each("", " --steps 0")
     expect run_command(run) == refusal(
       "in.lens: surface 1: the N-BK7 after it is 8 mm thick, which is over its maximum of 7.999 mm"
@@ -550,7 +539,7 @@ test "a lens that starts over a maximum is refused, whether it's marked or locke
 
 test "a telescope objective is sharpened within its max-glass" with scenarios {
   text = objective.replace("0 1", "0 0.5 1") + "focal-length 400\nmin-glass 2\nmax-glass 12\n"
-  with_real_lens(text, () => {
+  with_lens(text, real_glasses, () => {
     result = run_command(command)
     expect result.exit_code == 0
     expect line_with(result.stdout, "Blur").last() is some(blur) and model.number(blur) < 11.3
@@ -561,7 +550,7 @@ test "a telescope objective is sharpened within its max-glass" with scenarios {
 }
 
 test "a maximum that's repeated or under 0 is refused" with scenarios {
-  with_real_lens(objective.replace("N-BK7 32", "N-BK7 32 max=10 max=12"), () => {
+  with_lens(objective.replace("N-BK7 32", "N-BK7 32 max=10 max=12"), real_glasses, () => {
     expect run_command(command) == refusal("in.lens: line 3: max is given twice")
     write_file("in.lens", "max-glass -1\n{objective}")
     expect run_command(command)
@@ -571,7 +560,7 @@ test "a maximum that's repeated or under 0 is refused" with scenarios {
 
 test "the whole report of a lens that's exactly at its maximums" with scenarios {
   text = "max-glass 5\n" + objective.replace("N-BK7 32", "N-BK7 32 max=8 stop min=2")
-  with_real_lens(text, () => {
+  with_lens(text, real_glasses, () => {
     expect run_command("{command} --steps 0") == CommandResult {
       exit_code: 0,
       stdout: """
@@ -617,7 +606,7 @@ fn triplet_with(lines: Str) -> Text { too_wide.replace("fields 0 36 20 35", line
 
 test "the whole report of a lens that meets its requirements" with scenarios {
   text = triplet_with("fields 0 14 20\nmin-light 80\nmax-distortion 1\nmax-length 70")
-  with_real_lens(text, () => {
+  with_lens(text, real_glasses, () => {
     expect run_command("{command} --steps 0") == CommandResult {
       exit_code: 0,
       stdout: """
@@ -674,9 +663,11 @@ test "the whole report of a lens that meets its requirements" with scenarios {
 
 // The rest of the report is checked against the model.
 fn expect_requirements(text: Str, options: Str, rows: Str, message: Str) {
-  expect_true_results(text, options, real_glasses)
-  result = run_command("{command} {options}")
-  expect result.stdout.contains("\n\n{rows}\n\nBefore ") and result.stderr == message
+  with_lens(text, real_glasses, () => {
+    expect_true_results(options)
+    result = run_command("{command} {options}")
+    expect result.stdout.contains("\n\n{rows}\n\nBefore ") and result.stderr == message
+  })
 }
 
 test "each missed requirement is named, and is judged before it's rounded" with scenarios {
@@ -687,14 +678,12 @@ test "each missed requirement is named, and is judged before it's rounded" with 
     max-distortion   1.000   0.872   0.872  yes
     min-light       84.252  84.252  84.252   no
     """
-  with_real_lens("", () => {
-    expect_requirements(
-      text,
-      "--steps 0",
-      rows,
-      "sharpen: the lens didn't meet max-length 60, and didn't meet min-light 84.252\n",
-    )
-  })
+  expect_requirements(
+    text,
+    "--steps 0",
+    rows,
+    "sharpen: the lens didn't meet max-length 60, and didn't meet min-light 84.252\n",
+  )
 }
 
 test "a lens that's exactly at each limit meets it" with scenarios {
@@ -714,7 +703,7 @@ test "a lens that's exactly at each limit meets it" with scenarios {
     max-distortion    0.000    0.000    0.000  yes
     min-light       100.000  100.000  100.000  yes
     """
-  with_real_lens("", () => { expect_requirements(text, "--steps 0", rows, "") })
+  expect_requirements(text, "--steps 0", rows, "")
 }
 
 test "a distortion with a row missing isn't met" with scenarios {
@@ -724,14 +713,7 @@ test "a distortion with a row missing isn't met" with scenarios {
     max-distortion  50.000       -      -   no
     min-light        0.000   0.000  0.000  yes
     """
-  with_real_lens("", () => {
-    expect_requirements(
-      text,
-      "--steps 0",
-      rows,
-      "sharpen: the lens didn't meet max-distortion 50\n",
-    )
-  })
+  expect_requirements(text, "--steps 0", rows, "sharpen: the lens didn't meet max-distortion 50\n")
 }
 
 test "a locked lens that's too long is still saved" with scenarios {
@@ -740,9 +722,7 @@ test "a locked lens that's too long is still saved" with scenarios {
     Requirement   limit  before   after  met
     max-length   64.499  64.500  64.500   no
     """
-  with_real_lens("", () => {
-    expect_requirements(text, "", rows, "sharpen: the lens didn't meet max-length 64.499\n")
-  })
+  expect_requirements(text, "", rows, "sharpen: the lens didn't meet max-length 64.499\n")
 }
 
 test "the distortion may be largest short of the edge" with scenarios {
@@ -757,16 +737,7 @@ test "the distortion may be largest short of the edge" with scenarios {
     surface 34.375264* 2.746961* N-LAF21* 7
     surface -24.399136* 41.388393* air 7
     """
-  with_lens(text, () => {
-    write_file(
-      "glasses.csv",
-      """
-        name,nF,nd,nC
-        N-LAK9,1.69979,1.69100,1.68716
-        N-SF5,1.68750,1.67271,1.66664
-        N-LAF21,1.79960,1.78800,1.78301
-        """,
-    )
+  with_lens(text, real_glasses, () => {
     result = run_command("{command} --steps 0")
     expect result.exit_code == 1 and result.stderr.contains("max-distortion")
     expect result.stdout.contains("\nmax-distortion  0.015   0.018  0.018   no\n")
@@ -782,7 +753,7 @@ test "a missed focal length is named along with a missed requirement" with scena
 }
 
 test "a requirement that's repeated or out of range is refused" with scenarios {
-  with_real_lens(triplet_with("fields 0 14 20\nmin-light 100.5"), () => {
+  with_lens(triplet_with("fields 0 14 20\nmin-light 100.5"), real_glasses, () => {
     expect run_command(command)
       == refusal(`in.lens: line 3: min-light has to be a number from 0 to 100, and not "100.5"`)
     write_file("in.lens", triplet_with("fields 0 14 20\nmax-length 60\nmax-length 70"))
@@ -801,7 +772,7 @@ table Demand | times: F64? {
 
 fn with_demands(text: Str, demands: [Demand; 3]) -> Text {
   var demanding = "{text}"
-  measured = model.read("{text}max-length 0\nmax-distortion 0\nmin-light 0", glasses)
+  measured = model.read("{text}max-length 0\nmax-distortion 0\nmin-light 0", made_up_glasses)
   for at, verdict in measured.verdicts() {
     times = demands[at].times else continue
     figure = if verdict.figure.is_nan() { 1.0 } else { verdict.figure + 1e-4 }
@@ -815,7 +786,7 @@ fn with_demands(text: Str, demands: [Demand; 3]) -> Text {
 // Checks the lens that was saved against the one in this text.
 fn expect_no_worse(text: Str, has_focal_length: Bool) {
   saved = read_file("out/improved.lens") else panic("the lens is saved")
-  (before, after) = (model.read(text, glasses), model.read(saved, glasses))
+  (before, after) = (model.read(text, made_up_glasses), model.read(saved, made_up_glasses))
   [was_met, is_met] = [before, after].map(lens => lens.verdicts().map(each => each.is_met))
     else panic("there are two lenses")
   expect every at, was_so in was_met { is_met[at] or not was_so }
@@ -832,19 +803,19 @@ test "any tame lens keeps what it met, and is only blurrier if it meets more" (
 ) with scenarios {
   set_time_limit(120s)
   var text = rough_text(rows, 1, field)
-  own = model.read(text, glasses).focal_length()
+  own = model.read(text, made_up_glasses).focal_length()
   has_focal_length = 0.0 < own < 1e4
   if has_focal_length { text = text.replace("focal-length 60\n", "") }
   text = with_demands(text, demands)
-  with_lens("", () => {
-    expect_true_results(text, "--steps 2 --rounds 0")
+  with_lens(text, () => {
+    expect_true_results("--steps 2 --rounds 0")
     expect_no_worse(text, has_focal_length)
   })
 }
 
 // With nothing to change, a grid only adds its line to the report.
 fn expect_grid_line(text: Str, options: Str, spacing: Str, exit_code: u8, line: Str) {
-  with_real_lens(text, () => {
+  with_lens(text, real_glasses, () => {
     plain = run_command("{command} {options}")
     saved = read_file("out/improved.lens")
     (work, some(rest)) = plain.stdout.cut('\n') else panic("the report has several lines")
@@ -940,7 +911,7 @@ test "the coarsest grid is 10 mm, and 0 is on it" with scenarios {
 }
 
 test "a grid that's out of range, too fine or not a number is refused" with scenarios {
-  with_real_lens(objective, () => {
+  with_lens(objective, real_glasses, () => {
     spacing = each("0", "0.0000015", "10.5", "10.000001", "-0.1", "1e-7", "fine", "nan")
     result = run_command("{command} --grid {spacing}")
     expect result.exit_code == 2 and result.stdout == "" and result.stderr.contains("--grid")
@@ -950,10 +921,10 @@ test "a grid that's out of range, too fine or not a number is refused" with scen
 
 test "a lens is put on a grid, and the grid's line follows those about its glasses" with scenarios {
   set_time_limit(120s)
-  with_lens("", () => {
-    options = "--steps 8 --rounds 1 --grid 0.01"
-    (text, swaps) = each((triplet, 0), (immersed, 1))
-    expect_true_results(text, options)
+  options = "--steps 8 --rounds 1 --grid 0.01"
+  (text, swaps) = each((triplet, 0), (immersed, 1))
+  with_lens(text, () => {
+    expect_true_results(options)
     result = run_command("{command} {options}")
     expect result.exit_code == 0 and result.stdout.count("\nThe glass after") == swaps
     expect result.stdout.contains(
@@ -982,7 +953,7 @@ fn uneven_singlet(rows: [Row; 2], focus_error: Bend) -> Text {
     surface {-90 + 9 * rows[1].bend}.0{rows[1].gap}{back[0]} FOCUS{back[1]} air {3 + rows[1].aperture}
 
     """
-  focus = model.read(text.replace("FOCUS", "0"), glasses).focus_distance()
+  focus = model.read(text.replace("FOCUS", "0"), made_up_glasses).focus_distance()
   text.replace("FOCUS", (focus + 0.3 * F64(focus_error)).to_fixed(3))
 }
 
@@ -994,18 +965,9 @@ test "on any grid, only multiples are written, and the other rules still hold" (
 ) with scenarios {
   set_time_limit(120s)
   text = with_demands(uneven_singlet(rows, focus_error), demands)
-  with_lens("", () => {
-    expect_true_results(text, "--steps 4 --grid {coarseness.spacing}")
-    expect_no_worse(text, has_focal_length: true)
-  })
-}
-
-const example_glasses: [u8] = embed "../examples/glasses.csv"
-
-fn with_example_glasses(text: Str, scene: fn()) {
   with_lens(text, () => {
-    write_file("glasses.csv", example_glasses)
-    scene()
+    expect_true_results("--steps 4 --grid {coarseness.spacing}")
+    expect_no_worse(text, has_focal_length: true)
   })
 }
 
@@ -1027,7 +989,7 @@ const overfilled = """
 
 test "a stop isn't moved into the light between two rings of rays" with scenarios {
   set_time_limit(120s)
-  with_example_glasses(overfilled, () => {
+  with_lens(overfilled, real_glasses, () => {
     result = run_command(command + each("", " --grid 0.01"))
     expect result.exit_code == 0 and figure_after(result.stdout, "Blur") < 3.6
 
@@ -1038,7 +1000,7 @@ test "a stop isn't moved into the light between two rings of rays" with scenario
 }
 
 test "the whole report of a lens that passes only part of its pupil" with scenarios {
-  with_example_glasses(overfilled, () => {
+  with_lens(overfilled, real_glasses, () => {
     expect run_command("{command} --steps 0") == CommandResult {
       exit_code: 1,
       stderr: "sharpen: the lens didn't reach a focal length of 100 mm\n",
@@ -1087,8 +1049,8 @@ test "the whole report of a lens that passes only part of its pupil" with scenar
 
 // Measures a lens that has its focal length, and expects both tables of rays to end with this line.
 fn expect_last_line(text: Str, line: Str) {
-  with_example_glasses(text, () => {
-    expect_true_results(text, "--steps 0", example_glasses.utf8_lossy())
+  with_lens(text, real_glasses, () => {
+    expect_true_results("--steps 0")
     result = run_command("{command} --steps 0")
     expect result.exit_code == 0 and result.stdout.count("\n{line}\n\n") == 2
   })
@@ -1158,11 +1120,12 @@ test "the beam that gets through on the axis is never narrowed" (pupil: Bend, ri
     surface -70* 15* air   6.5
     surface flat 38* air   {F64(44 + rim) / 10.0}
     """
-  with_lens("", () => {
-    expect_true_results(text, "--steps 6{aim.options}")
+  with_lens(text, () => {
+    expect_true_results("--steps 6{aim.options}")
     saved = read_file("out/improved.lens") else panic("the lens is saved")
-    [some(entered), some(kept)] = [text, saved].map(each => model.read(each, glasses).clear_width())
-      else panic("there's a field on the axis")
+    [some(entered), some(kept)] = [text, saved].map(
+      each => model.read(each, made_up_glasses).clear_width()
+    ) else panic("there's a field on the axis")
     expect kept >= entered
   })
 }
@@ -1179,7 +1142,7 @@ test "a window isn't swapped for 0.2% of the blur, though the focal length is mi
     surface flat 0.5 N-BK7* 8 min=0.1
     surface flat 4*  air    8
     """
-  with_example_glasses(text, () => {
+  with_lens(text, real_glasses, () => {
     result = run_command(command)
     expect result.exit_code == 1 and result.stdout.contains(" and kept 0.\n")
     expect figure_after(result.stdout, "Blur") == 24.92
@@ -1197,7 +1160,7 @@ test "a window isn't swapped for what the curves gain while it's tried" with sce
     surface flat  3   N-SF6* 8
     surface flat  30* air    8
     """
-  with_example_glasses(text, () => {
+  with_lens(text, real_glasses, () => {
     result = run_command(command)
     expect result.exit_code == 1 and result.stdout.contains(" and kept 0.\n")
   })
@@ -1215,7 +1178,7 @@ test "two swaps reach the focal length, whether or not a thickness is marked" wi
     surface -215 6    F2*    32
     surface -900 590* air    32
     """
-  with_example_glasses(text, () => {
+  with_lens(text, real_glasses, () => {
     result = run_command(command)
     expect result.exit_code == 0 and figure_after(result.stdout, "Focal").is_near(419.94, 0.042)
   })
@@ -1223,12 +1186,12 @@ test "two swaps reach the focal length, whether or not a thickness is marked" wi
 
 // Expects a run to miss the focal length, and to be in focus with less than this blur in µm.
 fn expect_focused_miss(text: Str, most_blur: F64) {
-  with_example_glasses(text, () => {
+  with_lens(text, real_glasses, () => {
     result = run_command(command)
     expect result.exit_code == 1 and figure_after(result.stdout, "Blur") < most_blur
     expect result.stderr.ends_with(" mm\n")  // No requirement is missed.
     saved = read_file("out/improved.lens") else panic("the lens is saved")
-    expect model.read(saved, example_glasses.utf8_lossy()).is_in_focus()
+    expect model.read(saved, real_glasses).is_in_focus()
   })
 }
 
@@ -1292,7 +1255,7 @@ test "any lens that could be focused is in focus, if it misses the focal length"
     result = run_command("{command} --steps 20 --rounds 1")
     saved = read_file("out/improved.lens") else panic("the lens is saved")
     expect_no_worse(text, has_focal_length: false)
-    expect result.exit_code == 0 or model.read(saved, glasses).is_in_focus()
+    expect result.exit_code == 0 or model.read(saved, made_up_glasses).is_in_focus()
   })
 }
 
@@ -1307,7 +1270,7 @@ test "a fine grid costs next to no sharpness against a maximum and a length" wit
     surface 58.6*   4.3*  N-BK7 8
     surface -288.8* 92.3* air   8
     """
-  with_example_glasses(text, () => {
+  with_lens(text, real_glasses, () => {
     result = run_command("{command} --grid 0.01")
     expect result.exit_code == 0 and figure_after(result.stdout, "Blur") < 56.0
     expect result.stdout.contains("\nEvery marked radius and thickness is a multiple of 0.01 mm.\n")
