@@ -2,7 +2,7 @@
 import server/scenarios { CommandResult, read_file, run_command, write_file }
 import ./diagrams
 import ./figures
-import ./model
+import ./model { Model }
 import ./multiples
 import ./samples { off_center_text, singlet_text }
 
@@ -19,6 +19,19 @@ const command = "in.lens -c glasses.csv -o out"
 // Runs the scene on a machine that has the two files that `command` names.
 fn with_lens(text: Str, catalog: Str = made_up_glasses, scene: fn()) {
   scenarios.run(main, autostart: false, files: [("in.lens", text), ("glasses.csv", catalog)], scene)
+}
+
+fn saved_lens() -> Text {
+  read_file("out/improved.lens") else panic("the lens is saved")
+}
+
+fn is_nothing_saved() -> Bool {
+  read_file("out/improved.lens") is none and read_file("out/spots.svg") is none
+}
+
+// Reads a prescription into the plain model, with the machine's catalog.
+fn modeled(text: Str) -> Model {
+  model.read(text, read_file("glasses.csv") else panic("the scene has a catalog"))
 }
 
 fn refusal(message: Str) -> CommandResult {
@@ -146,12 +159,12 @@ test "the saved prescription is the lens that the report describes" with scenari
   with_lens(singlet_text, () => {
     first = run_command(command)
     expect first.exit_code == 0 and first.stderr == ""
-    expect read_file("out/improved.lens") is some(saved) and saved.contains(" 4.00  crown  10\n")
+    expect saved_lens().contains(" 4.00  crown  10\n")
 
     again = run_command("out/improved.lens -c glasses.csv -o again --steps 0")
     [.., before, after] = line_with(first.stdout, "Blur") else panic("the report has a blur")
     expect before != after and line_with(again.stdout, "Blur").last_items(2) == [after, after]
-    expect read_file("again/improved.lens") == read_file("out/improved.lens")
+    expect read_file("again/improved.lens") == saved_lens()
   })
 }
 
@@ -160,7 +173,7 @@ test "an input is never overwritten" with scenarios {
     write_file("out/improved.lens", singlet_text)
     expect run_command("out/improved.lens -c glasses.csv -o ./out")
       == refusal("./out/improved.lens is an input, so choose another folder for --out")
-    expect read_file("out/improved.lens") == singlet_text
+    expect saved_lens() == singlet_text
   })
 }
 
@@ -212,13 +225,12 @@ test "a missed focal length and a folder that can't be made have their own codes
 // come last.
 fn expect_true_results(options: Str) {
   given = read_file("in.lens") else panic("the scene has a lens")
-  catalog = read_file("glasses.csv") else panic("the scene has a catalog")
   result = run_command("{command} {options}")
-  saved = read_file("out/improved.lens") else panic("the lens is saved")
+  saved = saved_lens()
 
   // Adjusted values are rounded to a nanometer.
   expect saved.words().all(word => (word.trim_suffix("*").cut('.').1 else "").size <= 6)
-  (before, after) = (model.read(given, catalog), model.read(saved, catalog))
+  (before, after) = (modeled(given), modeled(saved))
   verdicts = after.verdicts()
   expect verdicts.all(each => result.stderr.contains(each.keyword) == not each.is_met)
   is_short =
@@ -284,7 +296,7 @@ test "a lens with a dark field is refused, and nothing is saved" with scenarios 
     expect run_command("{command} --steps 8") == refusal(
       "in.lens: no ray arrives at 35°. Run with --steps 0 to see where the rays are lost"
     )
-    expect read_file("out/improved.lens") is none and read_file("out/spots.svg") is none
+    expect is_nothing_saved()
   })
 }
 
@@ -360,12 +372,11 @@ test "a lens is sharpened just if the model finds light in each of its fields" (
   with_lens(text, () => {
     result = run_command("{command} --steps 2")
     if dark.is_empty() {
-      saved = read_file("out/improved.lens") else panic("the lens is saved")
-      expect result.exit_code == 0 and saved != text
-      expect model.read(saved, made_up_glasses).dark_fields() == []
+      expect result.exit_code == 0 and saved_lens() != text
+      expect modeled(saved_lens()).dark_fields() == []
     } else {
       expect result.exit_code == 2 and result.stdout == ""
-      expect read_file("out/improved.lens") is none and read_file("out/spots.svg") is none
+      expect is_nothing_saved()
       if dark.size < fields.size { expect_true_results("--steps 0") }
       expect result.stderr.contains(
         if dark.size == fields.size {
@@ -506,7 +517,7 @@ test "the whole report of a lens that's measured with dark fields" with scenario
         """,
     }
 
-    expect read_file("out/improved.lens") == too_wide and read_file("out/spots.svg") is not none
+    expect saved_lens() == too_wide and read_file("out/spots.svg") is not none
   })
 }
 
@@ -533,7 +544,7 @@ test "a lens that starts over a maximum is refused, whether it's marked or locke
     expect run_command(run) == refusal(
       "in.lens: surface 3: the air after it is 390 mm thick, which is over its maximum of 389 mm"
     )
-    expect read_file("out/improved.lens") is none
+    expect is_nothing_saved()
   })
 }
 
@@ -543,8 +554,8 @@ test "a telescope objective is sharpened within its max-glass" with scenarios {
     result = run_command(command)
     expect result.exit_code == 0
     expect line_with(result.stdout, "Blur").last() is some(blur) and model.number(blur) < 11.3
-    saved = read_file("out/improved.lens") else panic("the lens is saved")
-    expect model.read(saved, real_glasses).faces[..2].all(face => face.thickness <= 12.0)
+    saved = saved_lens()
+    expect modeled(saved).faces[..2].all(face => face.thickness <= 12.0)
     expect saved.ends_with("\nmax-glass 12\n")
   })
 }
@@ -597,7 +608,7 @@ test "the whole report of a lens that's exactly at its maximums" with scenarios 
         """,
     }
 
-    expect read_file("out/improved.lens") == text
+    expect saved_lens() == text
   })
 }
 
@@ -657,7 +668,7 @@ test "the whole report of a lens that meets its requirements" with scenarios {
         """,
     }
 
-    expect read_file("out/improved.lens") == text
+    expect saved_lens() == text
   })
 }
 
@@ -785,8 +796,7 @@ fn with_demands(text: Str, demands: [Demand; 3]) -> Text {
 
 // Checks the lens that was saved against the one in this text.
 fn expect_no_worse(text: Str, has_focal_length: Bool) {
-  saved = read_file("out/improved.lens") else panic("the lens is saved")
-  (before, after) = (model.read(text, made_up_glasses), model.read(saved, made_up_glasses))
+  (before, after) = (modeled(text), modeled(saved_lens()))
   [was_met, is_met] = [before, after].map(lens => lens.verdicts().map(each => each.is_met))
     else panic("there are two lenses")
   expect every at, was_so in was_met { is_met[at] or not was_so }
@@ -817,11 +827,11 @@ test "any tame lens keeps what it met, and is only blurrier if it meets more" (
 fn expect_grid_line(text: Str, options: Str, spacing: Str, exit_code: u8, line: Str) {
   with_lens(text, real_glasses, () => {
     plain = run_command("{command} {options}")
-    saved = read_file("out/improved.lens")
+    saved = saved_lens()
     (work, some(rest)) = plain.stdout.cut('\n') else panic("the report has several lines")
     expect run_command("{command} {options} --grid {spacing}")
       == CommandResult { exit_code, stdout: "{work}\n{line}\n{rest}", stderr: plain.stderr }
-    expect read_file("out/improved.lens") == saved
+    expect saved_lens() == saved
   })
 }
 
@@ -915,7 +925,7 @@ test "a grid that's out of range, too fine or not a number is refused" with scen
     spacing = each("0", "0.0000015", "10.5", "10.000001", "-0.1", "1e-7", "fine", "nan")
     result = run_command("{command} --grid {spacing}")
     expect result.exit_code == 2 and result.stdout == "" and result.stderr.contains("--grid")
-    expect read_file("out/improved.lens") is none
+    expect is_nothing_saved()
   })
 }
 
@@ -993,8 +1003,7 @@ test "a stop isn't moved into the light between two rings of rays" with scenario
     result = run_command(command + each("", " --grid 0.01"))
     expect result.exit_code == 0 and figure_after(result.stdout, "Blur") < 3.6
 
-    saved = read_file("out/improved.lens") else panic("the lens is saved")
-    write_file("in.lens", saved.replace("pupil 27", "pupil 25.4"))
+    write_file("in.lens", saved_lens().replace("pupil 27", "pupil 25.4"))
     expect line_with(run_command("{command} --steps 0").stdout, "0°")[1..3] == ["381", "381"]
   })
 }
@@ -1122,10 +1131,8 @@ test "the beam that gets through on the axis is never narrowed" (pupil: Bend, ri
     """
   with_lens(text, () => {
     expect_true_results("--steps 6{aim.options}")
-    saved = read_file("out/improved.lens") else panic("the lens is saved")
-    [some(entered), some(kept)] = [text, saved].map(
-      each => model.read(each, made_up_glasses).clear_width()
-    ) else panic("there's a field on the axis")
+    [some(entered), some(kept)] = [text, saved_lens()].map(each => modeled(each).clear_width())
+      else panic("there's a field on the axis")
     expect kept >= entered
   })
 }
@@ -1190,8 +1197,7 @@ fn expect_focused_miss(text: Str, most_blur: F64) {
     result = run_command(command)
     expect result.exit_code == 1 and figure_after(result.stdout, "Blur") < most_blur
     expect result.stderr.ends_with(" mm\n")  // No requirement is missed.
-    saved = read_file("out/improved.lens") else panic("the lens is saved")
-    expect model.read(saved, real_glasses).is_in_focus()
+    expect modeled(saved_lens()).is_in_focus()
   })
 }
 
@@ -1253,9 +1259,8 @@ test "any lens that could be focused is in focus, if it misses the focal length"
     """
   with_lens(text, () => {
     result = run_command("{command} --steps 20 --rounds 1")
-    saved = read_file("out/improved.lens") else panic("the lens is saved")
     expect_no_worse(text, has_focal_length: false)
-    expect result.exit_code == 0 or model.read(saved, made_up_glasses).is_in_focus()
+    expect result.exit_code == 0 or modeled(saved_lens()).is_in_focus()
   })
 }
 
