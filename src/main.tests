@@ -4,7 +4,7 @@ import ./diagrams
 import ./figures
 import ./model { Model }
 import ./multiples
-import ./samples { off_center_text, singlet_text }
+import ./samples { off_center_text, rough_triplet, singlet_text }
 
 const made_up_glasses = """
   name,nF,nd,nC
@@ -251,17 +251,8 @@ fn expect_true_results(options: Str) {
   )
 }
 
-const triplet = """
-  pupil 10
-  fields 0 20 14
-  focal-length 50
-  surface 25*   4*   crown* 8
-  surface -200* 5*   air    8
-  surface -25*  1.5* flint  5
-  surface 25*   5*   air    5 stop
-  surface 100*  4*   crown  7
-  surface -18*  45*  air    7
-  """
+const made_up_triplet =
+  rough_triplet("fields 0 20 14\nfocal-length 50", ["crown*", "flint", "crown"])
 
 // This has all three fates, and rays that are about to be totally reflected.
 const lossy = """
@@ -284,7 +275,7 @@ const immersed = """
 test "the results are true of the two prescriptions" with scenarios {
   set_time_limit(120s)
   options = each("--steps 0", "--steps 8 --rounds 1")
-  with_lens(each(triplet, lossy, immersed), () => expect_true_results(options))
+  with_lens(each(made_up_triplet, lossy, immersed), () => expect_true_results(options))
 }
 
 test "the results are true of a lens that's measured with a dark field" with scenarios {
@@ -292,7 +283,7 @@ test "the results are true of a lens that's measured with a dark field" with sce
 }
 
 test "a lens with a dark field is refused, and nothing is saved" with scenarios {
-  with_lens(triplet.replace("0 20 14", "0 35"), () => {
+  with_lens(made_up_triplet.replace("0 20 14", "0 35"), () => {
     expect run_command("{command} --steps 8") == refusal(
       "in.lens: no ray arrives at 35°. Run with --steps 0 to see where the rays are lost"
     )
@@ -391,7 +382,7 @@ test "a lens is sharpened just if the model finds light in each of its fields" (
 
 // The model's test above accepts any layout and any number of places, so this pins them.
 test "the whole report" with scenarios {
-  with_lens(triplet, () => {
+  with_lens(made_up_triplet, () => {
     expect run_command("{command} --steps 0") == CommandResult {
       exit_code: 1,
       stderr: "sharpen: the lens didn't reach a focal length of 50 mm\n",
@@ -442,20 +433,9 @@ test "the whole report" with scenarios {
   })
 }
 
-const too_wide = """
-  pupil 10
-  fields 0 36 20 35
-  surface 25* 4* N-BK7* 8
-  surface -200* 5* air 8
-  surface -25* 1.5* F2* 5
-  surface 25* 5* air 5 stop
-  surface 100* 4* N-BK7* 7
-  surface -18* 45* air 7
-  """
-
 test "a refusal names every dark field, and no other" with scenarios {
   (fields, dark) = each(("0 20 35", "35°"), ("0 36 20 35", "36°, 35°"), ("35.50 0", "35.5°"))
-  with_lens(too_wide.replace("0 36 20 35", fields), real_glasses, () => {
+  with_lens(rough_triplet("fields {fields}"), real_glasses, () => {
     expect run_command(command + each("", " --steps 1", " --rounds 0")) == refusal(
       "in.lens: no ray arrives at {dark}. Run with --steps 0 to see where the rays are lost"
     )
@@ -463,7 +443,8 @@ test "a refusal names every dark field, and no other" with scenarios {
 }
 
 test "the whole report of a lens that's measured with dark fields" with scenarios {
-  with_lens(too_wide, real_glasses, () => {
+  text = rough_triplet("fields 0 36 20 35")
+  with_lens(text, real_glasses, () => {
     expect run_command("{command} --steps 0") == CommandResult {
       exit_code: 0,
       stdout: """
@@ -517,7 +498,7 @@ test "the whole report of a lens that's measured with dark fields" with scenario
         """,
     }
 
-    expect saved_lens() == too_wide and read_file("out/spots.svg") is not none
+    expect saved_lens() == text and read_file("out/spots.svg") is not none
   })
 }
 
@@ -612,11 +593,8 @@ test "the whole report of a lens that's exactly at its maximums" with scenarios 
   })
 }
 
-// Returns the rough triplet with these lines in place of its fields.
-fn triplet_with(lines: Str) -> Text { too_wide.replace("fields 0 36 20 35", lines) }
-
 test "the whole report of a lens that meets its requirements" with scenarios {
-  text = triplet_with("fields 0 14 20\nmin-light 80\nmax-distortion 1\nmax-length 70")
+  text = rough_triplet("fields 0 14 20\nmin-light 80\nmax-distortion 1\nmax-length 70")
   with_lens(text, real_glasses, () => {
     expect run_command("{command} --steps 0") == CommandResult {
       exit_code: 0,
@@ -682,7 +660,7 @@ fn expect_requirements(text: Str, options: Str, rows: Str, message: Str) {
 }
 
 test "each missed requirement is named, and is judged before it's rounded" with scenarios {
-  text = triplet_with("fields 0 20 14\nmax-length 60\nmax-distortion 1\nmin-light 84.252")
+  text = rough_triplet("fields 0 20 14\nmax-length 60\nmax-distortion 1\nmin-light 84.252")
   rows = """
     Requirement      limit  before   after  met
     max-length      60.000  64.500  64.500   no
@@ -718,7 +696,7 @@ test "a lens that's exactly at each limit meets it" with scenarios {
 }
 
 test "a distortion with a row missing isn't met" with scenarios {
-  text = triplet_with("fields 0 20 36\nmax-distortion 50\nmin-light 0")
+  text = rough_triplet("fields 0 20 36\nmax-distortion 50\nmin-light 0")
   rows = """
     Requirement      limit  before  after  met
     max-distortion  50.000       -      -   no
@@ -728,7 +706,7 @@ test "a distortion with a row missing isn't met" with scenarios {
 }
 
 test "a locked lens that's too long is still saved" with scenarios {
-  text = triplet_with("fields 0 14 20\nmax-length 64.499").replace("*", "")
+  text = rough_triplet("fields 0 14 20\nmax-length 64.499").replace("*", "")
   rows = """
     Requirement   limit  before   after  met
     max-length   64.499  64.500  64.500   no
@@ -757,17 +735,17 @@ test "the distortion may be largest short of the edge" with scenarios {
 }
 
 test "a missed focal length is named along with a missed requirement" with scenarios {
-  with_lens("{triplet}\nmax-length 60\nmin-light 50", () => {
+  with_lens("{made_up_triplet}max-length 60\nmin-light 50", () => {
     expect run_command("{command} --steps 0").stderr
       == "sharpen: the lens didn't reach a focal length of 50 mm, and didn't meet max-length 60\n"
   })
 }
 
 test "a requirement that's repeated or out of range is refused" with scenarios {
-  with_lens(triplet_with("fields 0 14 20\nmin-light 100.5"), real_glasses, () => {
+  with_lens(rough_triplet("fields 0 14 20\nmin-light 100.5"), real_glasses, () => {
     expect run_command(command)
       == refusal(`in.lens: line 3: min-light has to be a number from 0 to 100, and not "100.5"`)
-    write_file("in.lens", triplet_with("fields 0 14 20\nmax-length 60\nmax-length 70"))
+    write_file("in.lens", rough_triplet("fields 0 14 20\nmax-length 60\nmax-length 70"))
     expect run_command(command) == refusal("in.lens: line 4: max-length is given twice")
   })
 }
@@ -932,7 +910,7 @@ test "a grid that's out of range, too fine or not a number is refused" with scen
 test "a lens is put on a grid, and the grid's line follows those about its glasses" with scenarios {
   set_time_limit(120s)
   options = "--steps 8 --rounds 1 --grid 0.01"
-  (text, swaps) = each((triplet, 0), (immersed, 1))
+  (text, swaps) = each((made_up_triplet, 0), (immersed, 1))
   with_lens(text, () => {
     expect_true_results(options)
     result = run_command("{command} {options}")
@@ -1104,7 +1082,7 @@ test "total reflection narrows the clear width" with scenarios {
 
 test "the clear width comes after the line about a dark field" with scenarios {
   expect_last_line(
-    too_wide.replace("pupil 10", "pupil 14").replace("0 36 20 35", "36 0"),
+    rough_triplet("fields 36 0").replace("pupil 10", "pupil 14"),
     "At 36°, no ray arrives, so the blur leaves that field out.\n{only_passing("11.805")}",
   )
 }

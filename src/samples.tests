@@ -55,20 +55,28 @@ pub const off_center_text = """
   surface flat 5*  air   30 stop
   """
 
-// This is examples/triplet.lens, which is 64.5 mm long and has 0.872% of distortion.
-pub const triplet_text = """
-  pupil 10
-  fields 0 14 20
-  focal-length 50
-  min-air 0.2
-  surface 25*   4*   N-BK7* 8
-  surface -200* 5*   air    8
-  surface -25*  1.5* F2*    5 min=1.2
-  surface 25*   5*   air    5 stop
-  surface 100*  4*   N-BK7* 7
-  surface -18*  45*  air    7
-
+// The curves and gaps of examples/triplet.lens. `limit` is for the middle glass.
+pub fn rough_triplet(
+  settings: Str,
+  glasses: [Str; 3] = ["N-BK7*", "F2*", "N-BK7*"],
+  limit: Str = "",
+) -> Text {
   """
+    pupil 10
+    {settings}
+    surface 25*   4*   {glasses[0]} 8
+    surface -200* 5*   air 8
+    surface -25*  1.5* {glasses[1]} 5 {limit}
+    surface 25*   5*   air 5 stop
+    surface 100*  4*   {glasses[2]} 7
+    surface -18*  45*  air 7
+
+    """
+}
+
+// This is examples/triplet.lens, which is 64.5 mm long and has 0.872% of distortion.
+pub const triplet_text =
+  rough_triplet("fields 0 14 20\nfocal-length 50\nmin-air 0.2", limit: "min=1.2")
 
 pub fn design_of(text: Str, glasses: [Glass] = catalog) -> Design {
   entered = prescription.parse(text, glasses)
