@@ -1,3 +1,4 @@
+import ./drawn { star }
 import ./glass { Glass }
 import ./model
 import ./paraxial
@@ -302,7 +303,7 @@ data Rough {
 fn Rough.text(self) -> Text {
   var text = "pupil {@beam.pupil}\nfields 3\n{@goal.line}"
   for at, piece in "{@front.rows}{@shape.rows}".split('?').list() {
-    text.add(if at > 0 and @marks[at - 1] { "*{piece}" } else { piece })
+    text.add(star(at > 0 and @marks[at - 1]) + piece)
   }
 
   "{text} {50 * @distance}* air 8\n"
@@ -372,7 +373,7 @@ fn with_caps(text: Str, caps: [Cap; 5]) -> Text {
     }
 
     thickness = model.number(word.trim_suffix("*")) + 0.1234567
-    mark = if word.ends_with("*") { "*" } else { "" }
+    mark = star(word.ends_with("*"))
     capped.add("surface {radius} {thickness}{mark} {glass} {aperture}")
 
     // A curved glass is thinner at its rim, so it can't start at its minimum.

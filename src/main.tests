@@ -1,6 +1,7 @@
 // These tests run the real main on a simulated machine.
 import server/scenarios { CommandResult, read_file, run_command, write_file }
 import ./diagrams
+import ./drawn { Offset, Small, TameRow, rough_text, star }
 import ./figures
 import ./model { Model }
 import ./multiples
@@ -313,33 +314,11 @@ test "a lens that relays an image is sharpened, at a focal length under 0" with 
   })
 }
 
-type Bend = Int where -4 <= it <= 4
-type Small = Int where 0 <= it <= 3
-data Row { bend: Bend, gap: Small, aperture: Small, marks: [Bool; 3] }
-
-// Makes two tame lenses that can always be made, and often lose rays.
-fn rough_text(rows: [Row; 4], stop: Small, field: Small) -> Text {
-  var text = "pupil 7\nfields {1 + 4 * field}\nfocal-length 60\n"
-  for at, row in rows {
-    stars = row.marks.map(is_marked => if is_marked { "*" } else { "" })
-    radius: Text = if row.bend == 0 { "flat" } else { "{120 / row.bend}" }
-    glass: Text = match at {
-      0 => "crown{stars[2]}"
-      2 => "flint{stars[2]}"
-      else => "air"
-    }
-
-    text.add("surface {radius}{stars[0]} {3 + row.gap}{stars[1]} {glass} {3 + row.aperture}")
-    text.add(if at == stop { " stop\n" } else { "\n" })
-  }
-
-  text
-}
-
-test "the results are true of any tame lens" (rows: [Row; 4], stop: Small, field: Small)
+test "the results are true of any tame lens" (rows: [TameRow; 4], stop: Small, field: Small)
     with scenarios {
   set_time_limit(120s)
-  with_lens(rough_text(rows, stop, field), () => expect_true_results("--steps 2 --rounds 1"))
+  text = rough_text(:tame, rows, 1 + 4 * field, stop)
+  with_lens(text, () => expect_true_results("--steps 2 --rounds 1"))
 }
 
 // The narrower this window is, the fewer of the fields get through it, and some only just do.
@@ -785,12 +764,12 @@ fn expect_no_worse(text: Str, has_focal_length: Bool) {
 }
 
 test "any tame lens keeps what it met, and is only blurrier if it meets more" (
-  rows: [Row; 4],
+  rows: [TameRow; 4],
   field: Small,
   demands: [Demand; 3],
 ) with scenarios {
   set_time_limit(120s)
-  var text = rough_text(rows, 1, field)
+  var text = rough_text(:tame, rows, 1 + 4 * field, stop: 1)
   own = model.read(text, made_up_glasses).focal_length()
   has_focal_length = 0.0 < own < 1e4
   if has_focal_length { text = text.replace("focal-length 60\n", "") }
@@ -929,9 +908,8 @@ table Coarseness | spacing: Str {
 }
 
 // Makes a tame singlet whose values are on some grids and not others, and which may be in focus.
-fn uneven_singlet(rows: [Row; 2], focus_error: Bend) -> Text {
-  [front, back] = rows.map(row => row.marks.map(is_marked => if is_marked { "*" } else { "" }))
-    else panic("there are two rows")
+fn uneven_singlet(rows: [TameRow; 2], focus_error: Offset) -> Text {
+  [front, back] = rows.map(row => row.marks.map(star)) else panic("there are two rows")
   thickness = ["3", "3.005", "4.2", "5.5"][rows[0].gap]
   limit = ["", "max={thickness}", "min=2.5 max=5.6", ""][rows[0].aperture]
   text = """
@@ -946,8 +924,8 @@ fn uneven_singlet(rows: [Row; 2], focus_error: Bend) -> Text {
 }
 
 test "on any grid, only multiples are written, and the other rules still hold" (
-  rows: [Row; 2],
-  focus_error: Bend,
+  rows: [TameRow; 2],
+  focus_error: Offset,
   coarseness: Coarseness,
   demands: [Demand; 3],
 ) with scenarios {
@@ -1095,8 +1073,11 @@ table Aim      | line: Str         | options: Str {
   grid         | ""                | " --grid 0.5"
 }
 
-test "the beam that gets through on the axis is never narrowed" (pupil: Bend, rim: Bend, aim: Aim)
-    with scenarios {
+test "the beam that gets through on the axis is never narrowed" (
+  pupil: Offset,
+  rim: Offset,
+  aim: Aim,
+) with scenarios {
   set_time_limit(120s)
   text = """
     pupil {14.0 + 0.25 * F64(pupil)}
@@ -1222,11 +1203,11 @@ table Housing | line: Str             | limit: Str {
 
 test "any lens that could be focused is in focus, if it misses the focal length" (
   housing: Housing,
-  wanted: Bend,
+  wanted: Offset,
   marks: [Bool; 3],
 ) with scenarios {
   set_time_limit(120s)
-  stars = marks.map(is_marked => if is_marked { "*" } else { "" })
+  stars = marks.map(star)
   text = """
     pupil 10
     fields 3

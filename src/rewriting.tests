@@ -1,3 +1,4 @@
+import ./drawn { star }
 import ./samples { catalog, f2, flat, singlet_text }
 
 test "marked values are replaced, and every other byte stays" {
@@ -83,7 +84,7 @@ fn Line.text(self, is_changed: Bool) -> Text {
   var text = "surface"
   for at, word in [number, number, "40"] {
     text.add(@gaps[at].text + if is_changed and @marks[at] { changed[at] } else { word })
-    if @marks[at] { text.add("*") }
+    text.add(star(@marks[at]))
   }
 
   "{text}{@gaps[3].text}{number}{@ending.text}"

@@ -1,3 +1,4 @@
+import ./drawn { Row, Small, rough_text, star }
 import ./glass { air }
 import ./grid { Spacing }
 import ./lens { Surface }
@@ -303,23 +304,6 @@ fn glass_after(text: Str) -> Text {
   design.lens.surfaces[0].glass.name
 }
 
-type Bend = Int where -8 <= it <= 8
-type Small = Int where 0 <= it <= 3
-data Row { bend: Bend, gap: Small, aperture: Small, marks: [Bool; 3] }
-
-// Makes two lenses that are often near their limits, and often lose rays.
-fn rough_text(rows: [Row; 4]) -> Text {
-  var text = "pupil 8\nfields 12\nfocal-length 30\nmin-glass 2\n"
-  for at, row in rows {
-    stars = row.marks.map(is_marked => if is_marked { "*" } else { "" })
-    radius: Text = if row.bend == 0 { "flat" } else { "{100 / row.bend}" }
-    glass: Text = if at % 2 == 0 { "crown{stars[2]}" } else { "air" }
-    text.add("surface {radius}{stars[0]} {4 + row.gap}{stars[1]} {glass} {3 + row.aperture}\n")
-  }
-
-  text
-}
-
 // Scans from the axis to the widest rim, with each depth from the circle's equation.
 fn thinnest_after(lens: Lens, at: Int) -> F64 {
   var thinnest = F64.infinity()
@@ -341,7 +325,7 @@ fn thinnest_after(lens: Lens, at: Int) -> F64 {
 
 test "whatever the rough design, the rules hold in the result" (rows: [Row; 4]) {
   set_time_limit(120s)
-  start = design_of(rough_text(rows)) catch _ { return }
+  start = design_of(rough_text(:harsh, rows, field: 12)) catch _ { return }
   var design = copy start
   _ = improve_quietly(edit design, [crown, f2], Effort { steps: 3, rounds: 1 })
 
@@ -511,13 +495,13 @@ test "whatever the focal length, a window's swap takes 0.5% off the blur" (
   glass: Small,
 ) {
   set_time_limit(120s)
-  star = if is_bendable { "*" } else { "" }
+  mark = star(is_bendable)
   text = """
     pupil 10
     fields 2
     focal-length {reach.focal_length}
-    surface 60{star}   2                crown 8
-    surface -300{star} 10               air   8
+    surface 60{mark}   2                crown 8
+    surface -300{mark} 10               air   8
     surface flat       {1 + 5 * window} {glasses[glass].name}* 8
     surface flat       30*              air   8
     """
@@ -536,7 +520,7 @@ test "whatever the focal length, a window's swap takes 0.5% off the blur" (
 
 // The curves are locked, so it's mostly up to the glasses to change the focal length.
 fn spaced_doublet(choices: [Small; 2], marks: [Bool; 3]) -> Text {
-  stars = marks.map(is_marked => if is_marked { "*" } else { "" })
+  stars = marks.map(star)
   """
     pupil 10
     fields 0
