@@ -1,42 +1,85 @@
-// These tests run the real main on a simulated machine.
+// These tests run the real main on a simulated machine, and cover its files and exit codes. The
+// command's other tests are in command/, and share the helpers here.
 import server/scenarios { CommandResult, read_file, run_command, write_file }
 import ./diagrams
 import ./drawn { Offset, Small, TameRow, rough_text, star }
 import ./figures
 import ./model { Model }
 import ./multiples
-import ./samples { off_center_text, rough_triplet, singlet_text }
+import ./samples {
+  immersed_text, made_up_triplet, objective_text, off_center_text, overfilled_text, rough_triplet,
+  singlet_text,
+}
 
-const made_up_glasses = """
+pub const made_up_glasses = """
   name,nF,nd,nC
   crown,1.52,1.5,1.49
   fluorite,1.437,1.434,1.432
   flint,1.66,1.62,1.6
 
   """
-const real_glasses: Str = embed "../examples/glasses.csv"
-const command = "in.lens -c glasses.csv -o out"
+pub const real_glasses: Str = embed "../examples/glasses.csv"
+pub const command = "in.lens -c glasses.csv -o out"
 
 // Runs the scene on a machine that has the two files that `command` names.
-fn with_lens(text: Str, catalog: Str = made_up_glasses, scene: fn()) {
+pub fn with_lens(text: Str, catalog: Str = made_up_glasses, scene: fn()) {
   scenarios.run(main, autostart: false, files: [("in.lens", text), ("glasses.csv", catalog)], scene)
 }
 
-fn saved_lens() -> Text {
+pub fn saved_lens() -> Text {
   read_file("out/improved.lens") else panic("the lens is saved")
 }
 
-fn is_nothing_saved() -> Bool {
+pub fn is_nothing_saved() -> Bool {
   read_file("out/improved.lens") is none and read_file("out/spots.svg") is none
 }
 
 // Reads a prescription into the plain model, with the machine's catalog.
-fn modeled(text: Str) -> Model {
+pub fn modeled(text: Str) -> Model {
   model.read(text, read_file("glasses.csv") else panic("the scene has a catalog"))
 }
 
-fn refusal(message: Str) -> CommandResult {
+pub fn refusal(message: Str) -> CommandResult {
   CommandResult { exit_code: 2, stderr: "sharpen: {message}\n" }
+}
+
+pub fn line_with(text: Str, start: Str) -> List<Str> {
+  (text.lines().first_where(line => line.starts_with(start)) else "").words().list()
+}
+
+// Returns the figure that a row of the summary has for the result.
+pub fn figure_after(report: Str, row: Str) -> F64 {
+  model.number(line_with(report, row).last() else panic("the report has that row"))
+}
+
+// Runs the command, and checks all that comes out against the files that went in. Any --grid has to
+// come last.
+pub fn expect_true_results(options: Str) {
+  given = read_file("in.lens") else panic("the scene has a lens")
+  result = run_command("{command} {options}")
+  saved = saved_lens()
+
+  // Adjusted values are rounded to a nanometer.
+  expect saved.words().all(word => (word.trim_suffix("*").cut('.').1 else "").size <= 6)
+  (before, after) = (modeled(given), modeled(saved))
+  verdicts = after.verdicts()
+  expect verdicts.all(each => result.stderr.contains(each.keyword) == not each.is_met)
+  is_short =
+    verdicts.any(each => not each.is_met) or result.stderr.contains("didn't reach a focal length")
+  expect result.exit_code == if is_short { 1 } else { 0 }
+  spacing = options.cut_text("--grid ").1
+  if spacing is some(known) { multiples.expect_only_multiples(given, saved, known) }
+  figures.expect_report(
+    result.stdout,
+    before,
+    after,
+    spacing.map(known => multiples.line(saved, known)),
+  )
+  diagrams.expect_diagrams(
+    read_file("out/spots.svg") else panic("the spots are saved"),
+    before,
+    after,
+  )
 }
 
 test "the report accounts for every ray" with scenarios {
@@ -99,36 +142,6 @@ test "a dark field's line comes after the one about its aim" with scenarios {
   })
 }
 
-test "a lens that's dark because no beam could be aimed says so" with scenarios {
-  // The stop is at the focus, so only light along the axis goes through its center.
-  text = "pupil 4\nfields 10\nsurface flat 3 crown 10\nsurface -32 64 air 10\n"
-  counts = "in.lens: there's no picture to measure: of 381 rays, 0 arrived, 381 were blocked"
-    + " and 0 were totally reflected"
-  with_lens("{text}surface flat 5 air 5 stop", () => {
-    expect run_command(command)
-      == refusal("{counts}, and none was found through the center of the stop")
-    write_file("in.lens", "{text}surface flat 5 air 5")
-    expect run_command(command + each("", " --steps 0")) == refusal(counts)
-  })
-}
-
-test "a design that can't be made is refused" with scenarios {
-  with_lens(singlet_text.replace("4.00", "1.5"), () => {
-    expect run_command(command) == refusal(
-      "in.lens: surface 1: the crown after it is 0.489795 mm thick at the rim, which is under its minimum of 1 mm"
-    )
-    write_file("in.lens", singlet_text.replace("-50", "-9"))
-    expect run_command(command)
-      == refusal("in.lens: surface 2: the radius has to be larger than the aperture")
-    write_file("in.lens", singlet_text.replace("-50", each("-50", "50")) + "\nfocal-length -100")
-    expect run_command(command) == refusal(
-      "in.lens: a focal length under 0 is only for a lens that relays an image, and this one doesn't"
-    )
-    write_file("in.lens", singlet_text.replace("0 2", "20") + "\nsurface flat 1 air 1")
-    expect run_command(command).stderr.contains("of 381 rays, 0 arrived, 381 were blocked and 0")
-  })
-}
-
 test "a glass between two equal curves may be just as thin as its minimum" with scenarios {
   text = """
     pupil 10
@@ -140,20 +153,6 @@ test "a glass between two equal curves may be just as thin as its minimum" with 
     surface -300* 97* air   12.7
     """
   with_lens(text, () => expect_true_results("--steps 3"))
-}
-
-test "a mistake names its file" with scenarios {
-  with_lens("pupil 0", () => {
-    expect run_command(command)
-      == refusal(`in.lens: line 1: pupil has to be a number over 0, and not "0"`)
-    expect run_command("gone -c glasses.csv -o out") == refusal("gone: no such file or folder")
-    write_file("glasses.csv", "{made_up_glasses}bad,1,2,3")
-    expect run_command(command) == refusal(`glasses.csv: glass "bad": expected nF >= nd >= nC > 1`)
-  })
-}
-
-fn line_with(text: Str, start: Str) -> List<Str> {
-  (text.lines().first_where(line => line.starts_with(start)) else "").words().list()
 }
 
 test "the saved prescription is the lens that the report describes" with scenarios {
@@ -222,39 +221,6 @@ test "a missed focal length and a folder that can't be made have their own codes
   })
 }
 
-// Runs the command, and checks all that comes out against the files that went in. Any --grid has to
-// come last.
-fn expect_true_results(options: Str) {
-  given = read_file("in.lens") else panic("the scene has a lens")
-  result = run_command("{command} {options}")
-  saved = saved_lens()
-
-  // Adjusted values are rounded to a nanometer.
-  expect saved.words().all(word => (word.trim_suffix("*").cut('.').1 else "").size <= 6)
-  (before, after) = (modeled(given), modeled(saved))
-  verdicts = after.verdicts()
-  expect verdicts.all(each => result.stderr.contains(each.keyword) == not each.is_met)
-  is_short =
-    verdicts.any(each => not each.is_met) or result.stderr.contains("didn't reach a focal length")
-  expect result.exit_code == if is_short { 1 } else { 0 }
-  spacing = options.cut_text("--grid ").1
-  if spacing is some(known) { multiples.expect_only_multiples(given, saved, known) }
-  figures.expect_report(
-    result.stdout,
-    before,
-    after,
-    spacing.map(known => multiples.line(saved, known)),
-  )
-  diagrams.expect_diagrams(
-    read_file("out/spots.svg") else panic("the spots are saved"),
-    before,
-    after,
-  )
-}
-
-const made_up_triplet =
-  rough_triplet("fields 0 20 14\nfocal-length 50", ["crown*", "flint", "crown"])
-
 // This has all three fates, and rays that are about to be totally reflected.
 const lossy = """
   pupil 15.788
@@ -264,32 +230,14 @@ const lossy = """
   surface flat 1  air   7
   """
 
-// This has a field on the axis only, a glass to swap, and its image inside a glass.
-const immersed = """
-  pupil 10
-  fields 0
-  surface 40*  4   flint* 6
-  surface -90* 20  air    6
-  surface flat 50* crown  6
-  """
-
 test "the results are true of the two prescriptions" with scenarios {
   set_time_limit(120s)
   options = each("--steps 0", "--steps 8 --rounds 1")
-  with_lens(each(made_up_triplet, lossy, immersed), () => expect_true_results(options))
+  with_lens(each(made_up_triplet, lossy, immersed_text), () => expect_true_results(options))
 }
 
 test "the results are true of a lens that's measured with a dark field" with scenarios {
   with_lens(lossy.replace("0 3", "0 3 60"), () => expect_true_results("--steps 0"))
-}
-
-test "a lens with a dark field is refused, and nothing is saved" with scenarios {
-  with_lens(made_up_triplet.replace("0 20 14", "0 35"), () => {
-    expect run_command("{command} --steps 8") == refusal(
-      "in.lens: no ray arrives at 35°. Run with --steps 0 to see where the rays are lost"
-    )
-    expect is_nothing_saved()
-  })
 }
 
 // The first lens forms an image in the gap, and the second relays it, so it ends up erect.
@@ -412,15 +360,6 @@ test "the whole report" with scenarios {
   })
 }
 
-test "a refusal names every dark field, and no other" with scenarios {
-  (fields, dark) = each(("0 20 35", "35°"), ("0 36 20 35", "36°, 35°"), ("35.50 0", "35.5°"))
-  with_lens(rough_triplet("fields {fields}"), real_glasses, () => {
-    expect run_command(command + each("", " --steps 1", " --rounds 0")) == refusal(
-      "in.lens: no ray arrives at {dark}. Run with --steps 0 to see where the rays are lost"
-    )
-  })
-}
-
 test "the whole report of a lens that's measured with dark fields" with scenarios {
   text = rough_triplet("fields 0 36 20 35")
   with_lens(text, real_glasses, () => {
@@ -481,35 +420,8 @@ test "the whole report of a lens that's measured with dark fields" with scenario
   })
 }
 
-const objective = """
-  pupil 60
-  fields 0 1
-  surface 240* 8* N-BK7 32
-  surface -180* 5* F2 32
-  surface -700* 390* air 32
-
-  """
-
-test "a lens that starts over a maximum is refused, whether it's marked or locked" with scenarios {
-  with_lens("{objective}max-glass 7.999", real_glasses, () => {
-    run = command + each("", " --steps 0")
-    expect run_command(run) == refusal(
-      "in.lens: surface 1: the N-BK7 after it is 8 mm thick, which is over its maximum of 7.999 mm"
-    )
-    write_file("in.lens", objective.replace("F2 32", "F2 32 max=4") + "max-glass 12")
-    expect run_command(run) == refusal(
-      "in.lens: surface 2: the F2 after it is 5 mm thick, which is over its maximum of 4 mm"
-    )
-    write_file("in.lens", objective.replace("390* air 32", "390 air 32 max=389"))
-    expect run_command(run) == refusal(
-      "in.lens: surface 3: the air after it is 390 mm thick, which is over its maximum of 389 mm"
-    )
-    expect is_nothing_saved()
-  })
-}
-
 test "a telescope objective is sharpened within its max-glass" with scenarios {
-  text = objective.replace("0 1", "0 0.5 1") + "focal-length 400\nmin-glass 2\nmax-glass 12\n"
+  text = objective_text.replace("0 1", "0 0.5 1") + "focal-length 400\nmin-glass 2\nmax-glass 12\n"
   with_lens(text, real_glasses, () => {
     result = run_command(command)
     expect result.exit_code == 0
@@ -520,17 +432,8 @@ test "a telescope objective is sharpened within its max-glass" with scenarios {
   })
 }
 
-test "a maximum that's repeated or under 0 is refused" with scenarios {
-  with_lens(objective.replace("N-BK7 32", "N-BK7 32 max=10 max=12"), real_glasses, () => {
-    expect run_command(command) == refusal("in.lens: line 3: max is given twice")
-    write_file("in.lens", "max-glass -1\n{objective}")
-    expect run_command(command)
-      == refusal(`in.lens: line 1: max-glass has to be a number that's 0 or more, and not "-1"`)
-  })
-}
-
 test "the whole report of a lens that's exactly at its maximums" with scenarios {
-  text = "max-glass 5\n" + objective.replace("N-BK7 32", "N-BK7 32 max=8 stop min=2")
+  text = "max-glass 5\n" + objective_text.replace("N-BK7 32", "N-BK7 32 max=8 stop min=2")
   with_lens(text, real_glasses, () => {
     expect run_command("{command} --steps 0") == CommandResult {
       exit_code: 0,
@@ -720,15 +623,6 @@ test "a missed focal length is named along with a missed requirement" with scena
   })
 }
 
-test "a requirement that's repeated or out of range is refused" with scenarios {
-  with_lens(rough_triplet("fields 0 14 20\nmin-light 100.5"), real_glasses, () => {
-    expect run_command(command)
-      == refusal(`in.lens: line 3: min-light has to be a number from 0 to 100, and not "100.5"`)
-    write_file("in.lens", rough_triplet("fields 0 14 20\nmax-length 60\nmax-length 70"))
-    expect run_command(command) == refusal("in.lens: line 4: max-length is given twice")
-  })
-}
-
 // Where a limit is set, as a multiple of the entered lens's figure for a maximum.
 table Demand | times: F64? {
   absent     | none
@@ -877,19 +771,10 @@ test "the coarsest grid is 10 mm, and 0 is on it" with scenarios {
   expect_grid_line(text, "--steps 0", "10.0", 0, "Not a multiple of 10 mm: thickness 2.")
 }
 
-test "a grid that's out of range, too fine or not a number is refused" with scenarios {
-  with_lens(objective, real_glasses, () => {
-    spacing = each("0", "0.0000015", "10.5", "10.000001", "-0.1", "1e-7", "fine", "nan")
-    result = run_command("{command} --grid {spacing}")
-    expect result.exit_code == 2 and result.stdout == "" and result.stderr.contains("--grid")
-    expect is_nothing_saved()
-  })
-}
-
 test "a lens is put on a grid, and the grid's line follows those about its glasses" with scenarios {
   set_time_limit(120s)
   options = "--steps 8 --rounds 1 --grid 0.01"
-  (text, swaps) = each((made_up_triplet, 0), (immersed, 1))
+  (text, swaps) = each((made_up_triplet, 0), (immersed_text, 1))
   with_lens(text, () => {
     expect_true_results(options)
     result = run_command("{command} {options}")
@@ -937,25 +822,9 @@ test "on any grid, only multiples are written, and the other rules still hold" (
   })
 }
 
-// Returns the figure that a row of the summary has for the result.
-fn figure_after(report: Str, row: Str) -> F64 {
-  model.number(line_with(report, row).last() else panic("the report has that row"))
-}
-
-// Its apertures pass 25.4 mm of the pupil, which is between the fifth ring of rays and the sixth.
-const overfilled = """
-  pupil 27
-  fields 0 1
-  focal-length 100
-  surface 61*   5   N-BK7 12.7
-  surface -48*  2.5 N-SF5 12.7
-  surface -147* 30* air   12.7
-  surface flat  67* air   9 stop
-  """
-
 test "a stop isn't moved into the light between two rings of rays" with scenarios {
   set_time_limit(120s)
-  with_lens(overfilled, real_glasses, () => {
+  with_lens(overfilled_text, real_glasses, () => {
     result = run_command(command + each("", " --grid 0.01"))
     expect result.exit_code == 0 and figure_after(result.stdout, "Blur") < 3.6
 
@@ -965,7 +834,7 @@ test "a stop isn't moved into the light between two rings of rays" with scenario
 }
 
 test "the whole report of a lens that passes only part of its pupil" with scenarios {
-  with_lens(overfilled, real_glasses, () => {
+  with_lens(overfilled_text, real_glasses, () => {
     expect run_command("{command} --steps 0") == CommandResult {
       exit_code: 1,
       stderr: "sharpen: the lens didn't reach a focal length of 100 mm\n",
@@ -1039,12 +908,12 @@ test "a stop that clips the beam between two rings is pointed out" with scenario
 }
 
 test "a beam as wide as an aperture passes it" with scenarios {
-  text = overfilled.replace("focal-length 100\n", "").replace("pupil 27", "pupil 25.4")
+  text = overfilled_text.replace("focal-length 100\n", "").replace("pupil 27", "pupil 25.4")
   expect_last_line(text, "Surface 1 blocks 57 rays.")
 }
 
 test "there's no clear width without a field on the axis" with scenarios {
-  text = overfilled.replace("focal-length 100\n", "").replace("fields 0 1", "fields 1")
+  text = overfilled_text.replace("focal-length 100\n", "").replace("fields 0 1", "fields 1")
   expect_last_line(text, "Surface 4 blocks 15 rays.")
 }
 

@@ -78,6 +78,39 @@ pub fn rough_triplet(
 pub const triplet_text =
   rough_triplet("fields 0 14 20\nfocal-length 50\nmin-air 0.2", limit: "min=1.2")
 
+// This is in the glasses of the command's made-up catalog, and only its first may be swapped.
+pub const made_up_triplet =
+  rough_triplet("fields 0 20 14\nfocal-length 50", ["crown*", "flint", "crown"])
+
+// This has a field on the axis only, a glass to swap, and its image inside a glass.
+pub const immersed_text = """
+  pupil 10
+  fields 0
+  surface 40*  4   flint* 6
+  surface -90* 20  air    6
+  surface flat 50* crown  6
+  """
+
+pub const objective_text = """
+  pupil 60
+  fields 0 1
+  surface 240* 8* N-BK7 32
+  surface -180* 5* F2 32
+  surface -700* 390* air 32
+
+  """
+
+// Its apertures pass 25.4 mm of the pupil, which is between the fifth ring of rays and the sixth.
+pub const overfilled_text = """
+  pupil 27
+  fields 0 1
+  focal-length 100
+  surface 61*   5   N-BK7 12.7
+  surface -48*  2.5 N-SF5 12.7
+  surface -147* 30* air   12.7
+  surface flat  67* air   9 stop
+  """
+
 pub fn design_of(text: Str, glasses: [Glass] = catalog) -> Design {
   entered = prescription.parse(text, glasses)
   Design(entered, entered.lens)
