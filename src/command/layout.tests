@@ -263,3 +263,138 @@ test "the whole report of a lens that passes only part of its pupil" with scenar
     }
   })
 }
+
+test "the whole report of a relay" with scenarios {
+  text = """
+    pupil 5
+    fields 0 1
+    surface 52* 3 N-BK7* 8
+    surface -52* 100 air 8
+    surface 26* 4 N-BK7 8
+    surface -26* 48* air 8
+    """
+  with_lens(text, real_glasses, () => {
+    expect run_command("{command} --steps 0") == CommandResult {
+      exit_code: 0,
+      stdout: """
+        Took 0 steps, then tried 0 glass swaps and kept 0.
+
+                                     before    after
+        Focal length, mm            -51.046  -51.046
+        Blur (RMS spot radius), µm    60.46    60.46
+
+        Before  launched  arrived  blocked  reflected  blur, µm
+        0°           381      381        0          0     58.70
+        1°           381      381        0          0     62.17
+        all          762      762        0          0     60.46
+
+        After  launched  arrived  blocked  reflected  blur, µm
+        0°          381      381        0          0     58.70
+        1°          381      381        0          0     62.17
+        all         762      762        0          0     60.46
+
+        Distortion  ideal height, mm  real height, mm      %
+        0.2°                 -0.1532          -0.1534  0.095
+        0.4°                 -0.3065          -0.3076  0.382
+        0.6°                 -0.4597          -0.4636  0.861
+        0.8°                 -0.6129          -0.6223  1.535
+        1°                   -0.7662          -0.7846  2.408
+
+        Most sensitive  curve  thickness   tilt  index  together
+        surface 2       0.104      0.022  1.176  0.000     1.180
+        surface 1       0.102      0.014  1.130  0.053     1.136
+        surface 4       0.003      0.000  0.289  0.000     0.289
+        surface 3       0.010      0.008  0.243  0.059     0.251
+        Each is the blur that's added, in µm, after refocusing. The errors are:
+        curve ±0.002 mm deep at the rim, thickness ±0.05 mm, tilt ±0.05°, index ±0.0005.
+
+        """,
+    }
+  })
+}
+
+test "the whole report of an image in glass, from a catalog with its columns reordered"
+    with scenarios {
+  text = """
+    # The image is inside the last glass.
+    pupil 10
+    fields 0
+
+    surface 40*  4   F2*   6  # the front
+    surface -90* 20  air   6
+    surface flat 35* N-BK7 6
+    """
+  catalog = """
+    nC,maker,nd,name,nF
+    1.51432,any,1.51680,N-BK7,1.52238
+    1.61503,any,1.62004,F2,1.63208
+    """
+  with_lens(text, catalog, () => {
+    expect run_command("{command} --steps 0") == CommandResult {
+      exit_code: 0,
+      stdout: """
+        Took 0 steps, then tried 0 glass swaps and kept 0.
+
+                                    before   after
+        Focal length, mm            45.194  45.194
+        Blur (RMS spot radius), µm   41.13   41.13
+
+        Before  launched  arrived  blocked  reflected  blur, µm
+        0°           381      381        0          0     41.13
+        all          381      381        0          0     41.13
+
+        After  launched  arrived  blocked  reflected  blur, µm
+        0°          381      381        0          0     41.13
+        all         381      381        0          0     41.13
+
+        There's no distortion to measure, with no field off the axis.
+
+        Most sensitive  curve  thickness   tilt  index  together
+        surface 2       0.039      0.011  0.002  0.000     0.040
+        surface 3       0.040      0.000  0.000  0.001     0.040
+        surface 1       0.024      0.011  0.001  0.028     0.038
+        Each is the blur that's added, in µm, after refocusing. The errors are:
+        curve ±0.002 mm deep at the rim, thickness ±0.05 mm, tilt ±0.05°, index ±0.0005.
+
+        """,
+    }
+  })
+}
+
+test "the whole report of a lens in which a workshop error loses rays" with scenarios {
+  text = """
+    pupil 15.762
+    fields 0
+    surface flat 9 N-BK7 10
+    surface -12 5 air 10
+    """
+  with_lens(text, real_glasses, () => {
+    expect run_command(command) == CommandResult {
+      exit_code: 0,
+      stdout: """
+        Took 0 steps, then tried 0 glass swaps and kept 0.
+
+                                     before    after
+        Focal length, mm             23.220   23.220
+        Blur (RMS spot radius), µm  2667.27  2667.27
+
+        Before  launched  arrived  blocked  reflected  blur, µm
+        0°           381      381        0          0   2667.27
+        all          381      381        0          0   2667.27
+
+        After  launched  arrived  blocked  reflected  blur, µm
+        0°          381      381        0          0   2667.27
+        all         381      381        0          0   2667.27
+
+        There's no distortion to measure, with no field off the axis.
+
+        Most sensitive       curve  thickness        tilt       index    together
+        surface 1            5.782      0.000       1.563  loses rays  loses rays
+        surface 2       loses rays      0.000  loses rays       0.000  loses rays
+        Each is the blur that's added, in µm, after refocusing. The errors are:
+        curve ±0.002 mm deep at the rim, thickness ±0.05 mm, tilt ±0.05°, index ±0.0005.
+
+        """,
+    }
+  })
+}

@@ -1,6 +1,8 @@
 // What the command refuses as bad input, and what it says.
-import server/scenarios { run_command, write_file }
-import ../main { command, is_nothing_saved, made_up_glasses, real_glasses, refusal, with_lens }
+import server/scenarios { CommandResult, read_file, run_command, write_file }
+import ../main {
+  command, is_nothing_saved, made_up_glasses, real_glasses, refusal, saved_lens, with_lens,
+}
 import ../samples { made_up_triplet, objective_text, rough_triplet, singlet_text }
 
 test "a mistake names its file" with scenarios {
@@ -103,5 +105,56 @@ test "a refusal names every dark field, and no other" with scenarios {
     expect run_command(command + each("", " --steps 1", " --rounds 0")) == refusal(
       "in.lens: no ray arrives at {dark}. Run with --steps 0 to see where the rays are lost"
     )
+  })
+}
+
+const biconvex_text = """
+  pupil 10
+  fields 0 2
+  surface 60* 4* N-BK7 8
+  surface -300* 92* air 8
+
+  """
+
+// Expects a run to end like this, with its inputs as they were.
+fn expect_turned_away(text: Str, catalog: Str, arguments: Str, result: CommandResult) {
+  with_lens(text, catalog, () => {
+    expect run_command(arguments) == result
+    expect is_nothing_saved()
+      and read_file("in.lens") == text
+      and read_file("glasses.csv") == catalog
+  })
+}
+
+test "a rim that starts too thin is refused, though it's marked" with scenarios {
+  message = "in.lens: surface 1: the N-BK7 after it is 0.857589 mm thick at the rim,"
+    + " which is under its minimum of 1 mm"
+  expect_turned_away(biconvex_text.replace("4*", "1.5*"), real_glasses, command, refusal(message))
+}
+
+test "a focal length under 0 is refused for a lens that relays no image" with scenarios {
+  message = "in.lens: a focal length under 0 is only for a lens that relays an image,"
+    + " and this one doesn't"
+  expect_turned_away("{biconvex_text}focal-length -97\n", real_glasses, command, refusal(message))
+}
+
+test "a glass that isn't in the catalog is refused, though it's marked" with scenarios {
+  text = biconvex_text.replace("N-BK7", "N-SF6*")
+  message = `in.lens: line 3: "N-SF6" isn't in the catalog`
+  expect_turned_away(text, made_up_glasses, command, refusal(message))
+}
+
+test "an output folder that's the prescription itself is left alone" with scenarios {
+  result = CommandResult { exit_code: 3, stderr: "sharpen: in.lens: it isn't a folder\n" }
+  expect_turned_away(biconvex_text, real_glasses, "in.lens -c glasses.csv -o in.lens", result)
+}
+
+test "an earlier result is refused as the input to its own folder" with scenarios {
+  with_lens(biconvex_text, real_glasses, () => {
+    write_file("out/improved.lens", biconvex_text)
+    expect run_command("out/improved.lens -c glasses.csv -o out")
+      == refusal("out/improved.lens is an input, so choose another folder for --out")
+    expect saved_lens() == biconvex_text and read_file("glasses.csv") == real_glasses
+    expect read_file("out/spots.svg") is none
   })
 }
