@@ -1,6 +1,7 @@
 #!/bin/sh
 # Puts the examples on grids, fine and coarse.
 set -eu
+. "$(dirname "$0")"/blur.sh
 cp "$(dirname "$0")"/../examples/* .
 
 # Sharpens an example on a grid. Its blur has to end up under a limit in micrometers, and each marked
@@ -8,7 +9,7 @@ cp "$(dirname "$0")"/../examples/* .
 expect_on_grid() {
   "$PROGRAM" "$1.lens" --catalog glasses.csv --out "$1" --grid "$2" > report
   grep -qx "Every marked radius and thickness is a multiple of $2 mm." report
-  awk -v limit="$3" '/^Blur/ { is_sharp = $NF < limit } END { exit !is_sharp }' report
+  expect_blur_under report "$3"
   test "$(grep -cE "\.[0-9]{$4}[0-9]+\*|\.[0-9]*0\*" "$1/improved.lens")" = 0
 }
 

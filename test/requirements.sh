@@ -1,6 +1,7 @@
 #!/bin/sh
 # Holds the examples to requirements, with glass swaps and without.
 set -eu
+. "$(dirname "$0")"/blur.sh
 cp "$(dirname "$0")"/../examples/* .
 
 # Sharpens a lens, and checks its exit code, and that its blur is under a limit in micrometers.
@@ -8,7 +9,7 @@ expect_search() {
   code=0
   "$PROGRAM" "$1.lens" --catalog glasses.csv --out "$1" --rounds "$rounds" > report || code=$?
   test "$code" = "$2"
-  awk -v limit="$3" '/^Blur/ { is_sharp = $NF < limit } END { exit !is_sharp }' report
+  expect_blur_under report "$3"
 }
 
 { cat triplet.lens; echo 'max-length 54'; } > short.lens

@@ -1,12 +1,13 @@
 #!/bin/sh
 # Runs the built program, $PROGRAM, on the examples. It starts in an empty folder.
 set -eu
+. "$(dirname "$0")"/blur.sh
 cp "$(dirname "$0")"/../examples/* .
 
 # Sharpens an example, and checks that its blur ends up under a limit in micrometers.
-expect_blur_under() {
+expect_sharpened() {
   "$PROGRAM" "$1.lens" --catalog glasses.csv --out "$1" > "$1.txt"
-  awk -v limit="$2" '/^Blur/ { is_sharp = $NF < limit } END { exit !is_sharp }' "$1.txt"
+  expect_blur_under "$1.txt" "$2"
   grep -q '^all  *1143  *1143  *0  *0 ' "$1.txt"
   grep -q '^Distortion' "$1.txt"
   grep -q '^Most sensitive' "$1.txt"
@@ -17,5 +18,5 @@ expect_blur_under() {
   test "$(sed -n '/^After/,$p' "$1.txt")" = "$(sed -n '/^After/,$p' again.txt)"
 }
 
-expect_blur_under triplet 6
-expect_blur_under doublet 4
+expect_sharpened triplet 6
+expect_sharpened doublet 4
