@@ -6,6 +6,7 @@ import ./prescription
 
 pub const flat = F64.infinity()
 pub const crown = Glass { name: "crown", blue: 1.52, green: 1.5, red: 1.49 }
+pub const fluorite = Glass { name: "fluorite", blue: 1.437, green: 1.434, red: 1.432 }
 
 pub fn surface(radius: F64, thickness: F64, glass: Glass = air, aperture: F64 = 10.0) -> Surface {
   minimum = if glass.is_air() { 0.0 } else { 1.0 }
@@ -37,7 +38,7 @@ pub fn cooke_triplet() -> Lens {
   }
 }
 
-pub const catalog: List<Glass> = [crown, sk16, f2, bk7]
+pub const catalog: List<Glass> = [crown, sk16, f2, bk7, fluorite]
 
 pub const singlet_text = """
   pupil 10

@@ -5,14 +5,25 @@ import ./lens { Surface }
 import ./paraxial
 import ./picture { Tally, photograph }
 import ./rewriting
-import ./samples { crown, design_of, f2, off_center_text, singlet_text, sk16, triplet_text }
+import ./samples {
+  crown, design_of, f2, fluorite, off_center_text, singlet_text, sk16, triplet_text,
+}
 
-const fluorite = Glass { name: "fluorite", blue: 1.437, green: 1.434, red: 1.432 }
 const glasses: List<Glass> = [crown, f2, fluorite, sk16]
 const plenty = Effort { steps: 100, rounds: 10 }
+const patient = Effort { steps: 500, rounds: 0 }
 
-fn improve_quietly(edit design: Design, catalog: [Glass], effort: Effort) -> Progress {
-  improve(edit design, catalog, effort, (_, _, _) => {})
+// Runs the whole search on a prescription, with these glasses to swap in.
+fn searched(
+  text: Str,
+  catalog: [Glass] = [],
+  effort: Effort = patient,
+  spacing: Spacing? = none,
+) -> Design {
+  var design = design_of(text)
+  grid = spacing.map(known => Grid { spacing: known })
+  _ = improve(edit design, catalog, effort, (_, _, _) => {}, grid)
+  design
 }
 
 fn glass_names(design: Design) -> List<Text> { design.lens.surfaces.map(each => each.glass.name) }
@@ -25,29 +36,30 @@ test "a singlet gets the glass that disperses least" {
   expect glass_names(design) == ["fluorite", "air"] and design.has_focal_length()
 }
 
-fn glass_chosen(entry: Str, catalog: [Glass], effort: Effort) -> Text {
-  var design = design_of(singlet_text.replace("crown", entry))
-  _ = improve_quietly(edit design, catalog, effort)
-  design.lens.surfaces[0].glass.name
-}
-
 test "a glass stays if it isn't marked, if nothing is better, or if swaps aren't asked for" {
-  expect glass_chosen("crown", glasses, plenty) == "crown"
-  expect glass_chosen("crown*", [crown, Glass { ..crown, name: "twin" }], plenty) == "crown"
-  expect glass_chosen("crown*", glasses, Effort { ..plenty, rounds: 0 }) == "crown"
-  expect glass_chosen("crown*", glasses, Effort { ..plenty, steps: 0 }) == "crown"
+  marked = singlet_text.replace("crown", "crown*")
+  for design in [
+    searched(singlet_text, glasses, plenty),
+    searched(marked, [crown, Glass { ..crown, name: "twin" }], plenty),
+    searched(marked, glasses, Effort { ..plenty, rounds: 0 }),
+    searched(marked, glasses, Effort { ..plenty, steps: 0 }),
+  ] {
+    expect glass_names(design)[0] == "crown"
+  }
 }
 
 test "a glass is swapped even if its surface is just as wide as the beam" {
-  var design = design_of(singlet_text.replace("crown  10", "crown* 5"))
-  _ = improve_quietly(edit design, glasses, plenty)
+  design = searched(singlet_text.replace("crown  10", "crown* 5"), glasses, plenty)
   expect glass_names(design) == ["fluorite", "air"]
 }
 
 test "a glass that's at its maximum is swapped, and stays within it" {
   text = singlet_text.replace("4.00  crown", "2.1* crown*") + "\nmax-glass 2.1"
-  var design = design_of(text + each("", "\nsurface flat 1e-7* air 10 min=1e-7 max=1e-7"))
-  _ = improve_quietly(edit design, [crown, sk16], plenty)
+  design = searched(
+    text + each("", "\nsurface flat 1e-7* air 10 min=1e-7 max=1e-7"),
+    [crown, sk16],
+    plenty,
+  )
   expect glass_names(design)[0] == "N-SK16" and design.lens.surfaces[0].thickness <= 2.1
 }
 
@@ -59,24 +71,16 @@ test "a swap has to take 0.5% off the blur" {
 }
 
 test "a doublet of one glass becomes an achromat" {
-  var design = design_of("""
+  text = """
     pupil 10
     fields 0
     surface 60*  3   N-SK16  6
     surface -40* 2   N-SK16* 6
     surface flat* 95* air    6
-    """)
-  start = copy design
-  _ = improve_quietly(edit design, [sk16, f2], plenty)
+    """
+  design = searched(text, [sk16, f2], plenty)
   expect glass_names(design) == ["N-SK16", "F2", "air"]
-  expect design.blur < 0.005 and start.blur > 0.02
-}
-
-// Searches with the glasses that the lens has.
-fn searched(text: Str) -> Design {
-  var design = design_of(text)
-  _ = improve_quietly(edit design, [], Effort { steps: 500, rounds: 0 })
-  design
+  expect design.blur < 0.005 and design_of(text).blur > 0.02
 }
 
 test "a lens that's too long is shortened, and then sharpened" {
@@ -90,7 +94,7 @@ test "a sharp lens is made blurrier to straighten its lines" {
   set_time_limit(120s)
   sharp = searched(triplet_text)
   var design = sharp.under([Requirement { kind: :distortion, limit: 0.01 }])
-  _ = improve_quietly(edit design, [], plenty)
+  _ = improve(edit design, [], plenty, (_, _, _) => {})
   expect design.is_met == [true] and design.has_focal_length()
   expect sharp.blur < design.blur < 1.1 * sharp.blur
 }
@@ -241,49 +245,42 @@ test "a length isn't met by narrowing the beam on the axis, even with no ray los
 
 test "a search slides along the edge of the clear beam, whatever it is that sets it" {
   set_time_limit(120s)
-  entered = design_of(
-    each(
-      // The outer light is totally reflected.
-      "pupil 18\nfields 0\nsurface flat* 9* crown 10\nsurface -13* 22* air 10",
-      // A pinhole blocks a thin ring, and passes the light on both sides of it.
-      "pupil 5\nfields 0\nsurface flat* 3* crown 4\nsurface -6* 9.5* air 4\nsurface flat 1* air 0.24379",
-    )
+  text = each(
+    // The outer light is totally reflected.
+    "pupil 18\nfields 0\nsurface flat* 9* crown 10\nsurface -13* 22* air 10",
+    // A pinhole blocks a thin ring, and passes the light on both sides of it.
+    "pupil 5\nfields 0\nsurface flat* 3* crown 4\nsurface -6* 9.5* air 4\nsurface flat 1* air 0.24379",
   )
-  var design = copy entered
-  _ = improve_quietly(edit design, [], plenty)
-  expect design.blur < 0.5 * entered.blur
+  expect searched(text, [], plenty).blur < 0.5 * design_of(text).blur
 }
 
 // A denser glass keeps the tilted beam nearer the axis, and so within the last rim, but F2
 // disperses far more than fluorite does.
-fn blocks(rim: F64) -> Design {
-  design_of(
+fn blocks_text(rim: F64) -> Text {
+  """
+    pupil 10
+    fields 0 10
+    min-light 100
+    surface flat  20   fluorite* 12
+    surface flat  20   fluorite* 12
+    surface -200* 460* air       {rim}
     """
-      pupil 10
-      fields 0 10
-      min-light 100
-      surface flat  20   fluorite* 12
-      surface flat  20   fluorite* 12
-      surface -200* 460* air       {rim}
-      """,
-    glasses,
-  )
 }
 
 test "glasses are swapped to meet a requirement, though neither swap is enough or is sharper" {
   set_time_limit(120s)
   (rim, swaps) = each((9.7, 1), (9.4, 2))
-  var design = blocks(rim), unswapped = blocks(rim)
-  _ = improve_quietly(edit unswapped, [], plenty)
-  progress = improve_quietly(edit design, [fluorite, f2], plenty)
+  unswapped = searched(blocks_text(rim), [], plenty)
+  var design = design_of(blocks_text(rim))
+  progress = improve(edit design, [fluorite, f2], plenty, (_, _, _) => {})
   expect unswapped.is_met == [false] and design.is_met == [true] and design.has_focal_length()
   expect progress.swaps == swaps and glass_names(design).count(name => name == "F2") == swaps
   expect design.blur > unswapped.blur
 }
 
 test "the swaps for a requirement that's out of reach are undone" {
-  var design = blocks(9.0)
-  expect improve_quietly(edit design, [fluorite, f2], plenty).swaps == 0
+  var design = design_of(blocks_text(9.0))
+  expect improve(edit design, [fluorite, f2], plenty, (_, _, _) => {}).swaps == 0
   expect design.is_met == [false] and glass_names(design) == ["fluorite", "fluorite", "air"]
 }
 
@@ -293,15 +290,9 @@ test "a sharper glass isn't taken if it would miss a requirement" {
     .replace("flat*", "flat")
     .replace("100*", "100")
     .replace("0 2", "0 5")
-  expect glass_after(text) == "fluorite"
-  expect glass_after("{text}\nmax-distortion 0.036") == "crown"
-}
-
-fn glass_after(text: Str) -> Text {
-  var design = design_of(text)
-  _ = improve_quietly(edit design, [crown, fluorite], plenty)
-  expect design.meets_all()
-  design.lens.surfaces[0].glass.name
+  (line, name) = each(("", "fluorite"), ("\nmax-distortion 0.036", "crown"))
+  design = searched(text + line, [crown, fluorite], plenty)
+  expect design.meets_all() and glass_names(design)[0] == name
 }
 
 // Scans from the axis to the widest rim, with each depth from the circle's equation.
@@ -325,9 +316,9 @@ fn thinnest_after(lens: Lens, at: Int) -> F64 {
 
 test "whatever the rough design, the rules hold in the result" (rows: [Row; 4]) {
   set_time_limit(120s)
-  start = design_of(rough_text(:harsh, rows, field: 12)) catch _ { return }
-  var design = copy start
-  _ = improve_quietly(edit design, [crown, f2], Effort { steps: 3, rounds: 1 })
+  text = rough_text(:harsh, rows, field: 12)
+  start = design_of(text) catch _ { return }
+  design = searched(text, [crown, f2], Effort { steps: 3, rounds: 1 })
 
   for at, surface in design.lens.surfaces {
     entered = start.lens.surfaces[at]
@@ -344,11 +335,6 @@ test "whatever the rough design, the rules hold in the result" (rows: [Row; 4]) 
   expect (paraxial.power(design.lens) * 30.0 - 1.0).abs() <= max(start.focal_error, 1e-4)
 }
 
-fn searched_on(spacing: Spacing, take design: Design, catalog: [Glass] = []) -> Design {
-  _ = improve(edit design, catalog, plenty, (_, _, _) => {}, Grid { spacing })
-  design
-}
-
 // Returns the marked values that aren't multiples.
 fn off_grid(spacing: Spacing, design: Design) -> List<F64> {
   var values = List<F64>()
@@ -363,7 +349,7 @@ fn off_grid(spacing: Spacing, design: Design) -> List<F64> {
 test "a fine grid costs next to no sharpness, even against a requirement" {
   set_time_limit(120s)
   text = triplet_text + each("", "max-length 54")
-  design = searched_on(0.001, design_of(text))
+  design = searched(text, [], plenty, spacing: 0.001)
   expect design.has_focal_length() and design.meets_all() and off_grid(0.001, design) == []
   expect design.blur < 1.005 * searched(text).blur
 }
@@ -381,7 +367,7 @@ const doublet_text = """
 test "on a coarse grid, a lens is found that has the focal length and is in focus" {
   set_time_limit(120s)
   spacing = each(Spacing(0.25), Spacing(1))
-  design = searched_on(spacing, design_of(doublet_text))
+  design = searched(doublet_text, [], plenty, spacing)
   expect design.has_focal_length() and off_grid(spacing, design) == []
   expect design.blur < 1.2 * searched(doublet_text).blur
 }
@@ -389,8 +375,9 @@ test "on a coarse grid, a lens is found that has the focal length and is in focu
 test "a lens that's already at its sharpest is put on a fine grid, and is no blurrier" {
   set_time_limit(120s)
   sharp = searched(doublet_text)
-  entered = design_of(rewriting.rewrite(doublet_text, sharp.lens, glasses))
-  design = searched_on(0.001, entered)
+  text = rewriting.rewrite(doublet_text, sharp.lens, glasses)
+  entered = design_of(text)
+  design = searched(text, [], plenty, spacing: 0.001)
   expect off_grid(0.001, entered).size == 4 and off_grid(0.001, design) == []
   expect design.has_focal_length() and design.blur <= entered.blur
 }
@@ -398,13 +385,14 @@ test "a lens that's already at its sharpest is put on a fine grid, and is no blu
 test "a thickness with no multiple within its limits stays, and the others get onto the grid" {
   set_time_limit(120s)
   limits = each("min=2.01 max=2.09", "min=2.05 max=2.05")
-  design = searched_on(0.1, design_of(doublet_text.replace("2   F2     6", "2.05* F2 6 {limits}")))
+  design =
+    searched(doublet_text.replace("2   F2     6", "2.05* F2 6 {limits}"), [], plenty, spacing: 0.1)
   expect off_grid(0.1, design) == [2.05] and design.has_focal_length() and design.blur < 0.01
 }
 
 test "a thickness may go right up to a maximum or a length that's a multiple" {
   text = singlet_text.replace("*", "").replace("100 ", "80.03* ")
-  design = searched_on(0.1, design_of(text + each(" max=90.1", "\nmax-length 94.1")))
+  design = searched(text + each(" max=90.1", "\nmax-length 94.1"), [], plenty, spacing: 0.1)
   expect design.lens.surfaces[1].thickness == 90.1
 }
 
@@ -414,26 +402,26 @@ fn bent_singlet() -> Text {
 }
 
 test "a radius stays off the grid to keep the focal length, and the lens is still focused" {
-  design = searched_on(0.1, design_of(bent_singlet().replace("100*", "120.04*")))
+  design = searched(bent_singlet().replace("100*", "120.04*"), [], plenty, spacing: 0.1)
   expect off_grid(0.1, design) == [-50.03] and design.has_focal_length()
   expect design.blur < 1.01 * searched(bent_singlet()).blur
 }
 
 test "a swap is dropped if no multiple gives it the focal length, and the lens is still focused" {
   text = singlet_text.replace("flat*", "flat").replace("crown", "crown*").replace("100*", "120*")
-  design = searched_on(1, design_of(text), [crown, fluorite])
+  design = searched(text, [crown, fluorite], plenty, spacing: 1)
   expect glass_names(design) == ["crown", "air"] and design.has_focal_length()
   expect design.blur <= design_of(text.replace("120*", "{each(97..=100)}")).blur
 }
 
 test "a missed length is still met if no curve can change" {
-  design = searched_on(0.1, design_of("{bent_singlet()}\nmax-length 90.05"))
+  design = searched("{bent_singlet()}\nmax-length 90.05", [], plenty, spacing: 0.1)
   expect design.has_focal_length() and design.meets_all()
   expect design.lens.surfaces[1].thickness == 86.0
 }
 
 test "a focal length between two multiples is missed by as little as it can be" {
-  design = searched_on(1, design_of("{bent_singlet()}\nfocal-length 120.6"))
+  design = searched("{bent_singlet()}\nfocal-length 120.6", [], plenty, spacing: 1)
   expect design.lens.surfaces[1].radius == -60.0 and not design.has_focal_length()
   expect off_grid(1, design) == [] and design.blur < 0.2
 }
@@ -442,7 +430,7 @@ test "a lens in focus stays there, and a value that costs nothing is still put o
   text = "pupil 10\nfields 0\nsurface flat 2.5* air 10\nsurface flat 4 crown 10\n"
     + "surface -50 99* air 10"
   sharp = searched(text.replace("2.5*", "2.5"))
-  design = searched_on(1, design_of(rewriting.rewrite(text, sharp.lens, glasses)))
+  design = searched(rewriting.rewrite(text, sharp.lens, glasses), [], plenty, spacing: 1)
   expect off_grid(1, design) == [sharp.lens.surfaces[2].thickness] and design.blur <= sharp.blur
 }
 
@@ -463,7 +451,7 @@ test "no value that's left off the grid could be moved onto it by itself" (
   if is_sharp { text = rewriting.rewrite(text, searched(text).lens, glasses) }
   entered = design_of(text)
   grid = Grid { spacing: if is_coarse { 5 } else { 0.1 } }
-  design = searched_on(grid.spacing, entered)
+  design = searched(text, [], plenty, grid.spacing)
   for at, surface in design.lens.surfaces {
     for is_radius in [true, false] {
       value = if is_radius { surface.radius } else { surface.thickness }
@@ -505,8 +493,7 @@ test "whatever the focal length, a window's swap takes 0.5% off the blur" (
     surface flat       {1 + 5 * window} {glasses[glass].name}* 8
     surface flat       30*              air   8
     """
-  var design = design_of(text, glasses)
-  _ = improve_quietly(edit design, glasses, Effort { steps: 30, rounds: 2 })
+  design = searched(text, glasses, Effort { steps: 30, rounds: 2 })
   if design.lens.surfaces[2].glass == glasses[glass] { return }
 
   // This is the same lens with its first window, and with only the image moved.
@@ -540,14 +527,13 @@ test "a focal length that swaps reach with the thicknesses locked is reached wit
   is_on_grid: Bool,
 ) {
   set_time_limit(120s)
-  wanted = design_of(spaced_doublet(answer, marks), glasses).prescription.focal_length
-  [locked, marked] = [[false; 3], marks].map(each => {
-    var design = design_of("{spaced_doublet(entered, each)}focal-length {wanted}", glasses)
-    grid = if is_on_grid { some(Grid { spacing: 1 }) } else { none }
-    _ = improve(edit design, glasses, Effort { steps: 10, rounds: 3 }, (_, _, _) => {}, grid)
-    design
-  }) else panic("there are two searches")
-
+  wanted = design_of(spaced_doublet(answer, marks)).prescription.focal_length
+  effort = Effort { steps: 10, rounds: 3 }
+  spacing = if is_on_grid { some(Spacing(1)) } else { none }
+  locked =
+    searched("{spaced_doublet(entered, [false; 3])}focal-length {wanted}", glasses, effort, spacing)
+  marked =
+    searched("{spaced_doublet(entered, marks)}focal-length {wanted}", glasses, effort, spacing)
   expect marked.has_focal_length() or not locked.has_focal_length()
 }
 
@@ -592,7 +578,7 @@ test "a fine grid costs under 5% of the blur, even at a lens's limits" (
     surface -288.8* 92.3* air   8
     """
   spacing = if is_finer { Spacing(0.01) } else { Spacing(0.02) }
-  design = searched_on(spacing, design_of(text))
+  design = searched(text, [], plenty, spacing)
   expect design.has_focal_length() and design.meets_all() and off_grid(spacing, design) == []
   expect design.blur < 1.05 * searched(text).blur
 }
