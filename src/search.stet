@@ -196,6 +196,8 @@ fn best_on_grid(untouched: Attempt, found: Attempt, rounding: Rounding, effort: 
   focused = find_best(best.with_marks(descent.focusing_marks(best.design)), effort, (edit _) => {})
   best.try_snapping(focused.under(requirements), rounding)
 
+  // The searches above keep only the lenses that look best partway, so they can leave a value off
+  // the grid that the finished lens has room for.
   rounding.snap_each(edit best.design)
   best
 }

@@ -34,3 +34,29 @@ surface 97*  4*  N-BK7 7
 surface -19  49* air   7
 END
 expect_on_grid hemmed 0.1 100 1
+
+# The last stage gives each value that's left off the grid another try. This lens has no blur to
+# spare, and only that stage gets its first radius onto the grid.
+cat > sharp.lens <<END
+pupil 4
+fields 3
+surface 33293.468367* 1.619913    air   6 stop
+surface flat          1.828407    N-BK7 10
+surface -60.8*        116.910238* air   10
+END
+"$PROGRAM" sharp.lens --catalog glasses.csv --out sharp --grid 0.01 > report
+grep -qx 'Not a multiple of 0.01 mm: thickness 3.' report
+
+# Here it gets no more values onto the grid, but each try focuses the lens again, and one of them is
+# a little sharper. Without that stage, the first radius is 784595.
+cat > oblique.lens <<END
+pupil 6.4
+fields 25
+min-glass 0
+surface flat*  11.6  air   3 stop
+surface -36.75 3.9*  N-BK7 12
+surface -16.5* 71.7* air   12
+END
+"$PROGRAM" oblique.lens --catalog glasses.csv --out oblique --grid 5 > report
+grep -qx 'Not a multiple of 5 mm: thickness 2, radius 3.' report
+grep -q '^surface 783875\* ' oblique/improved.lens
