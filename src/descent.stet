@@ -5,12 +5,13 @@ import math
 import parallel
 import ./clear_beam { Ring, rings_at_risk }
 import ./design { Design, focal_tolerance, is_no_worse, keeps_rays }
-import ./grid { Grid }
+import ./grid { Grid, Spacing }
 import ./least_squares { Limit, Problem }
 import ./lens { Lens }
 import ./paraxial
 import ./prescription { Marks }
 import ./pull { Pull }
+import ./rank { Rank }
 import ./reading { Reading }
 
 // Takes up to `max_steps` steps, and returns how many it took.

@@ -10,7 +10,8 @@ import ./glass { Glass }
 import ./grid { Grid, changes_only_to_multiples }
 import ./lens { Lens }
 import ./prescription { Marks }
-import ./pull { Shortfall }
+import ./pull
+import ./rank { Rank }
 import ./requirements { Requirement }
 
 pub data Effort { steps: Size, rounds: Size }
@@ -241,7 +242,7 @@ fn nearest_to(
 
   outcomes
       .filter(each => not each.design.missed().any(missed => held.has(missed)))
-      .min_by(each => rank(each.design))
+      .min_by(each => rank.in_pursuit(each.design))
     else panic("no step gives up a requirement that's met")
 }
 
@@ -307,7 +308,7 @@ fn best_swap(design: Design, at: Int, glasses: [Glass], max_steps: Int) -> Desig
     finalist
   })
 
-  finalists.filter(each => is_worthwhile(design, each)).min_by(each => rank(each))
+  finalists.filter(each => is_worthwhile(design, each)).min_by(each => rank.in_pursuit(each))
 }
 
 // Only the lens is kept, since a large catalog's pictures would take a lot of memory.
@@ -319,32 +320,11 @@ fn screen(design: Design, at: Int, glass: Glass) -> Trial? {
   var trial = try (descent.refit(design, with_same_powers(design, swapped))
     else descent.refit(design, swapped))
   _ = work_on(edit trial, swap_manner(design), screening_steps)
-  Trial { lens: trial.lens, rank: rank(trial) }
+  Trial { lens: trial.lens, rank: rank.in_pursuit(trial) }
 }
 
 fn swap_manner(design: Design) -> Manner {
   if design.has_focal_length() { :firm } else { :loose }
-}
-
-// Lower is better, and each field only counts if the earlier ones are equal.
-data Rank {
-  misses_focal_length: Bool,
-  misses: List<Bool>,  // for each requirement
-  shortfall: Shortfall,
-  focal_error: F64,
-  blur: F64,
-}
-
-Rank is Ordered
-
-fn rank(design: Design) -> Rank {
-  Rank {
-    misses_focal_length: not design.has_focal_length(),
-    misses: design.is_met.map(is_met => not is_met),
-    shortfall: pull.shortfall(design),
-    focal_error: if design.has_focal_length() { 0.0 } else { design.focal_error },
-    blur: design.blur,
-  }
 }
 
 fn is_worthwhile(design: Design, swapped: Design) -> Bool {

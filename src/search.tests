@@ -426,6 +426,20 @@ test "a focal length between two multiples is missed by as little as it can be" 
   expect off_grid(1, design) == [] and design.blur < 0.2
 }
 
+test "a grid's search widens for any added blur, if the focal error overflows" {
+  set_time_limit(120s)
+  text = """
+    pupil 0.1
+    fields 0
+    min-glass 0.01
+    focal-length 1.7e308
+    surface 0.5297  0.0528* N-BK7 0.08
+    surface -0.8381 0.5011* air   0.08
+    """
+  design = searched(text, [], plenty, spacing: 0.0001)
+  expect design.lens.surfaces.map(each => each.thickness) == [0.0529, 0.5013]
+}
+
 test "a lens in focus stays there, and a value that costs nothing is still put on the grid" {
   text = "pupil 10\nfields 0\nsurface flat 2.5* air 10\nsurface flat 4 crown 10\n"
     + "surface -50 99* air 10"

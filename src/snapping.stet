@@ -12,6 +12,13 @@ table Care | effort: Int | focal_slack: F64      | compares_fits: Bool {
   thorough | 1           | 0.8 * focal_tolerance | true
 }
 
+// These compare a lens's blur on the grid with its blur before.
+const negligible_blur_ratio = 1.002
+const costly_blur_ratio = 1.05
+
+// A grid this fine should cost next to nothing.
+const coarsest_fine_grid: Spacing = 0.1
+
 // The grid, and the design that each lens on it has to be as good as.
 pub data Rounding { entered: Design, grid: Grid }
 
@@ -25,10 +32,12 @@ pub fn Rounding.snap(self, start: Design) -> Design? {
     found.push(design)
 
     // It's no use looking further once the grid costs next to nothing.
-    if not @falls_short(design, start) and design.blur <= 1.002 * start.blur { break }
+    if not @falls_short(design, start) and design.blur <= negligible_blur_ratio * start.blur {
+      break
+    }
   }
 
-  found.min_by(each => @standing(each))
+  found.min_by(each => @rank(each))
 }
 
 // Says whether the grid is fine enough to cost next to nothing, and yet has cost this design its
@@ -36,7 +45,8 @@ pub fn Rounding.snap(self, start: Design) -> Design? {
 pub fn Rounding.is_too_costly(self, design: Design, unrounded: Design) -> Bool {
   misses_more = (unrounded.has_focal_length() and not design.has_focal_length())
     or unrounded.met().any(each => design.missed().has(each))
-  @grid.spacing <= 0.1 and (misses_more or design.blur > 1.05 * unrounded.blur)
+  @grid.spacing <= coarsest_fine_grid
+    and (misses_more or design.blur > costly_blur_ratio * unrounded.blur)
 }
 
 // At a lens's limits, the sharpest few lenses can be so alike that all of them miss the focal
@@ -52,7 +62,7 @@ pub fn Rounding.snap_farther(self, start: Design) -> Design? {
       found += parallel
         .map(moved, each => @fix_in_turn(each, free, :thorough))
         .filter_map(each => each)
-      found.sort_by(each => @standing(each))
+      found.sort_by(each => @rank(each))
       found.truncate(1)
     }
 
@@ -121,43 +131,29 @@ fn Rounding.fix(
   outcomes =
     parallel.map(trials, ((parent, lens)) => make_up_for(parents[parent], lens, free, care))
   var fixed = outcomes.filter_map(each => each)
-  fixed.sort_by(each => @standing(each, free))
+  fixed.sort_by(each => @rank(each, free))
   fixed
 }
 
-// Lower is better, and each field only counts if the earlier ones are equal.
-data Standing {
-  is_refused: Bool,
-  misses_focal_length: Bool,
-  misses: List<Bool>,  // for each requirement
-  off_grid: Int,
-  focal_error: F64,
-  blur: F64,
-}
-
-Standing is Ordered
-
 // Values that are still free don't count as being off the grid.
-fn Rounding.standing(self, design: Design, free: [Variable] = []) -> Standing {
-  Standing {
-    is_refused: not design.is_as_good_as(@entered),
-    misses_focal_length: not design.has_focal_length(),
-    misses: design.is_met.map(is_met => not is_met),
-    off_grid: @off_grid(design).count(each => not free.has(each)),
-    focal_error: if design.has_focal_length() { 0.0 } else { design.focal_error },
-    blur: design.blur,
-  }
+fn Rounding.rank(self, design: Design, free: [Variable] = []) -> Rank {
+  rank.on_grid(design, @entered, @off_grid(design).count(each => not free.has(each)))
 }
 
 pub fn Rounding.prefers(self, design: Design, other: Design) -> Bool {
-  @standing(design) < @standing(other)
+  @rank(design) < @rank(other)
 }
 
 // Says whether a design has a value off the grid that might be on it, or misses something that it
 // had before rounding.
 pub fn Rounding.falls_short(self, design: Design, unrounded: Design) -> Bool {
-  off_grid = @off_grid(@entered).count(each => @is_stuck(each))
-  @standing(design) > Standing { ..@standing(unrounded), off_grid, focal_error: F64.infinity() }
+  stuck = @off_grid(@entered).count(each => @is_stuck(each))
+  unavoidable = rank.on_grid(unrounded, @entered, off_grid: stuck).faults
+  faults = @rank(design).faults
+  if faults != unavoidable { return faults > unavoidable }
+
+  // A focal error that has overflowed can't tell two lenses apart, so then any added blur counts.
+  design.focal_error == F64.infinity() and design.blur > unrounded.blur
 }
 
 // Says whether this is a thickness with no multiple between its minimum and its maximum.
