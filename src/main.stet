@@ -2,6 +2,7 @@
 import cli
 import io
 import system
+import ./attempt { Effort }
 import ./clear_beam { clear_width }
 import ./design { Design, is_no_worse }
 import ./glass { Glass }
@@ -10,8 +11,9 @@ import ./picture { is_lit }
 import ./prescription
 import ./report
 import ./rewriting
-import ./search { Effort }
+import ./search
 import ./spots
+import ./swaps { Onlooker }
 import ./wording
 
 // Nothing is written except by `run`, so its claims cover every file.
@@ -80,11 +82,16 @@ fn prepare_output(options: Options, outputs: [Path]) {
 }
 
 // A large catalog can take minutes, so someone who's watching is told how it's going.
-fn announce(round: Int, at: Int, blur: F64) {
-  if not Terminal.is_terminal(:error) { return }
-  io.print_error(
-    "round {round + 1}: blur {report.micrometers(blur)} µm, trying glasses after surface {at + 1}"
-  )
+type AtTerminal {}
+
+AtTerminal is Onlooker {
+  fn announce(self, round: Int, at: Int, blur: F64) {
+    if not Terminal.is_terminal(:error) { return }
+    micrometers = report.micrometers(blur)
+    io.print_error(
+      "round {round + 1}: blur {micrometers} µm, trying glasses after surface {at + 1}"
+    )
+  }
 }
 
 spec fn are_the_two_files(options: Options, entered: Design, found: Design) -> Bool {
@@ -155,7 +162,10 @@ fn run(options: Options) {
   var best = copy input.design
   effort = Effort { steps: options.steps, rounds: options.rounds }
   grid = options.chosen_grid()
-  progress = search.improve(edit best, input.catalog, effort, announce, grid)
+  progress = with Onlooker = AtTerminal {} {
+    search.improve(edit best, input.catalog, effort, grid)
+  }
+
   improved = rewriting.rewrite(input.text, best.lens, input.catalog)
   proof design.files_keep_the_rules(input.text, improved, best)
   io.save(options.lens_path(), improved)

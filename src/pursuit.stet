@@ -12,12 +12,18 @@ pub table Manner | urgency: F64 | holds_focal_length: Bool | stretch: F64 {
   loose          | 1.0          | false                    | 1.0
 }
 
+// Pursues what's missed, and sharpens the lens if that works. Returns how many steps it took.
+pub fn pursue_and_descend(edit design: Design, manner: Manner, max_steps: Int) -> Int {
+  steps = pursue(edit design, manner, max_steps)
+  if design.meets_all() { steps + descend(edit design, max_steps) } else { steps }
+}
+
 // By now the blur has all but no say.
 const most_urgency = 1e4
 
 // Takes up to `max_steps` steps, and returns how many it took. It stops as soon as every
 // requirement is met, or once it's getting no nearer.
-pub fn pursue(edit design: Design, manner: Manner, max_steps: Int) -> Int {
+fn pursue(edit design: Design, manner: Manner, max_steps: Int) -> Int {
   free = variables(design.prescription.marks)
   var urgency = manner.urgency, damping = 1.0, slow_steps = 0, steps = 0
   while steps < max_steps and slow_steps < 5 and not design.meets_all() {

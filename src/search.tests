@@ -1,7 +1,7 @@
 import ./drawn { Row, Small, rough_text, star }
 import ./glass { air }
 import ./grid { Spacing }
-import ./lens { Surface }
+import ./lens { Lens, Surface }
 import ./paraxial
 import ./picture { Tally, photograph }
 import ./rewriting
@@ -9,12 +9,12 @@ import ./samples {
   crown, design_of, f2, fluorite, off_center_text, singlet_text, sk16, triplet_text,
 }
 
-const glasses: List<Glass> = [crown, f2, fluorite, sk16]
-const plenty = Effort { steps: 100, rounds: 10 }
+pub const glasses: List<Glass> = [crown, f2, fluorite, sk16]
+pub const plenty = Effort { steps: 100, rounds: 10 }
 const patient = Effort { steps: 500, rounds: 0 }
 
 // Runs the whole search on a prescription, with these glasses to swap in.
-fn searched(
+pub fn searched(
   text: Str,
   catalog: [Glass] = [],
   effort: Effort = patient,
@@ -22,65 +22,12 @@ fn searched(
 ) -> Design {
   var design = design_of(text)
   grid = spacing.map(known => Grid { spacing: known })
-  _ = improve(edit design, catalog, effort, (_, _, _) => {}, grid)
+  _ = improve(edit design, catalog, effort, grid)
   design
 }
 
-fn glass_names(design: Design) -> List<Text> { design.lens.surfaces.map(each => each.glass.name) }
-
-test "a singlet gets the glass that disperses least" {
-  var design = design_of(singlet_text.replace("crown", "crown*"))
-  var announced = List<(Int, Int)>()
-  progress = improve(edit design, glasses, plenty, (round, at, _) => announced.push((round, at)))
-  expect progress is Progress { trials: 6, swaps: 1, .. } and announced == [(0, 0), (1, 0)]
-  expect glass_names(design) == ["fluorite", "air"] and design.has_focal_length()
-}
-
-test "a glass stays if it isn't marked, if nothing is better, or if swaps aren't asked for" {
-  marked = singlet_text.replace("crown", "crown*")
-  for design in [
-    searched(singlet_text, glasses, plenty),
-    searched(marked, [crown, Glass { ..crown, name: "twin" }], plenty),
-    searched(marked, glasses, Effort { ..plenty, rounds: 0 }),
-    searched(marked, glasses, Effort { ..plenty, steps: 0 }),
-  ] {
-    expect glass_names(design)[0] == "crown"
-  }
-}
-
-test "a glass is swapped even if its surface is just as wide as the beam" {
-  design = searched(singlet_text.replace("crown  10", "crown* 5"), glasses, plenty)
-  expect glass_names(design) == ["fluorite", "air"]
-}
-
-test "a glass that's at its maximum is swapped, and stays within it" {
-  text = singlet_text.replace("4.00  crown", "2.1* crown*") + "\nmax-glass 2.1"
-  design = searched(
-    text + each("", "\nsurface flat 1e-7* air 10 min=1e-7 max=1e-7"),
-    [crown, sk16],
-    plenty,
-  )
-  expect glass_names(design)[0] == "N-SK16" and design.lens.surfaces[0].thickness <= 2.1
-}
-
-test "a swap has to take 0.5% off the blur" {
-  // This far from the focus, the blur is in proportion to the distance from it.
-  at_200 = design_of(singlet_text.replace("100*", "200*"))
-  expect not is_worthwhile(at_200, design_of(singlet_text.replace("100*", "199.6*")))
-  expect is_worthwhile(at_200, design_of(singlet_text.replace("100*", "199.4*")))
-}
-
-test "a doublet of one glass becomes an achromat" {
-  text = """
-    pupil 10
-    fields 0
-    surface 60*  3   N-SK16  6
-    surface -40* 2   N-SK16* 6
-    surface flat* 95* air    6
-    """
-  design = searched(text, [sk16, f2], plenty)
-  expect glass_names(design) == ["N-SK16", "F2", "air"]
-  expect design.blur < 0.005 and design_of(text).blur > 0.02
+pub fn glass_names(design: Design) -> List<Text> {
+  design.lens.surfaces.map(each => each.glass.name)
 }
 
 test "a lens that's too long is shortened, and then sharpened" {
@@ -94,7 +41,7 @@ test "a sharp lens is made blurrier to straighten its lines" {
   set_time_limit(120s)
   sharp = searched(triplet_text)
   var design = sharp.under([Requirement { kind: :distortion, limit: 0.01 }])
-  _ = improve(edit design, [], plenty, (_, _, _) => {})
+  _ = improve(edit design, [], plenty)
   expect design.is_met == [true] and design.has_focal_length()
   expect sharp.blur < design.blur < 1.1 * sharp.blur
 }
@@ -272,7 +219,7 @@ test "glasses are swapped to meet a requirement, though neither swap is enough o
   (rim, swaps) = each((9.7, 1), (9.4, 2))
   unswapped = searched(blocks_text(rim), [], plenty)
   var design = design_of(blocks_text(rim))
-  progress = improve(edit design, [fluorite, f2], plenty, (_, _, _) => {})
+  progress = improve(edit design, [fluorite, f2], plenty)
   expect unswapped.is_met == [false] and design.is_met == [true] and design.has_focal_length()
   expect progress.swaps == swaps and glass_names(design).count(name => name == "F2") == swaps
   expect design.blur > unswapped.blur
@@ -280,19 +227,8 @@ test "glasses are swapped to meet a requirement, though neither swap is enough o
 
 test "the swaps for a requirement that's out of reach are undone" {
   var design = design_of(blocks_text(9.0))
-  expect improve(edit design, [fluorite, f2], plenty, (_, _, _) => {}).swaps == 0
+  expect improve(edit design, [fluorite, f2], plenty).swaps == 0
   expect design.is_met == [false] and glass_names(design) == ["fluorite", "fluorite", "air"]
-}
-
-test "a sharper glass isn't taken if it would miss a requirement" {
-  text = singlet_text
-    .replace("crown", "crown*")
-    .replace("flat*", "flat")
-    .replace("100*", "100")
-    .replace("0 2", "0 5")
-  (line, name) = each(("", "fluorite"), ("\nmax-distortion 0.036", "crown"))
-  design = searched(text + line, [crown, fluorite], plenty)
-  expect design.meets_all() and glass_names(design)[0] == name
 }
 
 // Scans from the axis to the widest rim, with each depth from the circle's equation.
@@ -484,41 +420,6 @@ test "no value that's left off the grid could be moved onto it by itself" (
   }
 }
 
-table Reach | focal_length: F64 {
-  far_short | 40.0
-  near      | 100.0
-  far_long  | 400.0
-}
-
-test "whatever the focal length, a window's swap takes 0.5% off the blur" (
-  reach: Reach,
-  is_bendable: Bool,
-  window: Small,
-  glass: Small,
-) {
-  set_time_limit(120s)
-  mark = star(is_bendable)
-  text = """
-    pupil 10
-    fields 2
-    focal-length {reach.focal_length}
-    surface 60{mark}   2                crown 8
-    surface -300{mark} 10               air   8
-    surface flat       {1 + 5 * window} {glasses[glass].name}* 8
-    surface flat       30*              air   8
-    """
-  design = searched(text, glasses, Effort { steps: 30, rounds: 2 })
-  if design.lens.surfaces[2].glass == glasses[glass] { return }
-
-  // This is the same lens with its first window, and with only the image moved.
-  var lens = copy design.lens
-  lens.surfaces[2].glass = glasses[glass]
-  var unswapped = Design(design.prescription, lens)
-  unswapped = unswapped.with_marks(descent.focusing_marks(unswapped))
-  _ = descent.descend(edit unswapped, 100)
-  expect design.blur < 0.995 * unswapped.blur
-}
-
 // The curves are locked, so it's mostly up to the glasses to change the focal length.
 fn spaced_doublet(choices: [Small; 2], marks: [Bool; 3]) -> Text {
   stars = marks.map(star)
@@ -564,7 +465,7 @@ test "a lens is focused across distances at which it would miss its distortion" 
     surface 50   4*   crown 9
     surface -50  300* air   9
     """)
-  expect entered.meets_all() and Attempt { design: entered }.refocused(plenty) is not none
+  expect entered.meets_all() and refocused(Attempt { design: entered }, plenty) is not none
 }
 
 test "a lens is left out of focus if its last thickness alone couldn't focus it" {
