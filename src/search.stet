@@ -2,16 +2,14 @@
 // requirements, each is pursued in turn, and the glasses are tried again. If the focal length is
 // missed and the image is out of focus, all that is done again in focus. With a grid, the result is
 // then put on it.
-import parallel
 import ./attempt { Attempt, Effort, add_start }
-import ./descent { Manner, Rounding }
+import ./descent { Rounding }
 import ./design { Design, focal_tolerance, is_no_worse }
 import ./focus { best_focus, is_in_focus }
 import ./glass { Glass }
 import ./grid { Grid, changes_only_to_multiples }
 import ./prescription { Marks }
-import ./rank
-import ./requirements { Requirement }
+import ./requirement_search
 import ./swaps { Swapper }
 
 // The steps and swaps are those that led to the result, without the steps that trials take.
@@ -81,9 +79,9 @@ fn search_from(
   grid: Grid?,
   edit swapper: Swapper,
 ) -> Attempt {
-  var found = find_best(start, effort, edit swapper)
+  var found = requirement_search.sharpen(start, effort, edit swapper)
   if is_defocused_for_nothing(found.design, entered) and refocused(start, effort) is some(focused) {
-    found = find_best(focused, effort, edit swapper)
+    found = requirement_search.sharpen(focused, effort, edit swapper)
   }
 
   best_on_grid(
@@ -125,50 +123,6 @@ fn refocused(start: Attempt, effort: Effort) -> Attempt? {
   if attempt.design.is_held_in_focus { attempt } else { none }
 }
 
-// Returns the best lens that's found under as many of the requirements as are in reach.
-fn find_best(untouched: Attempt, effort: Effort, edit swapper: Swapper) -> Attempt {
-  // The way to a good lens may lead outside a requirement and back, so the search starts with none.
-  entered = untouched.design
-  descended = untouched.under([]).descended(effort)
-  var free = copy descended
-  swapper.swap_glasses(edit free, effort)
-
-  // Where a pursuit ends depends on where it starts, so each is tried from every lens so far.
-  var starts: List<Attempt> = [untouched, descended]
-  var held = entered.met()
-  var best = free.under(held)
-  add_start(edit starts, best)
-  if not best.design.meets_all() {
-    best = nearest_to(held, held, starts, effort)
-
-    // The focal length comes before what's missed, so it gets the first use of the catalog.
-    if not best.design.has_focal_length() and not entered.meets_all() {
-      swapper.swap_glasses(edit best, effort)
-    }
-  }
-
-  for requirement in entered.missed() {
-    add_start(edit starts, best)
-    wanted = copy held + [requirement]
-    var found = best.under(wanted)
-    if not found.design.meets_all() {
-      found = nearest_to(wanted, held, starts, effort)
-      if not found.design.meets_all() { swapper.swap_glasses(edit found, effort) }
-    }
-
-    if found.design.meets_all() {
-      held.push(requirement)
-      best = found
-    } else if found.design.has_focal_length() and not best.design.has_focal_length() {
-      // The requirement is out of reach, but the focal length has turned out not to be.
-      best = found.under(held).descended(effort)
-    }
-  }
-
-  if best.design.lens != free.design.lens { swapper.swap_glasses(edit best, effort) }
-  best
-}
-
 // Returns the best lens that's found in which each marked value is a multiple, or is as entered.
 fn best_on_grid(
   untouched: Attempt,
@@ -195,7 +149,11 @@ fn best_on_grid(
   }
 
   // However coarse the grid is, the values that don't affect the focal length can still be used.
-  focused = find_best(best.with_marks(descent.focusing_marks(best.design)), effort, edit swapper)
+  focused = requirement_search.sharpen(
+    best.with_marks(descent.focusing_marks(best.design)),
+    effort,
+    edit swapper,
+  )
   try_snapping(edit best, focused.under(requirements), rounding)
 
   // The searches above keep only the lenses that look best partway, so they can leave a value off
@@ -213,32 +171,4 @@ fn consider(edit best: Attempt, start: Attempt, snapped: Design?, rounding: Roun
   if snapped is some(design) and rounding.prefers(design, best.design) {
     best = Attempt { ..start, design: design.with_marks(rounding.entered.prescription.marks) }
   }
-}
-
-// Pursues what's wanted from each start and in each manner, and returns the best outcome that meets
-// the part of it that's held. One of the starts has to meet that already.
-fn nearest_to(
-  wanted: [Requirement],
-  held: [Requirement],
-  starts: [Attempt],
-  effort: Effort,
-) -> Attempt {
-  var plans = List<(Attempt, Manner)>()
-  for start in starts.map(each => each.under(wanted)) {
-    for manner in Manner.all {
-      plans.push((start, manner))
-      if start.design.meets_all() { break }  // There's nothing to pursue.
-    }
-  }
-
-  outcomes = parallel.map(plans, ((start, manner)) => {
-    var outcome = copy start
-    outcome.steps += descent.pursue_and_descend(edit outcome.design, manner, effort.steps)
-    outcome
-  })
-
-  outcomes
-      .filter(each => not each.design.missed().any(missed => held.has(missed)))
-      .min_by(each => rank.in_pursuit(each.design))
-    else panic("no step gives up a requirement that's met")
 }
