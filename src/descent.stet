@@ -76,7 +76,7 @@ pub fn refit(design: Design, lens: Lens) -> Design? {
   model = try Model.of(design, lens, variables(design.prescription.marks))
   for damping in [1.0, 1e2, 1e4, 1e6] {
     proposal = model.propose(design, damping, model.start.focal_error) else continue
-    fitted = Design(design.prescription, proposal) catch _ { continue }
+    fitted = design.with_lens(proposal) catch _ { continue }
     if keeps_rays(design.picture, fitted.picture) { return fitted }
   }
 

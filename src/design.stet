@@ -15,6 +15,10 @@ import ./wording
 // The focal length is held to 0.01%.
 pub const focal_tolerance = 1e-4
 
+// A search may hold a design in focus, and the hold passes to every variation of it. It's pending
+// in one that's out of focus, such as a trial of a new glass, and binds as soon as that's focused.
+pub type FocusHold = off | pending | binding
+
 // A lens that the prescription allows, with its picture.
 pub type Design {
   pub readonly prescription: Prescription,
@@ -22,7 +26,7 @@ pub type Design {
   pub readonly picture: Picture,
   pub readonly is_centered: List<Bool>,  // for each field, whether a chief ray was found
   pub readonly is_met: List<Bool>,       // for each of the prescription's requirements
-  pub readonly is_held_in_focus: Bool,   // whether it's in focus, and has to stay so
+  pub readonly focus_hold: FocusHold,
   pub readonly blur: F64,
   pub readonly focal_error: F64,  // as a fraction of the power that's wanted
 }
@@ -98,19 +102,44 @@ pub fn Design.new(prescription: Prescription, take lens: Lens) -> Design {
     focal_error: focal_error(prescription, lens),
     is_centered: centered_fields(lens),
     is_met: prescription.requirements.map(requirement => requirement.is_met(lens, picture)),
-    is_held_in_focus: prescription.holds_focus and is_in_focus(picture),
+    focus_hold: :off,
     lens,
     picture,
     blur,
   }
 }
 
+// Returns another lens for the same prescription, with any hold on the focus.
+pub fn Design.with_lens(self, take lens: Lens) -> Design {
+  claim if succeeds { identical(result.prescription, @prescription) }
+  claim if succeeds { identical(result.lens, old lens) }
+
+  @carry_over(@prescription, lens)
+}
+
+fn Design.carry_over(self, prescription: Prescription, take lens: Lens) -> Design {
+  claim if succeeds { identical(result.prescription, prescription) }
+  claim if succeeds { identical(result.lens, old lens) }
+
+  var next = Design(prescription, lens)
+  if @focus_hold is not :off { next.focus_hold = hold_for(next.picture) }
+  next
+}
+
+fn hold_for(picture: Picture) -> FocusHold {
+  if is_in_focus(picture) { :binding } else { :pending }
+}
+
+pub fn Design.hold_focus(edit self) { @focus_hold = hold_for(@picture) }
+pub fn Design.release_focus(edit self) { @focus_hold = :off }
+pub fn Design.is_held_in_focus(self) -> Bool { @focus_hold is :binding }
+
 // Takes the lens if it's allowed and is an improvement, and says whether it did.
 pub fn Design.offer(edit self, take lens: Lens) -> Bool {
   claim is_no_worse(old self, self)
   claim if result { identical(@lens, old lens) } else { identical(self, old self) }
 
-  candidate = Design(@prescription, lens) catch _ { return false }
+  candidate = @with_lens(lens) catch _ { return false }
   if not candidate.improves_on(self) { return false }
   self = candidate
   true
@@ -123,7 +152,7 @@ pub fn Design.offer_on(edit self, grid: Grid, take lens: Lens) -> Bool {
   claim changes_only_to_multiples(grid, (old self).lens, @lens)
   claim if result { identical(@lens, old lens) } else { identical(self, old self) }
 
-  candidate = Design(@prescription, lens) catch _ { return false }
+  candidate = @with_lens(lens) catch _ { return false }
   if not (candidate.is_as_good_as(self) and grid.allows(@lens, candidate.lens)) { return false }
   self = candidate
   true
@@ -147,22 +176,15 @@ fn Design.requirements_where(self, is_met: Bool) -> List<Requirement> {
 // Returns the same lens under other requirements, for a search to work on. What it finds still has
 // to be offered to the design that has them all.
 pub fn Design.under(self, requirements: [Requirement]) -> Design {
-  Design(@prescription.with_requirements(requirements), copy @lens) catch _ {
+  @carry_over(@prescription.with_requirements(requirements), copy @lens) catch _ {
     panic("no requirement keeps a lens from being allowed")
   }
 }
 
 // Likewise, returns the same lens as if it had been entered with these marks.
 pub fn Design.with_marks(self, marks: [Marks]) -> Design {
-  Design(@prescription.starting_from(@lens, marks), copy @lens) catch _ {
+  @carry_over(@prescription.starting_from(@lens, marks), copy @lens) catch _ {
     panic("a lens has its own locked values")
-  }
-}
-
-// Likewise, returns the same lens for a search that may not leave it out of focus.
-pub fn Design.holding_focus(self) -> Design {
-  Design(@prescription.holding_focus(), copy @lens) catch _ {
-    panic("being out of focus doesn't keep a lens from being allowed")
   }
 }
 
@@ -185,7 +207,7 @@ pub fn Design.keeps_up_with(self, earlier: Design) -> Bool {
   keeps_rays(earlier.picture, @picture)
     and keeps_each(earlier.is_centered, @is_centered)
     and keeps_each(earlier.is_met, @is_met)
-    and (@is_held_in_focus or not earlier.is_held_in_focus)
+    and (@is_held_in_focus() or not earlier.is_held_in_focus())
 }
 
 // Getting to the focal length comes first, and the blur only counts from then on. It also counts if

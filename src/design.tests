@@ -172,6 +172,24 @@ test "a blurrier lens is taken if it meets one more requirement, and keeps the f
   expect not design.offer(with_thickness(design, 1, 89.0))
 }
 
+test "a design that's held in focus may not leave it, even for the focal length" {
+  var design = design_of(singlet_text.replace("100*", "98.5*") + "\nfocal-length 120")
+  design.hold_focus()
+  var lens = copy design.lens
+  lens.surfaces[1].radius = -60.0
+  expect design.is_held_in_focus() and not design.offer(lens)
+  design.release_focus()
+  expect design.offer(lens)
+}
+
+test "a hold on the focus passes to every variation, and binds once it's in focus" {
+  var held = design_of(singlet_text.replace("100*", "120*"))
+  held.hold_focus()
+  varied = held.under([]).with_marks(held.prescription.marks)
+  expect varied.focus_hold == :pending
+  expect varied.with_lens(with_thickness(held, 1, 98.5)).is_held_in_focus()
+}
+
 const tenths = Grid { spacing: 0.1 }
 
 test "on a grid, a value may only change to a multiple, though one that isn't may stay" {

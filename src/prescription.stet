@@ -15,11 +15,6 @@ pub type Prescription {
   pub readonly focal_length: F64,                // the one to hold
   pub readonly clear_width: F64?,                // the least to keep, if a field is on the axis
   pub readonly requirements: List<Requirement>,  // those that are given, in order of priority
-  pub readonly holds_focus: Bool = false,        // Only a search asks for this.
-}
-
-pub fn Prescription.holding_focus(self) -> Prescription {
-  Prescription { ..copy self, holds_focus: true }
 }
 
 pub fn Prescription.with_requirements(self, requirements: [Requirement]) -> Prescription {
@@ -27,7 +22,7 @@ pub fn Prescription.with_requirements(self, requirements: [Requirement]) -> Pres
 }
 
 pub fn Prescription.starting_from(self, lens: Lens, marks: [Marks]) -> Prescription {
-  Prescription { ..copy self, lens, marks, holds_focus: false }
+  Prescription { ..copy self, lens, marks }
 }
 
 pub data BadPrescription { message: Text }

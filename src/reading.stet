@@ -53,7 +53,7 @@ pub fn read(design: Design, lens: Lens, rings: [Ring], pull: Pull?) -> Reading? 
     if design.is_met[at] { margins += leeway.margins(requirement, lens) }
   }
 
-  if design.is_held_in_focus { margins += focus_margins(picture, design.blur) }
+  if design.is_held_in_focus() { margins += focus_margins(picture, design.blur) }
   if not margins.all(margin => margin.is_finite()) { return none }
   var errors = scaled_errors(picture, pull?.blur_unit else design.blur)
   if pull is some(given) { errors += try given.errors(design, lens) }

@@ -54,7 +54,8 @@ fn search(entered: Design, effort: Effort, grid: Grid?, edit swapper: Swapper) -
   // that can spoil the trial or lead the swaps astray. So they get a turn by themselves.
   locked = search(entered.with_marks(fewer), effort, grid, edit swapper)
   if locked.swaps == 0 and not locked.design.has_focal_length() { return best }
-  start = locked.under(entered.prescription.requirements).with_marks(marks)
+  var start = locked.under(entered.prescription.requirements).with_marks(marks)
+  start.design.release_focus()  // The freed thicknesses may yet reach the focal length.
   freed = search_from(start, entered, effort, grid, edit swapper)
   if is_nearer(freed.design, best.design) { freed } else { best }
 }
@@ -119,8 +120,8 @@ fn refocused(start: Attempt, effort: Effort) -> Attempt? {
     (lens.surfaces[last].thickness + best_focus(start.design.picture).shift).round_to(6) + 0.0
   _ = attempt.design.offer(lens)
   attempt = attempt.descended(effort).with_marks(marks)
-  attempt.design = attempt.design.holding_focus()
-  if attempt.design.is_held_in_focus { attempt } else { none }
+  attempt.design.hold_focus()
+  if attempt.design.is_held_in_focus() { attempt } else { none }
 }
 
 // Returns the best lens that's found in which each marked value is a multiple, or is as entered.
@@ -170,5 +171,6 @@ fn try_snapping(edit best: Attempt, start: Attempt, rounding: Rounding) {
 fn consider(edit best: Attempt, start: Attempt, snapped: Design?, rounding: Rounding) {
   if snapped is some(design) and rounding.prefers(design, best.design) {
     best = Attempt { ..start, design: design.with_marks(rounding.entered.prescription.marks) }
+    best.design.release_focus()
   }
 }

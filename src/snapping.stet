@@ -271,6 +271,6 @@ fn make_up_for(design: Design, lens: Lens, free: [Variable], care: Care) -> Desi
 
 // Returns the lens's design if it's allowed, and loses nothing that this design has.
 fn keeping_up(design: Design, lens: Lens) -> Design? {
-  next = Design(design.prescription, lens) catch _ { return none }
+  next = design.with_lens(lens) catch _ { return none }
   if next.keeps_up_with(design) { next } else { none }
 }

@@ -51,9 +51,7 @@ fn best_swap(design: Design, at: Int, glasses: [Glass], max_steps: Int) -> Desig
   var screened = parallel.map(glasses, glass => screen(design, at, glass)).filter_map(each => each)
   screened.sort_by(trial => trial.rank)
   finalists = parallel.map(screened.first_items(finalist_count), trial => {
-    var finalist = Design(design.prescription, trial.lens) catch _ {
-      panic("it was allowed before")
-    }
+    var finalist = design.with_lens(trial.lens) catch _ { panic("it was allowed before") }
 
     _ = descent.pursue_and_descend(edit finalist, swap_manner(design), max_steps)
     finalist
@@ -106,7 +104,7 @@ const least_gain = 0.005
 fn without_swap(design: Design, swapped: Design, at: Int, max_steps: Int) -> Design? {
   var lens = copy swapped.lens
   lens.surfaces[at].glass = design.lens.surfaces[at].glass
-  var unswapped = Design(design.prescription, lens) catch _ { return none }
+  var unswapped = design.with_lens(lens) catch _ { return none }
   if swapped.has_focal_length() and not unswapped.has_focal_length() { return none }
 
   _ = descent.focus(edit unswapped, max_steps)
