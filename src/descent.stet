@@ -1,5 +1,5 @@
 // Adjusts the marked curves and gaps by damped least squares.
-part pursuit, snapping
+part pursuit, scope, snapping
 
 import math
 import parallel
@@ -29,7 +29,7 @@ pub fn descend(edit design: Design, max_steps: Int) -> Int {
 pub fn focus(edit design: Design, max_steps: Int) -> Int {
   claim is_no_worse(old design, design)
 
-  adjust(edit design, focusing_variables(design), max_steps)
+  adjust(edit design, Scope.focusing.variables(design), max_steps)
 }
 
 fn adjust(edit design: Design, free: [Variable], max_steps: Int) -> Int {
@@ -94,11 +94,6 @@ fn variables(marks: [Marks]) -> List<Variable> {
   }
 
   found
-}
-
-// Returns those that don't affect the focal length.
-fn focusing_variables(design: Design) -> List<Variable> {
-  variables(design.prescription.marks).filter(variable => not variable.affects_power(design))
 }
 
 // Amounts are measured against the pupil, so that damping treats any size of lens alike. A beam

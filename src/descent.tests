@@ -109,6 +109,23 @@ test "with nothing marked, or no steps allowed, nothing changes" {
   expect descend(edit free, 0) == 0 and free.lens == free.prescription.lens
 }
 
+test "a scope keeps only its own marks, and adds none" {
+  design = design_of("""
+    pupil 10
+    fields 0
+    surface flat* 5*  air    8
+    surface 60*   4*  crown* 8
+    surface -300  92* air    8
+    """)
+  (scope, kept) = each(
+    (Scope.last_thickness, "--- --- -*-"),
+    (Scope.focusing, "**- --- -*-"),
+    (Scope.without_inner_thicknesses, "*-- *-* -*-"),
+  )
+  expect scope.marks(design) == kept.words()
+    .map(word => Marks { radius: word[0] == '*', thickness: word[1] == '*', glass: word[2] == '*' })
+}
+
 test "glass that would be better thinner stops at its minimum" {
   // The plate's thickness is the only way to move the focus, which is behind the image.
   design = descended(design_of("""

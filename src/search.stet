@@ -3,12 +3,11 @@
 // missed and the image is out of focus, all that is done again in focus. With a grid, the result is
 // then put on it.
 import ./attempt { Attempt, Effort, add_start }
-import ./descent { Rounding }
+import ./descent { Rounding, Scope }
 import ./design { Design, focal_tolerance, is_no_worse }
 import ./focus { best_focus, is_in_focus }
 import ./glass { Glass }
 import ./grid { Grid, changes_only_to_multiples }
-import ./prescription { Marks }
 import ./requirement_search
 import ./swaps { Swapper }
 
@@ -46,7 +45,7 @@ pub fn improve(
 fn search(entered: Design, effort: Effort, grid: Grid?, edit swapper: Swapper) -> Attempt {
   best = search_from(Attempt { design: entered }, entered, effort, grid, edit swapper)
   marks = entered.prescription.marks
-  fewer = without_inner_thicknesses(marks)
+  fewer = Scope.without_inner_thicknesses.marks(entered)
   can_swap = effort.rounds > 0 and marks.any(each => each.glass)
   if best.design.has_focal_length() or not can_swap or fewer == marks { return best }
 
@@ -65,11 +64,6 @@ fn is_nearer(design: Design, other: Design) -> Bool {
   design.has_focal_length()
     or (design.focal_error < other.focal_error - focal_tolerance
       and other.met().all(each => design.met().has(each)))
-}
-
-fn without_inner_thicknesses(take marks: List<Marks>) -> List<Marks> {
-  for edit each in marks[..marks.size - 1] { each.thickness = false }
-  marks
 }
 
 // The start is the entered lens, or else a better one that the grid allows.
@@ -107,11 +101,7 @@ fn refocused(start: Attempt, effort: Effort) -> Attempt? {
   last = marks.size - 1
   if not marks[last].thickness { return none }
 
-  var attempt = start.with_marks(List.filled_by(marks.size, at => Marks {
-    radius: false,
-    thickness: at == last,
-    glass: false,
-  }))
+  var attempt = start.with_marks(Scope.last_thickness.marks(start.design))
 
   // A distortion may be met at the focus but not on the way there. If the focus is past a limit, a
   // descent gets as near as it can.
@@ -151,7 +141,7 @@ fn best_on_grid(
 
   // However coarse the grid is, the values that don't affect the focal length can still be used.
   focused = requirement_search.sharpen(
-    best.with_marks(descent.focusing_marks(best.design)),
+    best.with_marks(Scope.focusing.marks(best.design)),
     effort,
     edit swapper,
   )

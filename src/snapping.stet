@@ -83,7 +83,7 @@ pub fn Rounding.snap_each(self, edit design: Design) {
   loop {
     left = @off_grid(design)
     for variable in left {
-      others = focusing_variables(design).filter(each => each != variable)
+      others = Scope.focusing.variables(design).filter(each => each != variable)
       for order in [List.filled(1, variable), [variable] + others] {
         if @fix_in_turn(design, order, :wide) is some(next) and @prefers(next, design) {
           design = next
@@ -166,16 +166,6 @@ fn Rounding.is_stuck(self, variable: Variable) -> Bool {
 
 fn Rounding.off_grid(self, design: Design) -> List<Variable> {
   variables(@entered.prescription.marks).filter(each => not @grid.has(each.value(design.lens)))
-}
-
-// Returns marks for just the focusing variables.
-pub fn focusing_marks(design: Design) -> List<Marks> {
-  apart = focusing_variables(design)
-  List.filled_by(design.lens.surfaces.size, at => Marks {
-    radius: apart.has(:curvature(at)),
-    thickness: apart.has(:thickness(at)),
-    glass: false,
-  })
 }
 
 fn Variable.value(self, lens: Lens) -> F64 {

@@ -98,7 +98,7 @@ test "whatever the focal length, a window's swap takes 0.5% off the blur" (
   var lens = copy design.lens
   lens.surfaces[2].glass = glasses[glass]
   var unswapped = Design(design.prescription, lens)
-  unswapped = unswapped.with_marks(descent.focusing_marks(unswapped))
+  unswapped = unswapped.with_marks(descent.Scope.focusing.marks(unswapped))
   _ = descent.descend(edit unswapped, 100)
   expect design.blur < 0.995 * unswapped.blur
 }
