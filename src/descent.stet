@@ -128,8 +128,8 @@ fn Variable.is_overrun(self, lens: Lens, proposal: Lens) -> Bool {
   is_held and (proposed > maximum or not proposal.is_thick_enough(at))
 }
 
-// Rounds to a nanometer before a lens is judged, so that it can be written down exactly.
-fn Variable.round(self, edit lens: Lens) {
+// This comes before a lens is judged, so that it can be written down exactly.
+fn Variable.round_to_nanometer(self, edit lens: Lens) {
   match self {
     :curvature(at) => {
       radius = lens.surfaces[at].radius
@@ -224,7 +224,7 @@ fn Model.propose(self, design: Design, damping: F64, focal_stride: F64?) -> Lens
     lens = @lens
     for at, variable in @variables {
       variable.change(@size, edit lens, step[at])
-      variable.round(edit lens)
+      variable.round_to_nanometer(edit lens)
     }
 
     // A thickness at its maximum may have no room to back off. Then rounding, or a compromise

@@ -3,7 +3,7 @@
 // missed and the image is out of focus, all that is done again in focus. With a grid, the result is
 // then put on it.
 import ./attempt { Attempt, Effort, add_start }
-import ./descent { Rounding, Scope }
+import ./descent { Snapper, Scope }
 import ./design { Design, focal_tolerance, is_no_worse }
 import ./focus { best_focus, is_in_focus }
 import ./glass { Glass }
@@ -82,7 +82,7 @@ fn search_from(
   best_on_grid(
     start,
     found,
-    Rounding { entered, grid: grid else return found },
+    Snapper { entered, grid: grid else return found },
     effort,
     edit swapper,
   )
@@ -118,25 +118,25 @@ fn refocused(start: Attempt, effort: Effort) -> Attempt? {
 fn best_on_grid(
   untouched: Attempt,
   found: Attempt,
-  rounding: Rounding,
+  snapper: Snapper,
   effort: Effort,
   edit swapper: Swapper,
 ) -> Attempt {
-  requirements = rounding.entered.prescription.requirements
+  requirements = snapper.entered.prescription.requirements
   sharpest = found.under(requirements)
   var best = copy untouched
-  try_snapping(edit best, sharpest, rounding)
+  try_snapping(edit best, sharpest, snapper)
 
-  // The sharpest lens may be too hemmed in by its limits to be rounded, where a plainer one isn't.
-  if rounding.falls_short(best.design, sharpest.design) {
+  // The sharpest lens may be too hemmed in by its limits to be snapped, where a plainer one isn't.
+  if snapper.falls_short(best.design, sharpest.design) {
     var starts: List<Attempt> = [sharpest]
     add_start(edit starts, untouched.descended(effort))
     add_start(edit starts, untouched)
-    for start in starts[1..] { try_snapping(edit best, start, rounding) }
+    for start in starts[1..] { try_snapping(edit best, start, snapper) }
   }
 
-  if rounding.is_too_costly(best.design, sharpest.design) {
-    consider(edit best, sharpest, rounding.snap_farther(sharpest.design), rounding)
+  if snapper.is_too_costly(best.design, sharpest.design) {
+    consider(edit best, sharpest, snapper.snap_farther(sharpest.design), snapper)
   }
 
   // However coarse the grid is, the values that don't affect the focal length can still be used.
@@ -145,22 +145,22 @@ fn best_on_grid(
     effort,
     edit swapper,
   )
-  try_snapping(edit best, focused.under(requirements), rounding)
+  try_snapping(edit best, focused.under(requirements), snapper)
 
   // The searches above keep only the lenses that look best partway, so they can leave a value off
   // the grid that the finished lens has room for.
-  rounding.snap_each(edit best.design)
+  snapper.snap_each(edit best.design)
   best
 }
 
 // Puts the start's marked values on the grid, and takes the result if it's better than the best.
-fn try_snapping(edit best: Attempt, start: Attempt, rounding: Rounding) {
-  consider(edit best, start, rounding.snap(start.design), rounding)
+fn try_snapping(edit best: Attempt, start: Attempt, snapper: Snapper) {
+  consider(edit best, start, snapper.snap(start.design), snapper)
 }
 
-fn consider(edit best: Attempt, start: Attempt, snapped: Design?, rounding: Rounding) {
-  if snapped is some(design) and rounding.prefers(design, best.design) {
-    best = Attempt { ..start, design: design.with_marks(rounding.entered.prescription.marks) }
+fn consider(edit best: Attempt, start: Attempt, snapped: Design?, snapper: Snapper) {
+  if snapped is some(design) and snapper.prefers(design, best.design) {
+    best = Attempt { ..start, design: design.with_marks(snapper.entered.prescription.marks) }
     best.design.release_focus()
   }
 }

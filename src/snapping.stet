@@ -1,15 +1,23 @@
-// Puts a lens on a grid. The marked values are fixed one at a time, and those that are still free
-// are adjusted to make up for each.
+// To snap a value is to put it on a grid, or else back as it was entered. A lens's values are
+// snapped one at a time, and those that are still free are adjusted to make up for each.
 part of descent
 
-// A fine grid needs only the first of these. On a coarse one, few lenses have the focal length and
-// are in focus too, so more are kept at each value, and they may use most of the focal tolerance.
-// The last is for `snap_farther`, which follows many lenses, and each by itself.
-table Care | effort: Int | focal_slack: F64      | compares_fits: Bool {
-  quick    | 1           | 0.0                   | false
-  wide     | 32          | 0.8 * focal_tolerance | false
-  widest   | 512         | 0.8 * focal_tolerance | false
-  thorough | 1           | 0.8 * focal_tolerance | true
+// How the free values make up for one that's snapped. On a coarse grid, few lenses have the focal
+// length and are in focus too, so a lenient fit may use most of the focal tolerance. A careful one
+// also compares the bold fit with the cautious one, since the bold one may let in a ray that was
+// only just blocked.
+table Fitting | focal_slack: F64      | fits_compared: Int {
+  exact       | 0.0                   | 1
+  lenient     | 0.8 * focal_tolerance | 1
+  careful     | 0.8 * focal_tolerance | 2
+}
+
+// How hard a snap searches. The breadth is how many lenses it keeps at the last value. A fine grid
+// usually needs only the first of these.
+table Width | breadth: Int | fitting: Fitting {
+  narrow    | 1            | :exact
+  wide      | 32           | :lenient
+  widest    | 512          | :lenient
 }
 
 // These compare a lens's blur on the grid with its blur before.
@@ -20,15 +28,15 @@ const costly_blur_ratio = 1.05
 const coarsest_fine_grid: Spacing = 0.1
 
 // The grid, and the design that each lens on it has to be as good as.
-pub data Rounding { entered: Design, grid: Grid }
+pub data Snapper { entered: Design, grid: Grid }
 
 // Returns a variation of the start in which each value that it marks is a multiple, or is as it was
 // entered. It has all the rays and requirements that the start has.
-pub fn Rounding.snap(self, start: Design) -> Design? {
-  order = fixing_order(start, @grid)
+pub fn Snapper.snap(self, start: Design) -> Design? {
+  order = snapping_order(start, @grid)
   var found = List<Design>()
-  for care in [Care.quick, :wide, :widest] {
-    design = @fix_in_turn(start, order, care) else continue
+  for width in Width.all {
+    design = @snap_in_turn(start, order, width.breadth, width.fitting) else continue
     found.push(design)
 
     // It's no use looking further once the grid costs next to nothing.
@@ -42,31 +50,31 @@ pub fn Rounding.snap(self, start: Design) -> Design? {
 
 // Says whether the grid is fine enough to cost next to nothing, and yet has cost this design its
 // sharpness, its focal length or a requirement.
-pub fn Rounding.is_too_costly(self, design: Design, unrounded: Design) -> Bool {
-  misses_more = (unrounded.has_focal_length() and not design.has_focal_length())
-    or unrounded.met().any(each => design.missed().has(each))
+pub fn Snapper.is_too_costly(self, design: Design, unsnapped: Design) -> Bool {
+  misses_more = (unsnapped.has_focal_length() and not design.has_focal_length())
+    or unsnapped.met().any(each => design.missed().has(each))
   @grid.spacing <= coarsest_fine_grid
-    and (misses_more or design.blur > costly_blur_ratio * unrounded.blur)
+    and (misses_more or design.blur > costly_blur_ratio * unsnapped.blur)
 }
 
 // At a lens's limits, the sharpest few lenses can be so alike that all of them miss the focal
-// length in the same way. So each of the last values to be fixed is tried far from where it is, and
-// each such lens is carried on with, however it ranks.
-pub fn Rounding.snap_farther(self, start: Design) -> Design? {
-  order = fixing_order(start, @grid)
+// length in the same way. So each of the last values to be snapped is tried far from where it is,
+// and each such lens is carried on with, however it ranks.
+pub fn Snapper.snap_farther(self, start: Design) -> Design? {
+  order = snapping_order(start, @grid)
   var kept: List<Design> = [start], found = List<Design>()
   for at, variable in order {
     free = order[at + 1..]
     if free.size < far_count {
-      moved = @fix(kept, variable, far_reach, free, :thorough)
+      moved = @snap_value(kept, variable, far_reach, free, :careful)
       found += parallel
-        .map(moved, each => @fix_in_turn(each, free, :thorough))
+        .map(moved, each => @snap_in_turn(each, free, 1, :careful))
         .filter_map(each => each)
       found.sort_by(each => @rank(each))
       found.truncate(1)
     }
 
-    kept = @fix(kept, variable, 1, free, :thorough)
+    kept = @snap_value(kept, variable, 1, free, :careful)
     kept.truncate(1)
   }
 
@@ -79,13 +87,14 @@ const far_reach = 128
 
 // Tries each value that's left off the grid by itself, and then with the focusing to make up for
 // it.
-pub fn Rounding.snap_each(self, edit design: Design) {
+pub fn Snapper.snap_each(self, edit design: Design) {
   loop {
     left = @off_grid(design)
     for variable in left {
       others = Scope.focusing.variables(design).filter(each => each != variable)
       for order in [List.filled(1, variable), [variable] + others] {
-        if @fix_in_turn(design, order, :wide) is some(next) and @prefers(next, design) {
+        if @snap_in_turn(design, order, Width.wide.breadth, Width.wide.fitting) is some(next)
+            and @prefers(next, design) {
           design = next
         }
       }
@@ -95,17 +104,23 @@ pub fn Rounding.snap_each(self, edit design: Design) {
   }
 }
 
-// This is a beam search: after each value is fixed, only the best few lenses are carried on with.
-fn Rounding.fix_in_turn(self, start: Design, order: [Variable], care: Care) -> Design? {
+// This is a beam search: after each value is snapped, only the best few lenses are carried on with.
+fn Snapper.snap_in_turn(
+  self,
+  start: Design,
+  order: [Variable],
+  breadth: Int,
+  fitting: Fitting,
+) -> Design? {
   var kept: List<Design> = [start]
   for at, variable in order {
     free = order[at + 1..]
 
     // The last values are the quickest to try, and the hardest to make up for.
-    breadth = care.effort.ceil_div(free.size + 1)
-    kept = @fix(kept, variable, breadth.ceil_div(kept.size), free, care)
+    keep_count = breadth.ceil_div(free.size + 1)
+    kept = @snap_value(kept, variable, keep_count.ceil_div(kept.size), free, fitting)
     if kept.is_empty() { return none }
-    kept.truncate(breadth)
+    kept.truncate(keep_count)
   }
 
   kept[0]
@@ -113,13 +128,13 @@ fn Rounding.fix_in_turn(self, start: Design, order: [Variable], care: Care) -> D
 
 // Tries each choice for one value in each of these designs, and returns those that work, best
 // first.
-fn Rounding.fix(
+fn Snapper.snap_value(
   self,
   parents: [Design],
   variable: Variable,
   reach: Int,
   free: [Variable],
-  care: Care,
+  fitting: Fitting,
 ) -> List<Design> {
   var trials = List<(Int, Lens)>()
   for parent, design in parents {
@@ -129,42 +144,40 @@ fn Rounding.fix(
   }
 
   outcomes =
-    parallel.map(trials, ((parent, lens)) => make_up_for(parents[parent], lens, free, care))
-  var fixed = outcomes.filter_map(each => each)
-  fixed.sort_by(each => @rank(each, free))
-  fixed
+    parallel.map(trials, ((parent, lens)) => make_up_for(parents[parent], lens, free, fitting))
+  var snapped = outcomes.filter_map(each => each)
+  snapped.sort_by(each => @rank(each, free))
+  snapped
 }
 
 // Values that are still free don't count as being off the grid.
-fn Rounding.rank(self, design: Design, free: [Variable] = []) -> Rank {
+fn Snapper.rank(self, design: Design, free: [Variable] = []) -> Rank {
   rank.on_grid(design, @entered, @off_grid(design).count(each => not free.has(each)))
 }
 
-pub fn Rounding.prefers(self, design: Design, other: Design) -> Bool {
-  @rank(design) < @rank(other)
-}
+pub fn Snapper.prefers(self, design: Design, other: Design) -> Bool { @rank(design) < @rank(other) }
 
 // Says whether a design has a value off the grid that might be on it, or misses something that it
-// had before rounding.
-pub fn Rounding.falls_short(self, design: Design, unrounded: Design) -> Bool {
+// had before snapping.
+pub fn Snapper.falls_short(self, design: Design, unsnapped: Design) -> Bool {
   stuck = @off_grid(@entered).count(each => @is_stuck(each))
-  unavoidable = rank.on_grid(unrounded, @entered, off_grid: stuck).faults
+  unavoidable = rank.on_grid(unsnapped, @entered, off_grid: stuck).faults
   faults = @rank(design).faults
   if faults != unavoidable { return faults > unavoidable }
 
   // A focal error that has overflowed can't tell two lenses apart, so then any added blur counts.
-  design.focal_error == F64.infinity() and design.blur > unrounded.blur
+  design.focal_error == F64.infinity() and design.blur > unsnapped.blur
 }
 
 // Says whether this is a thickness with no multiple between its minimum and its maximum.
-fn Rounding.is_stuck(self, variable: Variable) -> Bool {
+fn Snapper.is_stuck(self, variable: Variable) -> Bool {
   :thickness(at) = variable else return false
   surface = @entered.lens.surfaces[at]
   maximum = surface.maximum else return false
   not @grid.around(surface.thickness, 1).any(each => surface.minimum <= each <= maximum)
 }
 
-fn Rounding.off_grid(self, design: Design) -> List<Variable> {
+fn Snapper.off_grid(self, design: Design) -> List<Variable> {
   variables(@entered.prescription.marks).filter(each => not @grid.has(each.value(design.lens)))
 }
 
@@ -187,7 +200,7 @@ fn Variable.set(self, take lens: Lens, value: F64) -> Lens {
 // Nothing makes up for the last value, so it should be the one whose step on the grid matters
 // least. Each one before it is chosen likewise, by the part of its effect that the later ones can't
 // undo.
-fn fixing_order(design: Design, grid: Grid) -> List<Variable> {
+fn snapping_order(design: Design, grid: Grid) -> List<Variable> {
   free = variables(design.prescription.marks)
   model = Model.of(design, design.lens, free) else return free
   var left = List.filled_by(free.size, at => (free[at], model.effects(at, grid)))
@@ -223,7 +236,7 @@ fn Model.effects(self, at: Int, grid: Grid) -> List<F64> {
 }
 
 // Returns the values that are worth trying here, with up to `reach` multiples on each side.
-fn Rounding.choices(self, variable: Variable, lens: Lens, reach: Int) -> List<F64> {
+fn Snapper.choices(self, variable: Variable, lens: Lens, reach: Int) -> List<F64> {
   var values = @grid.around(variable.value(lens), reach)
 
   // A radius that's too long to have a multiple nearby is all but flat.
@@ -235,23 +248,20 @@ fn Rounding.choices(self, variable: Variable, lens: Lens, reach: Int) -> List<F6
 
 // Adjusts the free values of a variation of the design's lens, to win back what the change has
 // cost.
-fn make_up_for(design: Design, lens: Lens, free: [Variable], care: Care) -> Design? {
+fn make_up_for(design: Design, lens: Lens, free: [Variable], fitting: Fitting) -> Design? {
   if free.is_empty() { return keeping_up(design, lens) }
 
   var model = try Model.of(design, lens, free)
-  model.focal_slack = care.focal_slack
+  model.focal_slack = fitting.focal_slack
   var nearest = List<Design>()
   for focal_stride in [some(model.start.focal_error), some(0.0), none] {
-    for damping in [1.0, 1e3] {
-      proposal = model.propose(design, damping, focal_stride) else continue
-      fitted = keeping_up(design, proposal) else continue
-      if fitted.has_focal_length() and not care.compares_fits { return fitted }
-      nearest.push(fitted)
-    }
+    for dampings in [1.0, 1e3].chunks(fitting.fits_compared) {
+      nearest += dampings.filter_map(damping => {
+        keeping_up(design, try model.propose(design, damping, focal_stride))
+      })
 
-    // The bolder fit isn't always sharper, since it may let in a ray that was only just blocked.
-    if nearest.filter(each => each.has_focal_length()).min_by(each => each.blur) is some(sharpest) {
-      return sharpest
+      sharpest = nearest.filter(each => each.has_focal_length()).min_by(each => each.blur)
+      if sharpest is some(fitted) { return fitted }
     }
   }
 
