@@ -5,7 +5,7 @@ import math
 import parallel
 import ./clear_beam { Ring, rings_at_risk }
 import ./design { Design, focal_tolerance, is_no_worse, keeps_rays }
-import ./grid { Grid, Spacing }
+import ./grid { Grid }
 import ./least_squares { Limit, Problem }
 import ./lens { Lens }
 import ./paraxial
@@ -84,7 +84,7 @@ pub fn refit(design: Design, lens: Lens) -> Design? {
 }
 
 // A value that may change, by its surface's position.
-type Variable = curvature(Int) | thickness(Int)
+pub type Variable = curvature(Int) | thickness(Int)
 
 fn variables(marks: [Marks]) -> List<Variable> {
   var found = List<Variable>()

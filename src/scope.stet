@@ -18,7 +18,7 @@ pub fn Scope.marks(self, design: Design) -> List<Marks> {
   marks
 }
 
-fn Scope.variables(self, design: Design) -> List<Variable> { variables(@marks(design)) }
+pub fn Scope.variables(self, design: Design) -> List<Variable> { variables(@marks(design)) }
 
 fn Scope.covers(self, variable: Variable, design: Design) -> Bool {
   is_last = variable == :thickness(design.lens.surfaces.size - 1)

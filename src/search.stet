@@ -2,12 +2,13 @@
 // requirements, each is pursued in turn, and the glasses are tried again. If the focal length is
 // missed and the image is out of focus, all that is done again in focus. With a grid, the result is
 // then put on it.
-import ./attempt { Attempt, Effort, add_start }
+import ./attempt { Attempt, Effort }
 import ./descent { Snapper, Scope }
 import ./design { Design, focal_tolerance, is_no_worse }
 import ./focus { best_focus, is_in_focus }
 import ./glass { Glass }
 import ./grid { Grid, changes_only_to_multiples }
+import ./grid_search
 import ./requirement_search
 import ./swaps { Swapper }
 
@@ -79,7 +80,7 @@ fn search_from(
     found = requirement_search.sharpen(focused, effort, edit swapper)
   }
 
-  best_on_grid(
+  grid_search.put_on_grid(
     start,
     found,
     Snapper { entered, grid: grid else return found },
@@ -112,55 +113,4 @@ fn refocused(start: Attempt, effort: Effort) -> Attempt? {
   attempt = attempt.descended(effort).with_marks(marks)
   attempt.design.hold_focus()
   if attempt.design.is_held_in_focus() { attempt } else { none }
-}
-
-// Returns the best lens that's found in which each marked value is a multiple, or is as entered.
-fn best_on_grid(
-  untouched: Attempt,
-  found: Attempt,
-  snapper: Snapper,
-  effort: Effort,
-  edit swapper: Swapper,
-) -> Attempt {
-  requirements = snapper.entered.prescription.requirements
-  sharpest = found.under(requirements)
-  var best = copy untouched
-  try_snapping(edit best, sharpest, snapper)
-
-  // The sharpest lens may be too hemmed in by its limits to be snapped, where a plainer one isn't.
-  if snapper.falls_short(best.design, sharpest.design) {
-    var starts: List<Attempt> = [sharpest]
-    add_start(edit starts, untouched.descended(effort))
-    add_start(edit starts, untouched)
-    for start in starts[1..] { try_snapping(edit best, start, snapper) }
-  }
-
-  if snapper.is_too_costly(best.design, sharpest.design) {
-    consider(edit best, sharpest, snapper.snap_farther(sharpest.design), snapper)
-  }
-
-  // However coarse the grid is, the values that don't affect the focal length can still be used.
-  focused = requirement_search.sharpen(
-    best.with_marks(Scope.focusing.marks(best.design)),
-    effort,
-    edit swapper,
-  )
-  try_snapping(edit best, focused.under(requirements), snapper)
-
-  // The searches above keep only the lenses that look best partway, so they can leave a value off
-  // the grid that the finished lens has room for.
-  snapper.snap_each(edit best.design)
-  best
-}
-
-// Puts the start's marked values on the grid, and takes the result if it's better than the best.
-fn try_snapping(edit best: Attempt, start: Attempt, snapper: Snapper) {
-  consider(edit best, start, snapper.snap(start.design), snapper)
-}
-
-fn consider(edit best: Attempt, start: Attempt, snapped: Design?, snapper: Snapper) {
-  if snapped is some(design) and snapper.prefers(design, best.design) {
-    best = Attempt { ..start, design: design.with_marks(snapper.entered.prescription.marks) }
-    best.design.release_focus()
-  }
 }

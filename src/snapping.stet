@@ -6,106 +6,19 @@ part of descent
 // length and are in focus too, so a lenient fit may use most of the focal tolerance. A careful one
 // also compares the bold fit with the cautious one, since the bold one may let in a ray that was
 // only just blocked.
-table Fitting | focal_slack: F64      | fits_compared: Int {
-  exact       | 0.0                   | 1
-  lenient     | 0.8 * focal_tolerance | 1
-  careful     | 0.8 * focal_tolerance | 2
+pub table Fitting | focal_slack: F64      | fits_compared: Int {
+  exact           | 0.0                   | 1
+  lenient         | 0.8 * focal_tolerance | 1
+  careful         | 0.8 * focal_tolerance | 2
 }
-
-// How hard a snap searches. The breadth is how many lenses it keeps at the last value. A fine grid
-// usually needs only the first of these.
-table Width | breadth: Int | fitting: Fitting {
-  narrow    | 1            | :exact
-  wide      | 32           | :lenient
-  widest    | 512          | :lenient
-}
-
-// These compare a lens's blur on the grid with its blur before.
-const negligible_blur_ratio = 1.002
-const costly_blur_ratio = 1.05
-
-// A grid this fine should cost next to nothing.
-const coarsest_fine_grid: Spacing = 0.1
 
 // The grid, and the design that each lens on it has to be as good as.
 pub data Snapper { entered: Design, grid: Grid }
 
-// Returns a variation of the start in which each value that it marks is a multiple, or is as it was
-// entered. It has all the rays and requirements that the start has.
-pub fn Snapper.snap(self, start: Design) -> Design? {
-  order = snapping_order(start, @grid)
-  var found = List<Design>()
-  for width in Width.all {
-    design = @snap_in_turn(start, order, width.breadth, width.fitting) else continue
-    found.push(design)
-
-    // It's no use looking further once the grid costs next to nothing.
-    if not @falls_short(design, start) and design.blur <= negligible_blur_ratio * start.blur {
-      break
-    }
-  }
-
-  found.min_by(each => @rank(each))
-}
-
-// Says whether the grid is fine enough to cost next to nothing, and yet has cost this design its
-// sharpness, its focal length or a requirement.
-pub fn Snapper.is_too_costly(self, design: Design, unsnapped: Design) -> Bool {
-  misses_more = (unsnapped.has_focal_length() and not design.has_focal_length())
-    or unsnapped.met().any(each => design.missed().has(each))
-  @grid.spacing <= coarsest_fine_grid
-    and (misses_more or design.blur > costly_blur_ratio * unsnapped.blur)
-}
-
-// At a lens's limits, the sharpest few lenses can be so alike that all of them miss the focal
-// length in the same way. So each of the last values to be snapped is tried far from where it is,
-// and each such lens is carried on with, however it ranks.
-pub fn Snapper.snap_farther(self, start: Design) -> Design? {
-  order = snapping_order(start, @grid)
-  var kept: List<Design> = [start], found = List<Design>()
-  for at, variable in order {
-    free = order[at + 1..]
-    if free.size < far_count {
-      moved = @snap_value(kept, variable, far_reach, free, :careful)
-      found += parallel
-        .map(moved, each => @snap_in_turn(each, free, 1, :careful))
-        .filter_map(each => each)
-      found.sort_by(each => @rank(each))
-      found.truncate(1)
-    }
-
-    kept = @snap_value(kept, variable, 1, free, :careful)
-    kept.truncate(1)
-  }
-
-  found.first()
-}
-
-// This many values are tried this many multiples to each side.
-const far_count = 5
-const far_reach = 128
-
-// Tries each value that's left off the grid by itself, and then with the focusing to make up for
-// it.
-pub fn Snapper.snap_each(self, edit design: Design) {
-  loop {
-    left = @off_grid(design)
-    for variable in left {
-      others = Scope.focusing.variables(design).filter(each => each != variable)
-      for order in [List.filled(1, variable), [variable] + others] {
-        if @snap_in_turn(design, order, Width.wide.breadth, Width.wide.fitting) is some(next)
-            and @prefers(next, design) {
-          design = next
-        }
-      }
-    }
-
-    if @off_grid(design).size >= left.size { return }
-  }
-}
-
-// This is a beam search: after each value is snapped, only the best few lenses are carried on with.
-fn Snapper.snap_in_turn(
+// Returns a variation of the start with these values snapped, and with all of its rays and
+// requirements. This is a beam search: after each value, only the best few lenses are carried on
+// with, and after the last, `breadth` of them.
+pub fn Snapper.snap_in_turn(
   self,
   start: Design,
   order: [Variable],
@@ -128,7 +41,7 @@ fn Snapper.snap_in_turn(
 
 // Tries each choice for one value in each of these designs, and returns those that work, best
 // first.
-fn Snapper.snap_value(
+pub fn Snapper.snap_value(
   self,
   parents: [Design],
   variable: Variable,
@@ -151,23 +64,14 @@ fn Snapper.snap_value(
 }
 
 // Values that are still free don't count as being off the grid.
-fn Snapper.rank(self, design: Design, free: [Variable] = []) -> Rank {
+pub fn Snapper.rank(self, design: Design, free: [Variable] = []) -> Rank {
   rank.on_grid(design, @entered, @off_grid(design).count(each => not free.has(each)))
 }
 
 pub fn Snapper.prefers(self, design: Design, other: Design) -> Bool { @rank(design) < @rank(other) }
 
-// Says whether a design has a value off the grid that might be on it, or misses something that it
-// had before snapping.
-pub fn Snapper.falls_short(self, design: Design, unsnapped: Design) -> Bool {
-  stuck = @off_grid(@entered).count(each => @is_stuck(each))
-  unavoidable = rank.on_grid(unsnapped, @entered, off_grid: stuck).faults
-  faults = @rank(design).faults
-  if faults != unavoidable { return faults > unavoidable }
-
-  // A focal error that has overflowed can't tell two lenses apart, so then any added blur counts.
-  design.focal_error == F64.infinity() and design.blur > unsnapped.blur
-}
+// Returns how many values no search could put on the grid.
+pub fn Snapper.stuck_count(self) -> Int { @off_grid(@entered).count(each => @is_stuck(each)) }
 
 // Says whether this is a thickness with no multiple between its minimum and its maximum.
 fn Snapper.is_stuck(self, variable: Variable) -> Bool {
@@ -177,7 +81,7 @@ fn Snapper.is_stuck(self, variable: Variable) -> Bool {
   not @grid.around(surface.thickness, 1).any(each => surface.minimum <= each <= maximum)
 }
 
-fn Snapper.off_grid(self, design: Design) -> List<Variable> {
+pub fn Snapper.off_grid(self, design: Design) -> List<Variable> {
   variables(@entered.prescription.marks).filter(each => not @grid.has(each.value(design.lens)))
 }
 
@@ -200,7 +104,7 @@ fn Variable.set(self, take lens: Lens, value: F64) -> Lens {
 // Nothing makes up for the last value, so it should be the one whose step on the grid matters
 // least. Each one before it is chosen likewise, by the part of its effect that the later ones can't
 // undo.
-fn snapping_order(design: Design, grid: Grid) -> List<Variable> {
+pub fn snapping_order(design: Design, grid: Grid) -> List<Variable> {
   free = variables(design.prescription.marks)
   model = Model.of(design, design.lens, free) else return free
   var left = List.filled_by(free.size, at => (free[at], model.effects(at, grid)))
@@ -256,12 +160,15 @@ fn make_up_for(design: Design, lens: Lens, free: [Variable], fitting: Fitting) -
   var nearest = List<Design>()
   for focal_stride in [some(model.start.focal_error), some(0.0), none] {
     for dampings in [1.0, 1e3].chunks(fitting.fits_compared) {
-      nearest += dampings.filter_map(damping => {
+      fits = dampings.filter_map(damping => {
         keeping_up(design, try model.propose(design, damping, focal_stride))
       })
 
-      sharpest = nearest.filter(each => each.has_focal_length()).min_by(each => each.blur)
-      if sharpest is some(fitted) { return fitted }
+      if fits.filter(each => each.has_focal_length()).min_by(each => each.blur) is some(sharpest) {
+        return sharpest
+      }
+
+      nearest += fits
     }
   }
 
