@@ -29,8 +29,8 @@ These are the ones that neither SPEC.md nor README.md gives.
   Its rays are still counted, and the distortion there is "-".
 - A ray that misses a surface, or is bent back toward the scene, counts as blocked.
 - Distortion is the chief ray's height against the paraxial one's, on the actual image plane.
-- Sensitivity is the worse of an error's two directions, with the apertures ignored. Tilts are in the
-  plane of the fields.
+- Sensitivity is the worse of an error's two directions, with the apertures ignored. Tilts are in
+  the plane of the fields.
 - A requirement's figure is judged before it's rounded for the report. The length is added up in
   decimal, so 8.1 + 5.2 + 390.1 is just 403.4.
 - The report counts every glass that was tried, but only the steps and swaps that led to the result.
@@ -60,8 +60,8 @@ These are the ones that neither SPEC.md nor README.md gives.
 - If the focal length is out of reach anyway, a missed requirement may be met at the price of ending
   farther from it.
 - When a requirement is given up, so are any swaps that were made for it.
-- Without a grid, adjusted values are rounded to a nanometer, and stop about 0.01% of the pupil short
-  of a limit, where there's room to. A distortion stops about 0.01% of its limit short of it.
+- Without a grid, adjusted values are rounded to a nanometer, and stop about 0.01% of the pupil
+  short of a limit, where there's room to. A distortion stops about 0.01% of its limit short of it.
 
 ### The grid
 - The focal length and the requirements come first, then how many values are multiples, and then the

@@ -82,6 +82,7 @@ pub proof fn files_keep_the_rules(given: [u8], saved: [u8], design: Design) {
 
 pub type Refusal = changes_locked_value | flawed(Flaw) | not_a_relay | narrows_beam | no_picture
 
+// The design has no hold on its focus, so a search makes its variations by `with_lens`.
 pub fn Design.new(prescription: Prescription, take lens: Lens) -> Design {
   claim if succeeds { identical(result.prescription, prescription) }
   claim if succeeds { identical(result.lens, old lens) }
@@ -181,7 +182,8 @@ pub fn Design.under(self, requirements: [Requirement]) -> Design {
   }
 }
 
-// Likewise, returns the same lens as if it had been entered with these marks.
+// Likewise, returns the same lens as if it had been entered with these marks. Both keep any hold on
+// the focus.
 pub fn Design.with_marks(self, marks: [Marks]) -> Design {
   @carry_over(@prescription.starting_from(@lens, marks), copy @lens) catch _ {
     panic("a lens has its own locked values")

@@ -4,7 +4,7 @@
 // 3. With a grid, grid_search puts the result on it.
 // If the focal length is still missed, the stages are run again with the swaps given a turn first.
 import ./attempt { Attempt, Effort }
-import ./descent { Snapper, Scope }
+import ./descent { Scope, Snapper }
 import ./design { Design, focal_tolerance, is_no_worse }
 import ./glass { Glass }
 import ./grid { Grid, changes_only_to_multiples }
